@@ -1,0 +1,20 @@
+# Notes
+
+## Open questions about the spec
+- **How late can an echo be?** A report of a level can't be told from a press that chose the same
+  level. The daemon gives an echo window, and inside it the echo wins, since the spec says "never".
+- **Is a doorway with no sensor a door?** Here it's a door that's always open, so a room that has
+  one is never held for its safety timeout.
+- **Is a manual setting dimmed as a warning?** Not here, since it "stands until the room empties".
+  So a light that was set by hand goes out with no warning.
+
+## Rules that must always hold
+1. If I was seen moving after all the room's doors closed, the room stays occupied until a door
+   opens or its safety timeout ends.
+2. What I set at the wall switch stands until the room empties.
+3. An echo of the director's own command is never taken for my choice.
+4. An automatic light dims for the whole warning before it goes out on me, and a wave brings it back.
+5. No light is left burning: an empty room's light is turned off, and a room empties within its
+   safety timeout of the last sign of anyone.
+6. A daemon that sleeps until the next check misses nothing.
+7. A bad plan or event is refused and changes nothing. It never crashes the daemon.

@@ -1,0 +1,1 @@
+// Infers which rooms are occupied, and directs their lights.
