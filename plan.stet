@@ -1,0 +1,47 @@
+// The floor plan that the daemon describes its home with, and what makes one usable.
+
+// Rooms and doors are numbered by their positions in the plan. Lengths of time are in milliseconds.
+pub data RoomPlan {
+  // How long the room stays occupied with no motion, while someone could have left it.
+  quiet_timeout_ms: u32,
+  // How long it stays occupied with no motion, when nobody can have left. At least the quiet
+  // timeout.
+  safety_timeout_ms: u32,
+  // The light's brightness while the room is occupied, in percent, from 1 to 100.
+  on_level: u8,
+}
+
+// Where a door leads. Anywhere that has no motion sensor counts as outside.
+pub type Place = outside | room(Int)
+
+// A door counts as open until it's reported closed, so an archway is a door that's never reported.
+pub data DoorPlan { room: Int, leads_to: Place }
+
+// Each case holds the number of the room or the door that's at fault.
+pub type BadPlan = bad_timeouts(Int) | bad_levels(Int) | bad_door(Int)
+
+// A brightness in percent, where 0 is off.
+pub type Level = u8 where it <= 100
+
+// A room's plan that has been checked.
+pub type Settings = RoomPlan where has_usable_timeouts(it) and has_usable_levels(it)
+
+fn has_usable_timeouts(room: RoomPlan) -> Bool {
+  0 < room.quiet_timeout_ms <= room.safety_timeout_ms
+}
+
+fn has_usable_levels(room: RoomPlan) -> Bool { 0 < room.on_level <= 100 }
+
+pub fn check_room(number: Int, room: RoomPlan) -> Settings fails BadPlan {
+  if not has_usable_timeouts(room) { fail :bad_timeouts(number) }
+  if not has_usable_levels(room) { fail :bad_levels(number) }
+  room
+}
+
+// Whether the door joins two different places that a home with this many rooms has.
+pub fn DoorPlan.fits(self, room_count: Int) -> Bool {
+  0 <= @room < room_count and match @leads_to {
+    :outside => true
+    :room(other) => 0 <= other < room_count and other != @room
+  }
+}

@@ -1,0 +1,27 @@
+const study = RoomPlan { quiet_timeout_ms: 600_000, safety_timeout_ms: 7_200_000, on_level: 80 }
+
+test "a usable room is accepted as it is" {
+  expect check_room(0, study) == study
+  expect check_room(0, RoomPlan { ..study, safety_timeout_ms: 600_000, on_level: 100 }) succeeds
+}
+
+test "timeouts that are out of order are refused" {
+  room = each(
+    RoomPlan { ..study, quiet_timeout_ms: 0 },
+    RoomPlan { ..study, safety_timeout_ms: 599_999 },
+  )
+
+  expect check_room(3, room) fails :bad_timeouts(3)
+}
+
+test "levels that a light can't show are refused" {
+  room = each(RoomPlan { ..study, on_level: 0 }, RoomPlan { ..study, on_level: 101 })
+  expect check_room(3, room) fails :bad_levels(3)
+}
+
+test "a door has to join two different places in the home" {
+  expect DoorPlan { room: 0, leads_to: :room(1) }.fits(2)
+  expect DoorPlan { room: 1, leads_to: :outside }.fits(2)
+  expect not DoorPlan { room: each(-1, 2), leads_to: :outside }.fits(2)
+  expect not DoorPlan { room: 0, leads_to: :room(each(-1, 0, 2)) }.fits(2)
+}
