@@ -1,1 +1,88 @@
-// Infers which rooms are occupied, and directs their lights.
+// Infers which rooms are occupied, and directs their lights. The daemon that owns the radios and
+// the clock passes each event to `handle`, sends the changes that it returns, and calls again by
+// the time that it asks for.
+
+import ./occupancy { Presence, Time }
+import ./plan { BadPlan, DoorPlan, RoomPlan }
+import ./room { Room, Signal }
+
+// Rooms and doors are given by their positions in the plan.
+pub type Event =
+  // Nothing happened, but it's time for the check that was asked for.
+  | tick
+  | motion(Int)
+
+// Why an event was refused.
+pub type BadEvent = bad_time | time_went_back | unknown_room
+
+// A command for a room's light, in percent, where 0 is off.
+pub data Change { room: Int, level: u8 }
+
+pub data Decision {
+  // At most one for each room, in the plan's order.
+  changes: List<Change>,
+  // When to send a `tick`, unless another event comes first. None if every room is empty.
+  next_check_ms: Int?,
+}
+
+pub data RoomStatus {
+  presence: Presence,
+  // What the light was last set to.
+  level: u8,
+}
+
+// The state of one home.
+pub type Director { rooms: List<Room>, now: Time = 0 }
+
+// Starts with every room empty and every light taken to be off.
+export fn Director.new(rooms: [RoomPlan], doors: [DoorPlan]) -> Director fails BadPlan {
+  var checked = List<Room>()
+  for number, planned in rooms { checked.push(Room(plan.check_room(number, planned))) }
+  if doors.find_where(door => not door.fits(rooms.size)) is some(number) { fail :bad_door(number) }
+  Director { rooms: checked }
+}
+
+// Takes one event. `now_ms` is when it reached the daemon, in milliseconds from 0 to 2^62, on a
+// clock that never goes back. A refused event changes nothing.
+export fn Director.handle(edit self, now_ms: Int, event: Event) -> Decision fails BadEvent {
+  now = Time.of(now_ms) else fail :bad_time
+  if now < @now { fail :time_went_back }
+  if @fault_in(event) is some(fault) { fail fault }
+
+  @now = now
+  var changes = List<Change>()
+  for number in 0..@rooms.size {
+    signal = signal_for(number, event)
+    if @rooms[number].step(now, signal) is some(level) {
+      changes.push(Change { room: number, level })
+    }
+  }
+
+  Decision { changes, next_check_ms: earliest_check(@rooms) }
+}
+
+// Describes a room as of the last event, or returns none if the plan has no such room.
+export fn Director.status(self, number: Int) -> RoomStatus? {
+  found = try @rooms.get(number)
+  RoomStatus { presence: found.occupancy.presence, level: found.light.level }
+}
+
+fn Director.fault_in(self, event: Event) -> BadEvent? {
+  match event {
+    :motion(number) if not 0 <= number < @rooms.size => :unknown_room
+    :tick | :motion(_) => none
+  }
+}
+
+fn signal_for(number: Int, event: Event) -> Signal {
+  if event == :motion(number) { :motion } else { :nothing }
+}
+
+fn earliest_check(rooms: [Room]) -> Int? {
+  var earliest: Int? = none
+  for each_room in rooms {
+    if each_room.next_check() is some(check) { earliest = min(check, earliest else check) }
+  }
+
+  earliest
+}

@@ -1,0 +1,67 @@
+// The home that the tests share, and a daemon that drives it.
+//
+//   outside --front door-- hall --study door-- study --garden door-- outside
+//                           |
+//                        archway
+//                           |
+//                         lounge
+
+import ../plan { DoorPlan, RoomPlan }
+import ../presence { Director, Event, RoomStatus }
+
+pub const hall = 0
+pub const study = 1
+pub const lounge = 2
+
+pub const front_door = 0
+pub const study_door = 1
+pub const garden_door = 2
+pub const archway = 3
+
+pub const usual_room = RoomPlan {
+  quiet_timeout_ms: 600_000,
+  safety_timeout_ms: 7_200_000,
+  on_level: 80,
+}
+
+pub const doors: List<DoorPlan> = [
+  DoorPlan { room: hall, leads_to: :outside },
+  DoorPlan { room: hall, leads_to: :room(study) },
+  DoorPlan { room: study, leads_to: :outside },
+  DoorPlan { room: lounge, leads_to: :room(hall) },
+]
+
+pub fn new_director(room: RoomPlan = usual_room) -> Director { Director([room, room, room], doors) }
+
+data Command { at: Duration, room: Int, level: u8 }
+
+// Makes each check that the director asks for, on time, and keeps the commands.
+pub type Daemon { director: Director, next_check_ms: Int? = none, sent: List<Command> = [] }
+
+pub fn Daemon.new(room: RoomPlan = usual_room) -> Daemon { Daemon { director: new_director(room) } }
+
+pub fn Daemon.report(edit self, at: Duration, event: Event) {
+  while @next_check_ms is some(check) and check <= at.ms() {
+    @handle(Duration.from_ms(check), :tick)
+  }
+
+  @handle(at, event)
+}
+
+fn Daemon.handle(edit self, at: Duration, event: Event) {
+  decision = @director.handle(at.ms(), event)
+  @next_check_ms = decision.next_check_ms
+  for change in decision.changes {
+    @sent.push(Command { at, room: change.room, level: change.level })
+  }
+}
+
+pub fn Daemon.status(self, room: Int) -> RoomStatus {
+  @director.status(room) else panic("the home has this room")
+}
+
+// Lets the house go quiet, and returns every command that the room's light was sent.
+pub fn Daemon.commands(edit self, room: Int) -> List<(Duration, u8)> {
+  while @next_check_ms is some(check) { @handle(Duration.from_ms(check), :tick) }
+  @sent.filter(command => command.room == room).map(command => (command.at, command.level))
+}

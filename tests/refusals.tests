@@ -1,0 +1,36 @@
+import ../plan { DoorPlan, RoomPlan }
+import ../presence { Change, Director }
+import ./home { new_director, study, usual_room }
+
+test "a bad plan is refused, with the number of the part at fault" {
+  dark = RoomPlan { ..usual_room, on_level: 0 }
+  expect Director([usual_room, dark], []) fails :bad_levels(1)
+  expect Director([usual_room], [DoorPlan { room: 0, leads_to: :room(1) }]) fails :bad_door(0)
+}
+
+test "a home with no rooms needs no checks" {
+  var director = Director([], [])
+  expect director.handle(0, :tick).next_check_ms is none
+  expect director.status(0) is none
+}
+
+test "a bad event is refused, and changes nothing" {
+  var director = new_director()
+  _ = director.handle(5000, :motion(study))
+  before = copy director
+
+  expect director.handle(4999, :tick) fails :time_went_back
+  expect director.handle(each(-1, (1 << 62) + 1), :tick) fails :bad_time
+  expect director.handle(900_000, :motion(each(-1, 3))) fails :unknown_room
+  expect director == before
+}
+
+test "the longest timeout works at the latest time" {
+  longest = u32.max_value()
+  var director =
+    new_director(RoomPlan { ..usual_room, quiet_timeout_ms: longest, safety_timeout_ms: longest })
+
+  decision = director.handle(1 << 62, :motion(study))
+  expect decision.changes == [Change { room: study, level: 80 }]
+  expect decision.next_check_ms == (1 << 62) + Int(longest)
+}
