@@ -1,0 +1,88 @@
+// A small daemon, with standard input in place of the radios and the clock. It reads lines such as
+// "18:00:05 motion hall", makes each check that the director asks for, and prints its commands.
+#include <inttypes.h>
+#include <stdio.h>
+#include <string.h>
+#include "home.h"
+
+static const char *const room_names[ROOM_COUNT] = {[HALL] = "hall", [STUDY] = "study", [LOUNGE] = "lounge"};
+
+typedef struct {
+  presence_Director director;
+  presence_IntOrNone next_check;
+} Daemon;
+
+static void send_command(int64_t now, presence_Change change) {
+  printf("%02" PRId64 ":%02" PRId64 ":%02" PRId64 " %s %d%%\n", now / HOUR, now / MINUTE % 60,
+         now / SECOND % 60, room_names[change.room], change.level);
+}
+
+// Returns false if the director refused the event.
+static bool handle(Daemon *daemon, int64_t now, presence_Event event) {
+  presence_DecisionOrBadEvent answer = presence_Director_handle(&daemon->director, now, &event);
+  if (answer.kind != presence_DecisionOrBadEvent_ok) return false;
+
+  for (size_t i = 0; i < answer.ok.changes.size; i++) send_command(now, answer.ok.changes.data[i]);
+  daemon->next_check = answer.ok.next_check_ms;
+  presence_drop_Decision(&answer.ok);
+  return true;
+}
+
+// A real daemon would give next_check to poll() or a timer.
+static void sleep_until(Daemon *daemon, int64_t time) {
+  while (daemon->next_check.is_some && daemon->next_check.value <= time) {
+    if (!handle(daemon, daemon->next_check.value, (presence_Event){.kind = presence_Event_tick})) return;
+  }
+}
+
+// Returns -1 for an unknown name, which the director then refuses.
+static int find_name(const char *const *names, int count, const char *name) {
+  for (int i = 0; i < count; i++) {
+    if (strcmp(names[i], name) == 0) return i;
+  }
+  return -1;
+}
+
+static bool parse_line(const char *line, int64_t *time, presence_Event *event) {
+  int hours, minutes, seconds;
+  char verb[16], name[16];
+  int fields = sscanf(line, "%4d:%2d:%2d %15s %15s", &hours, &minutes, &seconds, verb, name);
+  if (fields < 5) return false;
+
+  *time = (int64_t)hours * HOUR + minutes * MINUTE + seconds * SECOND;
+  int room = find_name(room_names, ROOM_COUNT, name);
+  if (fields == 5 && strcmp(verb, "motion") == 0) {
+    *event = (presence_Event){.kind = presence_Event_motion, .motion = room};
+  } else {
+    return false;
+  }
+  return true;
+}
+
+int main(void) {
+  presence_DirectorOrBadPlan made = new_director();
+  if (made.kind != presence_DirectorOrBadPlan_ok) {
+    fputs("the floor plan was refused\n", stderr);
+    return 1;
+  }
+
+  Daemon daemon = {.director = made.ok};
+  int status = 0;
+  char line[256];
+  for (long number = 1; fgets(line, sizeof line, stdin); number++) {
+    if (line[0] == '#' || line[0] == '\n') continue;
+
+    int64_t time;
+    presence_Event event;
+    if (parse_line(line, &time, &event)) {
+      sleep_until(&daemon, time);
+      if (handle(&daemon, time, event)) continue;
+    }
+    fprintf(stderr, "line %ld was refused\n", number);
+    status = 1;
+  }
+
+  sleep_until(&daemon, INT64_MAX);
+  presence_drop_Director(&daemon.director);
+  return status;
+}

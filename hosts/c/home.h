@@ -1,0 +1,35 @@
+// The floor plan of a small home.
+//
+//   outside --front door-- hall --study door-- study
+//                           |
+//                        archway
+//                           |
+//                         lounge
+#include "presence.h"
+
+enum { SECOND = 1000, MINUTE = 60 * SECOND, HOUR = 60 * MINUTE };
+enum { HALL, STUDY, LOUNGE, ROOM_COUNT };
+enum { FRONT_DOOR, STUDY_DOOR, ARCHWAY, DOOR_COUNT };
+
+#define ROOM(quiet, safety) {     \
+  .quiet_timeout_ms = (quiet),    \
+  .safety_timeout_ms = (safety),  \
+  .on_level = 80,                 \
+}
+
+static const presence_RoomPlan rooms[ROOM_COUNT] = {
+  [HALL] = ROOM(3 * MINUTE, 30 * MINUTE),
+  [STUDY] = ROOM(10 * MINUTE, 2 * HOUR),
+  [LOUNGE] = ROOM(10 * MINUTE, 2 * HOUR),
+};
+
+static const presence_DoorPlan doors[DOOR_COUNT] = {
+  [FRONT_DOOR] = {.room = HALL, .leads_to = {.kind = presence_Place_outside}},
+  [STUDY_DOOR] = {.room = HALL, .leads_to = {.kind = presence_Place_room, .room = STUDY}},
+  [ARCHWAY] = {.room = HALL, .leads_to = {.kind = presence_Place_room, .room = LOUNGE}},
+};
+
+static inline presence_DirectorOrBadPlan new_director(void) {
+  return presence_Director_new((presence_RoomPlanSlice){rooms, ROOM_COUNT},
+                               (presence_DoorPlanSlice){doors, DOOR_COUNT});
+}

@@ -1,0 +1,75 @@
+// Tests the library through its C interface.
+#include <stdio.h>
+#include <stdlib.h>
+#include "home.h"
+
+#define EXPECT(condition)                                           \
+  do {                                                              \
+    if (!(condition)) {                                             \
+      fprintf(stderr, "tests.c:%d: %s\n", __LINE__, #condition);    \
+      exit(1);                                                      \
+    }                                                               \
+  } while (0)
+
+#define EVENT(name, ...) ((presence_Event){.kind = presence_Event_##name, .name = __VA_ARGS__})
+#define TICK ((presence_Event){.kind = presence_Event_tick})
+
+enum { NO_CHANGE = -1 };
+
+static presence_Director start(void) {
+  presence_DirectorOrBadPlan made = new_director();
+  EXPECT(made.kind == presence_DirectorOrBadPlan_ok);
+  return made.ok;
+}
+
+// Handles an event, and returns the level that the study's light is sent.
+static int study_after(presence_Director *director, int64_t now, presence_Event event) {
+  presence_DecisionOrBadEvent answer = presence_Director_handle(director, now, &event);
+  EXPECT(answer.kind == presence_DecisionOrBadEvent_ok);
+
+  int level = NO_CHANGE;
+  for (size_t i = 0; i < answer.ok.changes.size; i++) {
+    if (answer.ok.changes.data[i].room == STUDY) level = answer.ok.changes.data[i].level;
+  }
+  presence_drop_Decision(&answer.ok);
+  return level;
+}
+
+static bool is_refused(presence_Director *director, int64_t now, presence_Event event, presence_BadEvent why) {
+  presence_DecisionOrBadEvent answer = presence_Director_handle(director, now, &event);
+  return answer.kind == presence_DecisionOrBadEvent_failed && answer.failed == why;
+}
+
+static void test_motion(void) {
+  presence_Director director = start();
+  EXPECT(study_after(&director, 0, EVENT(motion, STUDY)) == 80);
+  EXPECT(presence_Director_status(&director, STUDY).value.level == 80);
+  EXPECT(study_after(&director, 10 * MINUTE, TICK) == 0);
+  EXPECT(presence_Director_status(&director, STUDY).value.presence == presence_Presence_empty);
+  presence_drop_Director(&director);
+}
+
+static void test_bad_plan(void) {
+  presence_RoomPlan plan[] = {rooms[HALL], {0}};
+  presence_DirectorOrBadPlan made =
+      presence_Director_new((presence_RoomPlanSlice){plan, 2}, (presence_DoorPlanSlice){NULL, 0});
+  EXPECT(made.kind == presence_DirectorOrBadPlan_failed);
+  EXPECT(made.failed.kind == presence_BadPlan_bad_timeouts && made.failed.bad_timeouts == 1);
+}
+
+static void test_bad_events(void) {
+  presence_Director director = start();
+  EXPECT(study_after(&director, 5, TICK) == NO_CHANGE);
+  EXPECT(is_refused(&director, 4, TICK, presence_BadEvent_time_went_back));
+  EXPECT(is_refused(&director, INT64_MAX, TICK, presence_BadEvent_bad_time));
+  EXPECT(is_refused(&director, 5, EVENT(motion, INT64_MIN), presence_BadEvent_unknown_room));
+  EXPECT(!presence_Director_status(&director, ROOM_COUNT).is_some);
+  EXPECT(study_after(&director, 5, EVENT(motion, STUDY)) == 80);
+  presence_drop_Director(&director);
+}
+
+int main(void) {
+  test_motion();
+  test_bad_plan();
+  test_bad_events();
+}

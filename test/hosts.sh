@@ -1,0 +1,23 @@
+#!/bin/sh
+# Builds the library for C, and runs the C tests and the sample daemon. It runs in the package's folder.
+set -eu
+
+stet build --lib c presence.stet -o dist/c
+
+# The sanitizers catch a leak, or a value that's freed twice.
+for program in tests daemon; do
+  cc -g -Wall -Wextra -Werror -fsanitize=address,undefined -fno-sanitize-recover=all -iquote dist/c \
+    "hosts/c/$program.c" dist/c/presence_rt.c dist/c/libpresence.a -pthread -o "dist/$program"
+done
+
+dist/tests
+
+dist/daemon <hosts/c/evening.txt >dist/evening.out
+diff hosts/c/evening.expected dist/evening.out
+
+# Bad lines are reported, and the daemon carries on.
+status=0
+printf '0:00:00 motion attic\nnonsense\n0:00:01 motion hall\n' | dist/daemon >dist/bad.out 2>dist/bad.err || status=$?
+test "$status" = 1
+printf 'line 1 was refused\nline 2 was refused\n' | diff - dist/bad.err
+test "$(head -n 1 dist/bad.out)" = '00:00:01 hall 80%'
