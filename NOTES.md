@@ -18,3 +18,8 @@
    safety timeout of the last sign of anyone.
 6. A daemon that sleeps until the next check misses nothing.
 7. A bad plan or event is refused and changes nothing. It never crashes the daemon.
+
+## Other rules
+- Events in the same millisecond count in the order that they're handled.
+- A door never lights an empty room, and never puts off the time at which a room empties.
+- A room with no doors in the plan counts as one whose doors are all closed.

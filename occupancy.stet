@@ -9,7 +9,12 @@ pub const max_time = 1 << 62
 pub type Time = Int where 0 <= it <= max_time
 
 // What's known about the people in a room.
-pub type Presence = empty | occupied
+pub type Presence =
+  | empty
+  // Someone was seen, and could have left since.
+  | likely
+  // Someone was seen after all the doors closed, and none has opened since.
+  | shut_in
 
 pub type Occupancy {
   pub readonly presence: Presence = :empty,
@@ -24,7 +29,15 @@ pub fn Occupancy.pass_time(edit self, now: Time) {
   if now >= @empties_at { @presence = :empty }
 }
 
-pub fn Occupancy.see_motion(edit self, settings: Settings, now: Time) {
-  @presence = :occupied
-  @empties_at = now + settings.quiet_timeout_ms
+pub fn Occupancy.see_motion(edit self, settings: Settings, now: Time, is_shut: Bool) {
+  @presence = if is_shut { :shut_in } else { :likely }
+  @empties_at = now + if is_shut { settings.safety_timeout_ms } else { settings.quiet_timeout_ms }
+}
+
+// Whoever was shut in can now leave. The quiet timeout runs from now and not from their last
+// motion, or the light would go out as soon as someone looked in on a reader.
+pub fn Occupancy.see_door_open(edit self, settings: Settings, now: Time) {
+  if @presence is not :shut_in { return }
+  @presence = :likely
+  @empties_at = min(@empties_at, now + settings.quiet_timeout_ms)
 }

@@ -2,6 +2,7 @@
 // the clock passes each event to `handle`, sends the changes that it returns, and calls again by
 // the time that it asks for.
 
+import ./door { Door }
 import ./occupancy { Presence, Time }
 import ./plan { BadPlan, DoorPlan, RoomPlan }
 import ./room { Room, Signal }
@@ -11,9 +12,11 @@ pub type Event =
   // Nothing happened, but it's time for the check that was asked for.
   | tick
   | motion(Int)
+  | door_opened(Int)
+  | door_closed(Int)
 
 // Why an event was refused.
-pub type BadEvent = bad_time | time_went_back | unknown_room
+pub type BadEvent = bad_time | time_went_back | unknown_room | unknown_door
 
 // A command for a room's light, in percent, where 0 is off.
 pub data Change { room: Int, level: u8 }
@@ -32,14 +35,17 @@ pub data RoomStatus {
 }
 
 // The state of one home.
-pub type Director { rooms: List<Room>, now: Time = 0 }
+pub type Director { rooms: List<Room>, doors: List<Door>, now: Time = 0 }
 
 // Starts with every room empty and every light taken to be off.
 export fn Director.new(rooms: [RoomPlan], doors: [DoorPlan]) -> Director fails BadPlan {
   var checked = List<Room>()
   for number, planned in rooms { checked.push(Room(plan.check_room(number, planned))) }
-  if doors.find_where(door => not door.fits(rooms.size)) is some(number) { fail :bad_door(number) }
-  Director { rooms: checked }
+  if doors.find_where(planned => not planned.fits(rooms.size)) is some(number) {
+    fail :bad_door(number)
+  }
+
+  Director { rooms: checked, doors: doors.map(planned => Door(planned)) }
 }
 
 // Takes one event. `now_ms` is when it reached the daemon, in milliseconds from 0 to 2^62, on a
@@ -52,12 +58,14 @@ export fn Director.handle(edit self, now_ms: Int, event: Event) -> Decision fail
   @now = now
   var changes = List<Change>()
   for number in 0..@rooms.size {
-    signal = signal_for(number, event)
+    signal = @signal_for(number, event)
     if @rooms[number].step(now, signal) is some(level) {
       changes.push(Change { room: number, level })
     }
   }
 
+  if event is :door_opened(number) { @doors[number].open() }
+  if event is :door_closed(number) { @doors[number].close() }
   Decision { changes, next_check_ms: earliest_check(@rooms) }
 }
 
@@ -70,12 +78,22 @@ export fn Director.status(self, number: Int) -> RoomStatus? {
 fn Director.fault_in(self, event: Event) -> BadEvent? {
   match event {
     :motion(number) if not 0 <= number < @rooms.size => :unknown_room
-    :tick | :motion(_) => none
+    :door_opened(number) | :door_closed(number) if not 0 <= number < @doors.size => :unknown_door
+    :tick | :motion(_) | :door_opened(_) | :door_closed(_) => none
   }
 }
 
-fn signal_for(number: Int, event: Event) -> Signal {
-  if event == :motion(number) { :motion } else { :nothing }
+// What the event means for one room, given the doors as they were before it.
+fn Director.signal_for(self, number: Int, event: Event) -> Signal {
+  match event {
+    :motion(seen) if seen == number => if door.are_all_closed(@doors, number) {
+      :motion_while_shut
+    } else {
+      :motion
+    }
+    :door_opened(moved) if @doors[moved].touches(number) => :door_opened
+    :tick | :motion(_) | :door_opened(_) | :door_closed(_) => :nothing
+  }
 }
 
 fn earliest_check(rooms: [Room]) -> Int? {

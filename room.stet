@@ -5,7 +5,7 @@ import ./occupancy { Occupancy, Time }
 import ./plan { Level, Settings }
 
 // What an event means for one room.
-pub type Signal = nothing | motion
+pub type Signal = nothing | motion | motion_while_shut | door_opened
 
 pub type Room {
   pub readonly settings: Settings,
@@ -23,7 +23,9 @@ pub fn Room.step(edit self, now: Time, signal: Signal) -> Level? {
   @occupancy.pass_time(now)
   match signal {
     :nothing => {}
-    :motion => @occupancy.see_motion(@settings, now)
+    :motion => @occupancy.see_motion(@settings, now, is_shut: false)
+    :motion_while_shut => @occupancy.see_motion(@settings, now, is_shut: true)
+    :door_opened => @occupancy.see_door_open(@settings, now)
   }
 
   @light.direct(@wanted_level())

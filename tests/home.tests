@@ -40,6 +40,12 @@ pub type Daemon { director: Director, next_check_ms: Int? = none, sent: List<Com
 
 pub fn Daemon.new(room: RoomPlan = usual_room) -> Daemon { Daemon { director: new_director(room) } }
 
+pub fn with_doors_closed(room: RoomPlan = usual_room) -> Daemon {
+  var daemon = Daemon(room)
+  for door in [front_door, study_door, garden_door] { daemon.report(0s, :door_closed(door)) }
+  daemon
+}
+
 pub fn Daemon.report(edit self, at: Duration, event: Event) {
   while @next_check_ms is some(check) and check <= at.ms() {
     @handle(Duration.from_ms(check), :tick)

@@ -22,6 +22,8 @@ test "a bad event is refused, and changes nothing" {
   expect director.handle(4999, :tick) fails :time_went_back
   expect director.handle(each(-1, (1 << 62) + 1), :tick) fails :bad_time
   expect director.handle(900_000, :motion(each(-1, 3))) fails :unknown_room
+  expect director.handle(900_000, :door_opened(each(-1, 4))) fails :unknown_door
+  expect director.handle(900_000, :door_closed(each(-1, 4))) fails :unknown_door
   expect director == before
 }
 

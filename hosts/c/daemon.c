@@ -6,6 +6,7 @@
 #include "home.h"
 
 static const char *const room_names[ROOM_COUNT] = {[HALL] = "hall", [STUDY] = "study", [LOUNGE] = "lounge"};
+static const char *const door_names[DOOR_COUNT] = {[FRONT_DOOR] = "front", [STUDY_DOOR] = "study", [ARCHWAY] = "archway"};
 
 typedef struct {
   presence_Director director;
@@ -51,8 +52,13 @@ static bool parse_line(const char *line, int64_t *time, presence_Event *event) {
 
   *time = (int64_t)hours * HOUR + minutes * MINUTE + seconds * SECOND;
   int room = find_name(room_names, ROOM_COUNT, name);
+  int door = find_name(door_names, DOOR_COUNT, name);
   if (fields == 5 && strcmp(verb, "motion") == 0) {
     *event = (presence_Event){.kind = presence_Event_motion, .motion = room};
+  } else if (fields == 5 && strcmp(verb, "open") == 0) {
+    *event = (presence_Event){.kind = presence_Event_door_opened, .door_opened = door};
+  } else if (fields == 5 && strcmp(verb, "close") == 0) {
+    *event = (presence_Event){.kind = presence_Event_door_closed, .door_closed = door};
   } else {
     return false;
   }

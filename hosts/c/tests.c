@@ -49,6 +49,16 @@ static void test_motion(void) {
   presence_drop_Director(&director);
 }
 
+static void test_closed_door(void) {
+  presence_Director director = start();
+  EXPECT(study_after(&director, 0, EVENT(door_closed, STUDY_DOOR)) == NO_CHANGE);
+  EXPECT(study_after(&director, 0, EVENT(motion, STUDY)) == 80);
+  EXPECT(study_after(&director, HOUR, TICK) == NO_CHANGE);
+  EXPECT(study_after(&director, HOUR, EVENT(door_opened, STUDY_DOOR)) == NO_CHANGE);
+  EXPECT(study_after(&director, HOUR + 10 * MINUTE, TICK) == 0);
+  presence_drop_Director(&director);
+}
+
 static void test_bad_plan(void) {
   presence_RoomPlan plan[] = {rooms[HALL], {0}};
   presence_DirectorOrBadPlan made =
@@ -70,6 +80,7 @@ static void test_bad_events(void) {
 
 int main(void) {
   test_motion();
+  test_closed_door();
   test_bad_plan();
   test_bad_events();
 }

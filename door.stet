@@ -1,0 +1,17 @@
+// A door of the home, and what its sensor last said.
+
+import ./plan { DoorPlan }
+
+pub type Door { pub readonly plan: DoorPlan, pub readonly is_open: Bool = true }
+
+pub fn Door.new(plan: DoorPlan) -> Door { Door { plan } }
+
+pub fn Door.touches(self, room: Int) -> Bool { @plan.room == room or @plan.leads_to == :room(room) }
+
+pub fn Door.open(edit self) { @is_open = true }
+
+pub fn Door.close(edit self) { @is_open = false }
+
+pub fn are_all_closed(doors: [Door], room: Int) -> Bool {
+  not doors.any(door => door.is_open and door.touches(room))
+}
