@@ -23,3 +23,4 @@
 - Events in the same millisecond count in the order that they're handled.
 - A door never lights an empty room, and never puts off the time at which a room empties.
 - A room with no doors in the plan counts as one whose doors are all closed.
+- A door report that repeats the door's state means nothing.

@@ -8,9 +8,14 @@ pub const max_time = 1 << 62
 // Milliseconds on the daemon's clock.
 pub type Time = Int where 0 <= it <= max_time
 
+// The longest that it takes to walk from one room's sensor to the next one's.
+const crossing_ms = 60_000
+
 // What's known about the people in a room.
 pub type Presence =
   | empty
+  // Someone was seen, and then seemed to leave.
+  | leaving
   // Someone was seen, and could have left since.
   | likely
   // Someone was seen after all the doors closed, and none has opened since.
@@ -20,9 +25,18 @@ pub type Occupancy {
   pub readonly presence: Presence = :empty,
   // When the room empties if nothing more happens, or when it last did.
   pub readonly empties_at: Int = 0,
+  // When someone last moved in the room, or opened one of its doors.
+  pub readonly stirred_at: Time = 0,
 }
 
 pub fn Occupancy.new() -> Occupancy { Occupancy {} }
+
+pub fn Occupancy.is_occupied_at(self, now: Time) -> Bool {
+  @presence is not :empty and now < @empties_at
+}
+
+// Nobody can leave without moving, so someone who has been still for a while is still there.
+pub fn Occupancy.could_be_crossing(self, now: Time) -> Bool { now - @stirred_at <= crossing_ms }
 
 // Empties the room if its time is up.
 pub fn Occupancy.pass_time(edit self, now: Time) {
@@ -30,6 +44,7 @@ pub fn Occupancy.pass_time(edit self, now: Time) {
 }
 
 pub fn Occupancy.see_motion(edit self, settings: Settings, now: Time, is_shut: Bool) {
+  @stirred_at = now
   @presence = if is_shut { :shut_in } else { :likely }
   @empties_at = now + if is_shut { settings.safety_timeout_ms } else { settings.quiet_timeout_ms }
 }
@@ -37,7 +52,15 @@ pub fn Occupancy.see_motion(edit self, settings: Settings, now: Time, is_shut: B
 // Whoever was shut in can now leave. The quiet timeout runs from now and not from their last
 // motion, or the light would go out as soon as someone looked in on a reader.
 pub fn Occupancy.see_door_open(edit self, settings: Settings, now: Time) {
+  @stirred_at = now
   if @presence is not :shut_in { return }
   @presence = :likely
   @empties_at = min(@empties_at, now + settings.quiet_timeout_ms)
+}
+
+// Someone may just have walked out. That can't be anyone who's shut in.
+pub fn Occupancy.see_possible_exit(edit self, settings: Settings, now: Time) {
+  if @presence is not :likely { return }
+  @presence = :leaving
+  @empties_at = min(@empties_at, now + settings.exit_timeout_ms)
 }

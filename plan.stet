@@ -2,7 +2,10 @@
 
 // Rooms and doors are numbered by their positions in the plan. Lengths of time are in milliseconds.
 pub data RoomPlan {
-  // How long the room stays occupied with no motion, while someone could have left it.
+  // How long the room stays occupied after someone seems to have left it.
+  exit_timeout_ms: u32,
+  // How long it stays occupied with no motion, while someone could have left unseen. At least the
+  // exit timeout.
   quiet_timeout_ms: u32,
   // How long it stays occupied with no motion, when nobody can have left. At least the quiet
   // timeout.
@@ -27,7 +30,7 @@ pub type Level = u8 where it <= 100
 pub type Settings = RoomPlan where has_usable_timeouts(it) and has_usable_levels(it)
 
 fn has_usable_timeouts(room: RoomPlan) -> Bool {
-  0 < room.quiet_timeout_ms <= room.safety_timeout_ms
+  0 < room.exit_timeout_ms <= room.quiet_timeout_ms <= room.safety_timeout_ms
 }
 
 fn has_usable_levels(room: RoomPlan) -> Bool { 0 < room.on_level <= 100 }

@@ -1,4 +1,9 @@
-const study = RoomPlan { quiet_timeout_ms: 600_000, safety_timeout_ms: 7_200_000, on_level: 80 }
+const study = RoomPlan {
+  exit_timeout_ms: 120_000,
+  quiet_timeout_ms: 600_000,
+  safety_timeout_ms: 7_200_000,
+  on_level: 80,
+}
 
 test "a usable room is accepted as it is" {
   expect check_room(0, study) == study
@@ -7,7 +12,9 @@ test "a usable room is accepted as it is" {
 
 test "timeouts that are out of order are refused" {
   room = each(
+    RoomPlan { ..study, exit_timeout_ms: 0 },
     RoomPlan { ..study, quiet_timeout_ms: 0 },
+    RoomPlan { ..study, quiet_timeout_ms: 119_999 },
     RoomPlan { ..study, safety_timeout_ms: 599_999 },
   )
 

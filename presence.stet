@@ -55,17 +55,17 @@ export fn Director.handle(edit self, now_ms: Int, event: Event) -> Decision fail
   if now < @now { fail :time_went_back }
   if @fault_in(event) is some(fault) { fail fault }
 
+  signals = List.filled_by(@rooms.size, number => @signal_for(number, now, event))
   @now = now
   var changes = List<Change>()
-  for number in 0..@rooms.size {
-    signal = @signal_for(number, event)
+  for number, signal in signals {
     if @rooms[number].step(now, signal) is some(level) {
       changes.push(Change { room: number, level })
     }
   }
 
   if event is :door_opened(number) { @doors[number].open() }
-  if event is :door_closed(number) { @doors[number].close() }
+  if event is :door_closed(number) { @doors[number].close(now) }
   Decision { changes, next_check_ms: earliest_check(@rooms) }
 }
 
@@ -83,17 +83,39 @@ fn Director.fault_in(self, event: Event) -> BadEvent? {
   }
 }
 
-// What the event means for one room, given the doors as they were before it.
-fn Director.signal_for(self, number: Int, event: Event) -> Signal {
+// What the event means for one room, given the home as it was before it.
+fn Director.signal_for(self, number: Int, now: Time, event: Event) -> Signal {
   match event {
+    :tick => :nothing
     :motion(seen) if seen == number => if door.are_all_closed(@doors, number) {
       :motion_while_shut
     } else {
       :motion
     }
-    :door_opened(moved) if @doors[moved].touches(number) => :door_opened
-    :tick | :motion(_) | :door_opened(_) | :door_closed(_) => :nothing
+    :motion(seen) => if @could_have_walked(number, seen, now) { :possible_exit } else { :nothing }
+    :door_opened(moved) => signal_of_opening(@doors[moved], number)
+    :door_closed(moved) => signal_of_closing(@doors[moved], number)
   }
+}
+
+// Whether motion in `to` could be someone who has just come from `from`. If `to` is occupied, its
+// own people explain the motion. Otherwise a cook would keep putting out a reader's light next
+// door.
+fn Director.could_have_walked(self, from: Int, to: Int, now: Time) -> Bool {
+  origin = @rooms[from].occupancy
+  not @rooms[to].occupancy.is_occupied_at(now)
+    and origin.could_be_crossing(now)
+    and door.could_have_passed(@doors, from, to, origin.stirred_at)
+}
+
+fn signal_of_opening(moved: Door, number: Int) -> Signal {
+  if moved.is_open or not moved.touches(number) { return :nothing }
+  if moved.plan.leads_to is :outside { :outside_door_opened } else { :inside_door_opened }
+}
+
+fn signal_of_closing(moved: Door, number: Int) -> Signal {
+  is_exit = moved.is_open and moved.touches(number) and moved.plan.leads_to is :outside
+  if is_exit { :possible_exit } else { :nothing }
 }
 
 fn earliest_check(rooms: [Room]) -> Int? {

@@ -5,7 +5,14 @@ import ./occupancy { Occupancy, Time }
 import ./plan { Level, Settings }
 
 // What an event means for one room.
-pub type Signal = nothing | motion | motion_while_shut | door_opened
+pub type Signal =
+  | nothing
+  | motion
+  | motion_while_shut
+  | inside_door_opened
+  | outside_door_opened
+  // An outside door closed, or someone appeared next door who could have come from here.
+  | possible_exit
 
 pub type Room {
   pub readonly settings: Settings,
@@ -25,7 +32,13 @@ pub fn Room.step(edit self, now: Time, signal: Signal) -> Level? {
     :nothing => {}
     :motion => @occupancy.see_motion(@settings, now, is_shut: false)
     :motion_while_shut => @occupancy.see_motion(@settings, now, is_shut: true)
-    :door_opened => @occupancy.see_door_open(@settings, now)
+    :inside_door_opened => @occupancy.see_door_open(@settings, now)
+    :outside_door_opened => {
+      // No sensor will see them arrive outside, so the door is the only sign that there will be.
+      @occupancy.see_door_open(@settings, now)
+      @occupancy.see_possible_exit(@settings, now)
+    }
+    :possible_exit => @occupancy.see_possible_exit(@settings, now)
   }
 
   @light.direct(@wanted_level())

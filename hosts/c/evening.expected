@@ -1,6 +1,6 @@
 18:00:02 hall 80%
 18:00:20 study 80%
-18:03:02 hall 0%
+18:02:05 hall 0%
 19:00:08 hall 80%
+19:02:08 study 0%
 19:03:08 hall 0%
-19:10:05 study 0%

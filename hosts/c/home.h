@@ -12,6 +12,7 @@ enum { HALL, STUDY, LOUNGE, ROOM_COUNT };
 enum { FRONT_DOOR, STUDY_DOOR, ARCHWAY, DOOR_COUNT };
 
 #define ROOM(quiet, safety) {     \
+  .exit_timeout_ms = 2 * MINUTE,  \
   .quiet_timeout_ms = (quiet),    \
   .safety_timeout_ms = (safety),  \
   .on_level = 80,                 \

@@ -1,0 +1,95 @@
+import ./home { Daemon, front_door, garden_door, hall, lounge, study, study_door }
+
+test "someone who appears next door has probably left" {
+  var daemon = Daemon()
+  daemon.report(0s, :motion(lounge))
+  daemon.report(each(0s, 5s, 1m), :motion(hall))
+  expect daemon.status(lounge).presence == :leaving
+}
+
+test "a room that was left empties after its exit timeout" {
+  var daemon = Daemon()
+  daemon.report(0s, :motion(lounge))
+  daemon.report(5s, :motion(hall))
+  expect daemon.commands(lounge).last() == (2m + 5s, 0)
+}
+
+test "motion shows that someone stayed behind" {
+  var daemon = Daemon()
+  daemon.report(0s, :motion(lounge))
+  daemon.report(5s, :motion(hall))
+  daemon.report(1m, :motion(lounge))
+  expect daemon.commands(lounge).last() == (11m, 0)
+}
+
+test "a reader who has been still isn't the one who appears next door" {
+  var daemon = Daemon()
+  daemon.report(0s, :motion(lounge))
+  daemon.report(1m + 1ms, :motion(hall))
+  expect daemon.commands(lounge).last() == (10m, 0)
+}
+
+test "motion next door is explained by whoever was already there" {
+  var daemon = Daemon()
+  daemon.report(0s, :motion(hall))
+  daemon.report(5s, :motion(lounge))
+  daemon.report(10s, :motion(hall))
+  expect daemon.commands(lounge).last() == (10m + 5s, 0)
+}
+
+test "nobody walks through a wall" {
+  var daemon = Daemon()
+  daemon.report(0s, :motion(lounge))
+  daemon.report(5s, :motion(study))
+  expect daemon.commands(lounge).last() == (10m, 0)
+}
+
+test "nobody walks through a door that stayed closed" {
+  var daemon = Daemon()
+  daemon.report(0s, :door_closed(study_door))
+  daemon.report(1s, :motion(study))
+  daemon.report(2s, :door_closed(study_door))
+  daemon.report(5s, :motion(hall))
+  expect daemon.commands(study).last() == (10m + 1s, 0)
+}
+
+test "someone can close the door behind them before they're seen" {
+  var daemon = home.with_doors_closed()
+  daemon.report(1m, :motion(study))
+  daemon.report(1h, :door_opened(study_door))
+  daemon.report(1h + 2s, :door_closed(study_door))
+  daemon.report(1h + 3s, :motion(hall))
+  expect daemon.commands(study).last() == (1h + 2m + 3s, 0)
+}
+
+test "a room that's shut in the same millisecond isn't released by motion next door" {
+  var daemon = home.with_doors_closed()
+  daemon.report(0s, :motion(study))
+  daemon.report(0s, :motion(hall))
+  expect daemon.status(study).presence == :shut_in
+}
+
+test "someone may have left by an outside door that opens" {
+  var daemon = home.with_doors_closed()
+  daemon.report(1m, :motion(study))
+  daemon.report(1h, :door_opened(garden_door))
+  expect daemon.commands(study).last() == (1h + 2m, 0)
+}
+
+test "or by one that closes" {
+  var daemon = Daemon()
+  daemon.report(0s, :motion(hall))
+  daemon.report(5s, :door_closed(front_door))
+  expect daemon.commands(hall).last() == (2m + 5s, 0)
+}
+
+test "an outside door that only repeats its state lets nobody out" {
+  var daemon = home.with_doors_closed()
+  daemon.report(0s, :door_opened(garden_door))
+  daemon.report(1s, :motion(study))
+  daemon.report(2s, :door_opened(garden_door))
+  daemon.report(2m, :motion(hall))
+  daemon.report(3m, :door_closed(front_door))
+  expect daemon.status(hall).presence == :likely
+  expect daemon.commands(study).last() == (10m + 1s, 0)
+}
