@@ -24,3 +24,4 @@
 - A door never lights an empty room, and never puts off the time at which a room empties.
 - A room with no doors in the plan counts as one whose doors are all closed.
 - A door report that repeats the door's state means nothing.
+- The warning is the last part of a timeout, and isn't added to it. A check that comes late shortens it.

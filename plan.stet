@@ -2,7 +2,9 @@
 
 // Rooms and doors are numbered by their positions in the plan. Lengths of time are in milliseconds.
 pub data RoomPlan {
-  // How long the room stays occupied after someone seems to have left it.
+  // How long the light is dimmed before the room empties, or 0 for a light that can't dim.
+  warning_ms: u32,
+  // How long the room stays occupied after someone seems to have left it. More than the warning.
   exit_timeout_ms: u32,
   // How long it stays occupied with no motion, while someone could have left unseen. At least the
   // exit timeout.
@@ -12,6 +14,8 @@ pub data RoomPlan {
   safety_timeout_ms: u32,
   // The light's brightness while the room is occupied, in percent, from 1 to 100.
   on_level: u8,
+  // Its brightness during the warning, if there is one. Above 0, and below the on level.
+  warning_level: u8,
 }
 
 // Where a door leads. Anywhere that has no motion sensor counts as outside.
@@ -30,10 +34,12 @@ pub type Level = u8 where it <= 100
 pub type Settings = RoomPlan where has_usable_timeouts(it) and has_usable_levels(it)
 
 fn has_usable_timeouts(room: RoomPlan) -> Bool {
-  0 < room.exit_timeout_ms <= room.quiet_timeout_ms <= room.safety_timeout_ms
+  room.warning_ms < room.exit_timeout_ms <= room.quiet_timeout_ms <= room.safety_timeout_ms
 }
 
-fn has_usable_levels(room: RoomPlan) -> Bool { 0 < room.on_level <= 100 }
+fn has_usable_levels(room: RoomPlan) -> Bool {
+  0 < room.on_level <= 100 and (room.warning_ms == 0 or 0 < room.warning_level < room.on_level)
+}
 
 pub fn check_room(number: Int, room: RoomPlan) -> Settings fails BadPlan {
   if not has_usable_timeouts(room) { fail :bad_timeouts(number) }

@@ -1,8 +1,10 @@
 const study = RoomPlan {
+  warning_ms: 30_000,
   exit_timeout_ms: 120_000,
   quiet_timeout_ms: 600_000,
   safety_timeout_ms: 7_200_000,
   on_level: 80,
+  warning_level: 20,
 }
 
 test "a usable room is accepted as it is" {
@@ -12,6 +14,7 @@ test "a usable room is accepted as it is" {
 
 test "timeouts that are out of order are refused" {
   room = each(
+    RoomPlan { ..study, warning_ms: 120_000 },
     RoomPlan { ..study, exit_timeout_ms: 0 },
     RoomPlan { ..study, quiet_timeout_ms: 0 },
     RoomPlan { ..study, quiet_timeout_ms: 119_999 },
@@ -22,7 +25,13 @@ test "timeouts that are out of order are refused" {
 }
 
 test "levels that a light can't show are refused" {
-  room = each(RoomPlan { ..study, on_level: 0 }, RoomPlan { ..study, on_level: 101 })
+  room = each(
+    RoomPlan { ..study, on_level: 0 },
+    RoomPlan { ..study, on_level: 101 },
+    RoomPlan { ..study, warning_level: 0 },
+    RoomPlan { ..study, warning_level: 80 },
+  )
+
   expect check_room(3, room) fails :bad_levels(3)
 }
 

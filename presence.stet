@@ -66,7 +66,7 @@ export fn Director.handle(edit self, now_ms: Int, event: Event) -> Decision fail
 
   if event is :door_opened(number) { @doors[number].open() }
   if event is :door_closed(number) { @doors[number].close(now) }
-  Decision { changes, next_check_ms: earliest_check(@rooms) }
+  Decision { changes, next_check_ms: earliest_check(@rooms, now) }
 }
 
 // Describes a room as of the last event, or returns none if the plan has no such room.
@@ -118,10 +118,10 @@ fn signal_of_closing(moved: Door, number: Int) -> Signal {
   if is_exit { :possible_exit } else { :nothing }
 }
 
-fn earliest_check(rooms: [Room]) -> Int? {
+fn earliest_check(rooms: [Room], now: Time) -> Int? {
   var earliest: Int? = none
   for each_room in rooms {
-    if each_room.next_check() is some(check) { earliest = min(check, earliest else check) }
+    if each_room.next_check(now) is some(check) { earliest = min(check, earliest else check) }
   }
 
   earliest

@@ -41,14 +41,18 @@ pub fn Room.step(edit self, now: Time, signal: Signal) -> Level? {
     :possible_exit => @occupancy.see_possible_exit(@settings, now)
   }
 
-  @light.direct(@wanted_level())
+  @light.direct(@wanted_level(now))
 }
 
-fn Room.wanted_level(self) -> Level {
-  if @occupancy.presence is :empty { 0 } else { @settings.on_level }
+fn Room.wanted_level(self, now: Time) -> Level {
+  if @occupancy.presence is :empty { return 0 }
+  if now < @warns_at() { @settings.on_level } else { @settings.warning_level }
 }
+
+fn Room.warns_at(self) -> Int { @occupancy.empties_at - @settings.warning_ms }
 
 // When time alone will next change the room.
-pub fn Room.next_check(self) -> Int? {
-  if @occupancy.presence is :empty { none } else { @occupancy.empties_at }
+pub fn Room.next_check(self, now: Time) -> Int? {
+  if @occupancy.presence is :empty { return none }
+  if now < @warns_at() { @warns_at() } else { @occupancy.empties_at }
 }

@@ -19,10 +19,12 @@ pub const garden_door = 2
 pub const archway = 3
 
 pub const usual_room = RoomPlan {
+  warning_ms: 30_000,
   exit_timeout_ms: 120_000,
   quiet_timeout_ms: 600_000,
   safety_timeout_ms: 7_200_000,
   on_level: 80,
+  warning_level: 20,
 }
 
 pub const doors: List<DoorPlan> = [

@@ -4,7 +4,7 @@ import ./home { Daemon, hall, lounge, new_director, study }
 test "motion lights a room until its quiet timeout ends" {
   var daemon = Daemon()
   daemon.report(1m, :motion(study))
-  expect daemon.commands(study) == [(1m, 80), (11m, 0)]
+  expect daemon.commands(study) == [(1m, 80), (10m + 30s, 20), (11m, 0)]
   expect daemon.commands(hall) == []
 }
 
@@ -12,14 +12,16 @@ test "more motion restarts the timeout, and sends nothing" {
   var daemon = Daemon()
   daemon.report(1m, :motion(study))
   daemon.report(5m, :motion(study))
-  expect daemon.commands(study) == [(1m, 80), (15m, 0)]
+  expect daemon.commands(study) == [(1m, 80), (14m + 30s, 20), (15m, 0)]
 }
 
 test "the next check is the earliest that any room needs" {
   var director = new_director()
   expect director.handle(0, :tick) == Decision { changes: [], next_check_ms: none }
-  expect director.handle(1000, :motion(lounge)).next_check_ms == 601_000
-  expect director.handle(2000, :motion(study)).next_check_ms == 601_000
+  expect director.handle(1000, :motion(lounge)).next_check_ms == 571_000
+  expect director.handle(2000, :motion(study)).next_check_ms == 571_000
+  expect director.handle(571_000, :tick).next_check_ms == 572_000
+  expect director.handle(572_000, :tick).next_check_ms == 601_000
   expect director.handle(601_000, :tick).next_check_ms == 602_000
 }
 

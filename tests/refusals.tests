@@ -34,5 +34,5 @@ test "the longest timeout works at the latest time" {
 
   decision = director.handle(1 << 62, :motion(study))
   expect decision.changes == [Change { room: study, level: 80 }]
-  expect decision.next_check_ms == (1 << 62) + Int(longest)
+  expect decision.next_check_ms == (1 << 62) + Int(longest) - 30_000
 }

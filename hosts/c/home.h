@@ -12,10 +12,12 @@ enum { HALL, STUDY, LOUNGE, ROOM_COUNT };
 enum { FRONT_DOOR, STUDY_DOOR, ARCHWAY, DOOR_COUNT };
 
 #define ROOM(quiet, safety) {     \
+  .warning_ms = 30 * SECOND,      \
   .exit_timeout_ms = 2 * MINUTE,  \
   .quiet_timeout_ms = (quiet),    \
   .safety_timeout_ms = (safety),  \
   .on_level = 80,                 \
+  .warning_level = 20,            \
 }
 
 static const presence_RoomPlan rooms[ROOM_COUNT] = {
