@@ -25,3 +25,5 @@
 - A room with no doors in the plan counts as one whose doors are all closed.
 - A door report that repeats the door's state means nothing.
 - The warning is the last part of a timeout, and isn't added to it. A check that comes late shortens it.
+- A wave is motion during the warning, or up to 30 seconds after the light goes out, unless one of the
+  room's doors opened in between.

@@ -27,6 +27,8 @@ pub type Occupancy {
   pub readonly empties_at: Int = 0,
   // When someone last moved in the room, or opened one of its doors.
   pub readonly stirred_at: Time = 0,
+  // What waves have added to the quiet and exit timeouts.
+  pub readonly learned_ms: u32 = 0,
 }
 
 pub fn Occupancy.new() -> Occupancy { Occupancy {} }
@@ -46,7 +48,7 @@ pub fn Occupancy.pass_time(edit self, now: Time) {
 pub fn Occupancy.see_motion(edit self, settings: Settings, now: Time, is_shut: Bool) {
   @stirred_at = now
   @presence = if is_shut { :shut_in } else { :likely }
-  @empties_at = now + if is_shut { settings.safety_timeout_ms } else { settings.quiet_timeout_ms }
+  @empties_at = now + if is_shut { settings.safety_timeout_ms } else { @quiet_timeout(settings) }
 }
 
 // Whoever was shut in can now leave. The quiet timeout runs from now and not from their last
@@ -55,12 +57,26 @@ pub fn Occupancy.see_door_open(edit self, settings: Settings, now: Time) {
   @stirred_at = now
   if @presence is not :shut_in { return }
   @presence = :likely
-  @empties_at = min(@empties_at, now + settings.quiet_timeout_ms)
+  @empties_at = min(@empties_at, now + @quiet_timeout(settings))
 }
 
 // Someone may just have walked out. That can't be anyone who's shut in.
 pub fn Occupancy.see_possible_exit(edit self, settings: Settings, now: Time) {
   if @presence is not :likely { return }
   @presence = :leaving
-  @empties_at = min(@empties_at, now + settings.exit_timeout_ms)
+  @empties_at = min(@empties_at, now + settings.exit_timeout_ms + @learned_ms)
 }
+
+fn Occupancy.quiet_timeout(self, settings: Settings) -> Int {
+  settings.quiet_timeout_ms + @learned_ms
+}
+
+// The room was given up on too soon, so its quiet timeout grows by half, up to the safety timeout.
+pub fn Occupancy.learn_from_wave(edit self, settings: Settings) {
+  quiet = @quiet_timeout(settings)
+  @learned_ms =
+    u32(min(quiet + quiet.ceil_div(2), settings.safety_timeout_ms) - settings.quiet_timeout_ms)
+}
+
+// Nobody objected, so an eighth is forgotten. Otherwise timeouts could only ever grow.
+pub fn Occupancy.learn_from_silence(edit self) { @learned_ms -= @learned_ms.ceil_div(8) }

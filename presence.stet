@@ -32,6 +32,8 @@ pub data RoomStatus {
   presence: Presence,
   // What the light was last set to.
   level: u8,
+  // What waves have added to the room's quiet and exit timeouts.
+  learned_ms: u32,
 }
 
 // The state of one home.
@@ -72,7 +74,11 @@ export fn Director.handle(edit self, now_ms: Int, event: Event) -> Decision fail
 // Describes a room as of the last event, or returns none if the plan has no such room.
 export fn Director.status(self, number: Int) -> RoomStatus? {
   found = try @rooms.get(number)
-  RoomStatus { presence: found.occupancy.presence, level: found.light.level }
+  RoomStatus {
+    presence: found.occupancy.presence,
+    level: found.light.level,
+    learned_ms: found.occupancy.learned_ms,
+  }
 }
 
 fn Director.fault_in(self, event: Event) -> BadEvent? {

@@ -4,6 +4,9 @@ import ./light { Light }
 import ./occupancy { Occupancy, Time }
 import ./plan { Level, Settings }
 
+// Motion this soon after the light goes out is still taken for a wave.
+const late_wave_ms = 30_000
+
 // What an event means for one room.
 pub type Signal =
   | nothing
@@ -18,6 +21,8 @@ pub type Room {
   pub readonly settings: Settings,
   pub readonly occupancy: Occupancy,
   pub readonly light: Light,
+  // The light was dimmed or put out for lack of motion, and nobody has moved or come in since.
+  awaits_wave: Bool = false,
 }
 
 pub fn Room.new(settings: Settings) -> Room {
@@ -27,21 +32,47 @@ pub fn Room.new(settings: Settings) -> Room {
 // Brings the room up to `now`, applies the signal, and returns the command for its light, if any.
 // The light is directed only at the end, so a late call can't flick it off and on again.
 pub fn Room.step(edit self, now: Time, signal: Signal) -> Level? {
+  was_occupied = @occupancy.presence is not :empty
   @occupancy.pass_time(now)
+  @apply(now, signal)
+
+  before = @light.level
+  command = @light.direct(@wanted_level(now))
+  if @light.level < before { @awaits_wave = true }
+  if was_occupied and @occupancy.presence is :empty and @awaits_wave {
+    @occupancy.learn_from_silence()
+  }
+
+  command
+}
+
+fn Room.apply(edit self, now: Time, signal: Signal) {
   match signal {
     :nothing => {}
-    :motion => @occupancy.see_motion(@settings, now, is_shut: false)
-    :motion_while_shut => @occupancy.see_motion(@settings, now, is_shut: true)
-    :inside_door_opened => @occupancy.see_door_open(@settings, now)
+    :motion => @see_motion(now, is_shut: false)
+    :motion_while_shut => @see_motion(now, is_shut: true)
+    :inside_door_opened => @see_door_open(now)
     :outside_door_opened => {
       // No sensor will see them arrive outside, so the door is the only sign that there will be.
-      @occupancy.see_door_open(@settings, now)
+      @see_door_open(now)
       @occupancy.see_possible_exit(@settings, now)
     }
     :possible_exit => @occupancy.see_possible_exit(@settings, now)
   }
+}
 
-  @light.direct(@wanted_level(now))
+fn Room.see_motion(edit self, now: Time, is_shut: Bool) {
+  if @awaits_wave and now - @occupancy.empties_at <= late_wave_ms {
+    @occupancy.learn_from_wave(@settings)
+  }
+
+  @awaits_wave = false
+  @occupancy.see_motion(@settings, now, is_shut)
+}
+
+fn Room.see_door_open(edit self, now: Time) {
+  @awaits_wave = false  // The next motion may be a newcomer's.
+  @occupancy.see_door_open(@settings, now)
 }
 
 fn Room.wanted_level(self, now: Time) -> Level {
