@@ -27,3 +27,4 @@
 - The warning is the last part of a timeout, and isn't added to it. A check that comes late shortens it.
 - A wave is motion during the warning, or up to 30 seconds after the light goes out, unless one of the
   room's doors opened in between.
+- Daylight turns an automatic light on or off at once, with no warning.

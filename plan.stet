@@ -16,6 +16,11 @@ pub data RoomPlan {
   on_level: u8,
   // Its brightness during the warning, if there is one. Above 0, and below the on level.
   warning_level: u8,
+  // The room needs its light once daylight falls to this, and until its first reading.
+  dark_lux: u32,
+  // It stops needing it once daylight is above this, which is at least dark_lux. If the sensor can
+  // see the lamp, leave a gap that's wider than what the lamp adds.
+  bright_lux: u32,
 }
 
 // Where a door leads. Anywhere that has no motion sensor counts as outside.
@@ -25,7 +30,7 @@ pub type Place = outside | room(Int)
 pub data DoorPlan { room: Int, leads_to: Place }
 
 // Each case holds the number of the room or the door that's at fault.
-pub type BadPlan = bad_timeouts(Int) | bad_levels(Int) | bad_door(Int)
+pub type BadPlan = bad_timeouts(Int) | bad_levels(Int) | bad_lux(Int) | bad_door(Int)
 
 // A brightness in percent, where 0 is off.
 pub type Level = u8 where it <= 100
@@ -44,6 +49,7 @@ fn has_usable_levels(room: RoomPlan) -> Bool {
 pub fn check_room(number: Int, room: RoomPlan) -> Settings fails BadPlan {
   if not has_usable_timeouts(room) { fail :bad_timeouts(number) }
   if not has_usable_levels(room) { fail :bad_levels(number) }
+  if room.dark_lux > room.bright_lux { fail :bad_lux(number) }
   room
 }
 

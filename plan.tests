@@ -5,6 +5,8 @@ const study = RoomPlan {
   safety_timeout_ms: 7_200_000,
   on_level: 80,
   warning_level: 20,
+  dark_lux: 100,
+  bright_lux: 300,
 }
 
 test "a usable room is accepted as it is" {
@@ -33,6 +35,11 @@ test "levels that a light can't show are refused" {
   )
 
   expect check_room(3, room) fails :bad_levels(3)
+}
+
+test "a room can't be dark and bright at once" {
+  expect check_room(3, RoomPlan { ..study, dark_lux: 300 }) succeeds
+  expect check_room(3, RoomPlan { ..study, dark_lux: 301 }) fails :bad_lux(3)
 }
 
 test "a door has to join two different places in the home" {

@@ -14,6 +14,9 @@ pub type Event =
   | motion(Int)
   | door_opened(Int)
   | door_closed(Int)
+  | daylight(Daylight)
+
+pub data Daylight { room: Int, lux: u32 }
 
 // Why an event was refused.
 pub type BadEvent = bad_time | time_went_back | unknown_room | unknown_door
@@ -85,7 +88,8 @@ fn Director.fault_in(self, event: Event) -> BadEvent? {
   match event {
     :motion(number) if not 0 <= number < @rooms.size => :unknown_room
     :door_opened(number) | :door_closed(number) if not 0 <= number < @doors.size => :unknown_door
-    :tick | :motion(_) | :door_opened(_) | :door_closed(_) => none
+    :daylight(reading) if not 0 <= reading.room < @rooms.size => :unknown_room
+    :tick | :motion(_) | :door_opened(_) | :door_closed(_) | :daylight(_) => none
   }
 }
 
@@ -101,6 +105,7 @@ fn Director.signal_for(self, number: Int, now: Time, event: Event) -> Signal {
     :motion(seen) => if @could_have_walked(number, seen, now) { :possible_exit } else { :nothing }
     :door_opened(moved) => signal_of_opening(@doors[moved], number)
     :door_closed(moved) => signal_of_closing(@doors[moved], number)
+    :daylight(reading) => if reading.room == number { :daylight(reading.lux) } else { :nothing }
   }
 }
 

@@ -16,11 +16,13 @@ pub type Signal =
   | outside_door_opened
   // An outside door closed, or someone appeared next door who could have come from here.
   | possible_exit
+  | daylight(u32)
 
 pub type Room {
   pub readonly settings: Settings,
   pub readonly occupancy: Occupancy,
   pub readonly light: Light,
+  pub readonly is_dark: Bool = true,
   // The light was dimmed or put out for lack of motion, and nobody has moved or come in since.
   awaits_wave: Bool = false,
 }
@@ -38,7 +40,7 @@ pub fn Room.step(edit self, now: Time, signal: Signal) -> Level? {
 
   before = @light.level
   command = @light.direct(@wanted_level(now))
-  if @light.level < before { @awaits_wave = true }
+  if @light.level < before and now >= @warns_at() { @awaits_wave = true }
   if was_occupied and @occupancy.presence is :empty and @awaits_wave {
     @occupancy.learn_from_silence()
   }
@@ -58,6 +60,8 @@ fn Room.apply(edit self, now: Time, signal: Signal) {
       @occupancy.see_possible_exit(@settings, now)
     }
     :possible_exit => @occupancy.see_possible_exit(@settings, now)
+    :daylight(lux) => @is_dark = lux
+      <= if @is_dark { @settings.bright_lux } else { @settings.dark_lux }
   }
 }
 
@@ -76,8 +80,9 @@ fn Room.see_door_open(edit self, now: Time) {
 }
 
 fn Room.wanted_level(self, now: Time) -> Level {
-  if @occupancy.presence is :empty { return 0 }
-  if now < @warns_at() { @settings.on_level } else { @settings.warning_level }
+  if @occupancy.presence is :empty or not @is_dark { return 0 }
+  if now < @warns_at() { return @settings.on_level }
+  min(@settings.warning_level, @light.level)  // A warning never turns a light on.
 }
 
 fn Room.warns_at(self) -> Int { @occupancy.empties_at - @settings.warning_ms }

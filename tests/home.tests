@@ -7,7 +7,7 @@
 //                         lounge
 
 import ../plan { DoorPlan, RoomPlan }
-import ../presence { Director, Event, RoomStatus }
+import ../presence { Daylight, Director, Event, RoomStatus }
 
 pub const hall = 0
 pub const study = 1
@@ -25,6 +25,8 @@ pub const usual_room = RoomPlan {
   safety_timeout_ms: 7_200_000,
   on_level: 80,
   warning_level: 20,
+  dark_lux: 100,
+  bright_lux: 300,
 }
 
 pub const doors: List<DoorPlan> = [
@@ -35,6 +37,8 @@ pub const doors: List<DoorPlan> = [
 ]
 
 pub fn new_director(room: RoomPlan = usual_room) -> Director { Director([room, room, room], doors) }
+
+pub fn daylight(room: Int, lux: u32) -> Event { :daylight(Daylight { room, lux }) }
 
 data Command { at: Duration, room: Int, level: u8 }
 

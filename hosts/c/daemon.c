@@ -45,9 +45,9 @@ static int find_name(const char *const *names, int count, const char *name) {
 }
 
 static bool parse_line(const char *line, int64_t *time, presence_Event *event) {
-  int hours, minutes, seconds;
+  int hours, minutes, seconds, value;
   char verb[16], name[16];
-  int fields = sscanf(line, "%4d:%2d:%2d %15s %15s", &hours, &minutes, &seconds, verb, name);
+  int fields = sscanf(line, "%4d:%2d:%2d %15s %15s %9d", &hours, &minutes, &seconds, verb, name, &value);
   if (fields < 5) return false;
 
   *time = (int64_t)hours * HOUR + minutes * MINUTE + seconds * SECOND;
@@ -59,6 +59,8 @@ static bool parse_line(const char *line, int64_t *time, presence_Event *event) {
     *event = (presence_Event){.kind = presence_Event_door_opened, .door_opened = door};
   } else if (fields == 5 && strcmp(verb, "close") == 0) {
     *event = (presence_Event){.kind = presence_Event_door_closed, .door_closed = door};
+  } else if (fields == 6 && strcmp(verb, "daylight") == 0 && value >= 0) {
+    *event = (presence_Event){.kind = presence_Event_daylight, .daylight = {.room = room, .lux = value}};
   } else {
     return false;
   }

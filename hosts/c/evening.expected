@@ -1,7 +1,7 @@
 18:00:02 hall 80%
-18:00:20 study 80%
 18:01:35 hall 20%
 18:02:05 hall 0%
+18:20:00 study 80%
 19:00:08 hall 80%
 19:01:38 study 20%
 19:02:08 study 0%

@@ -1,10 +1,13 @@
 # Someone comes home, shuts the study door, and reads for an hour without moving.
+# The study needs no light until dusk.
+17:55:00 daylight study 400
 18:00:00 open front
 18:00:02 motion hall
 18:00:05 close front
 18:00:20 motion study
 18:00:25 close study
 18:00:30 motion study
+18:20:00 daylight study 90
 19:00:00 motion study
 19:00:05 open study
 19:00:08 motion hall

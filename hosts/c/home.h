@@ -18,6 +18,8 @@ enum { FRONT_DOOR, STUDY_DOOR, ARCHWAY, DOOR_COUNT };
   .safety_timeout_ms = (safety),  \
   .on_level = 80,                 \
   .warning_level = 20,            \
+  .dark_lux = 100,                \
+  .bright_lux = 300,              \
 }
 
 static const presence_RoomPlan rooms[ROOM_COUNT] = {
