@@ -3,6 +3,8 @@
 ## Open questions about the spec
 - **How late can an echo be?** A report of a level can't be told from a press that chose the same
   level. The daemon gives an echo window, and inside it the echo wins, since the spec says "never".
+- **Is a report of the level that the light is already set to a manual choice?** Not here. It may be a
+  very late echo, or a switch that repeats its state.
 - **Is a doorway with no sensor a door?** Here it's a door that's always open, so a room that has
   one is never held for its safety timeout.
 - **Is a manual setting dimmed as a warning?** Not here, since it "stands until the room empties".
@@ -28,3 +30,5 @@
 - A wave is motion during the warning, or up to 30 seconds after the light goes out, unless one of the
   room's doors opened in between.
 - Daylight turns an automatic light on or off at once, with no warning.
+- A press shows that someone is in the room, as motion does, but it doesn't shut anyone in, since a
+  switch may be outside its room's door.

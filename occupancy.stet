@@ -51,6 +51,11 @@ pub fn Occupancy.see_motion(edit self, settings: Settings, now: Time, is_shut: B
   @empties_at = now + if is_shut { settings.safety_timeout_ms } else { @quiet_timeout(settings) }
 }
 
+// A press doesn't shut anyone in, since a room's switch may be outside its door.
+pub fn Occupancy.see_press(edit self, settings: Settings, now: Time) {
+  @see_motion(settings, now, is_shut: @presence is :shut_in)
+}
+
 // Whoever was shut in can now leave. The quiet timeout runs from now and not from their last
 // motion, or the light would go out as soon as someone looked in on a reader.
 pub fn Occupancy.see_door_open(edit self, settings: Settings, now: Time) {

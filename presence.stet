@@ -15,11 +15,16 @@ pub type Event =
   | door_opened(Int)
   | door_closed(Int)
   | daylight(Daylight)
+  // A wall switch reported its level.
+  | switch_level(SwitchLevel)
 
 pub data Daylight { room: Int, lux: u32 }
 
+// The level is in percent, where 0 is off.
+pub data SwitchLevel { room: Int, level: u8 }
+
 // Why an event was refused.
-pub type BadEvent = bad_time | time_went_back | unknown_room | unknown_door
+pub type BadEvent = bad_time | time_went_back | unknown_room | unknown_door | bad_level
 
 // A command for a room's light, in percent, where 0 is off.
 pub data Change { room: Int, level: u8 }
@@ -33,8 +38,9 @@ pub data Decision {
 
 pub data RoomStatus {
   presence: Presence,
-  // What the light was last set to.
+  // What the light was last set to, by a command or by hand.
   level: u8,
+  is_manual: Bool,
   // What waves have added to the room's quiet and exit timeouts.
   learned_ms: u32,
 }
@@ -80,6 +86,7 @@ export fn Director.status(self, number: Int) -> RoomStatus? {
   RoomStatus {
     presence: found.occupancy.presence,
     level: found.light.level,
+    is_manual: found.light.is_manual,
     learned_ms: found.occupancy.learned_ms,
   }
 }
@@ -89,7 +96,9 @@ fn Director.fault_in(self, event: Event) -> BadEvent? {
     :motion(number) if not 0 <= number < @rooms.size => :unknown_room
     :door_opened(number) | :door_closed(number) if not 0 <= number < @doors.size => :unknown_door
     :daylight(reading) if not 0 <= reading.room < @rooms.size => :unknown_room
-    :tick | :motion(_) | :door_opened(_) | :door_closed(_) | :daylight(_) => none
+    :switch_level(report) if not 0 <= report.room < @rooms.size => :unknown_room
+    :switch_level(report) if report.level > 100 => :bad_level
+    :tick | :motion(_) | :door_opened(_) | :door_closed(_) | :daylight(_) | :switch_level(_) => none
   }
 }
 
@@ -106,6 +115,7 @@ fn Director.signal_for(self, number: Int, now: Time, event: Event) -> Signal {
     :door_opened(moved) => signal_of_opening(@doors[moved], number)
     :door_closed(moved) => signal_of_closing(@doors[moved], number)
     :daylight(reading) => if reading.room == number { :daylight(reading.lux) } else { :nothing }
+    :switch_level(report) => if report.room == number { :switch(report.level) } else { :nothing }
   }
 }
 

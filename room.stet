@@ -17,6 +17,7 @@ pub type Signal =
   // An outside door closed, or someone appeared next door who could have come from here.
   | possible_exit
   | daylight(u32)
+  | switch(Level)
 
 pub type Room {
   pub readonly settings: Settings,
@@ -36,6 +37,7 @@ pub fn Room.new(settings: Settings) -> Room {
 pub fn Room.step(edit self, now: Time, signal: Signal) -> Level? {
   was_occupied = @occupancy.presence is not :empty
   @occupancy.pass_time(now)
+  if @occupancy.presence is :empty { @light.release() }
   @apply(now, signal)
 
   before = @light.level
@@ -62,6 +64,7 @@ fn Room.apply(edit self, now: Time, signal: Signal) {
     :possible_exit => @occupancy.see_possible_exit(@settings, now)
     :daylight(lux) => @is_dark = lux
       <= if @is_dark { @settings.bright_lux } else { @settings.dark_lux }
+    :switch(level) => if @light.hear(level) { @see_press(now) }
   }
 }
 
@@ -72,6 +75,11 @@ fn Room.see_motion(edit self, now: Time, is_shut: Bool) {
 
   @awaits_wave = false
   @occupancy.see_motion(@settings, now, is_shut)
+}
+
+fn Room.see_press(edit self, now: Time) {
+  @awaits_wave = false
+  @occupancy.see_press(@settings, now)
 }
 
 fn Room.see_door_open(edit self, now: Time) {

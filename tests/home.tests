@@ -7,7 +7,7 @@
 //                         lounge
 
 import ../plan { DoorPlan, RoomPlan }
-import ../presence { Daylight, Director, Event, RoomStatus }
+import ../presence { Daylight, Director, Event, RoomStatus, SwitchLevel }
 
 pub const hall = 0
 pub const study = 1
@@ -39,6 +39,8 @@ pub const doors: List<DoorPlan> = [
 pub fn new_director(room: RoomPlan = usual_room) -> Director { Director([room, room, room], doors) }
 
 pub fn daylight(room: Int, lux: u32) -> Event { :daylight(Daylight { room, lux }) }
+
+pub fn switch(room: Int, level: u8) -> Event { :switch_level(SwitchLevel { room, level }) }
 
 data Command { at: Duration, room: Int, level: u8 }
 

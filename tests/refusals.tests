@@ -1,6 +1,6 @@
 import ../plan { DoorPlan, RoomPlan }
 import ../presence { Change, Director }
-import ./home { daylight, new_director, study, usual_room }
+import ./home { daylight, new_director, study, switch, usual_room }
 
 test "a bad plan is refused, with the number of the part at fault" {
   dark = RoomPlan { ..usual_room, on_level: 0 }
@@ -25,6 +25,8 @@ test "a bad event is refused, and changes nothing" {
   expect director.handle(900_000, daylight(each(-1, 3), 0)) fails :unknown_room
   expect director.handle(900_000, :door_opened(each(-1, 4))) fails :unknown_door
   expect director.handle(900_000, :door_closed(each(-1, 4))) fails :unknown_door
+  expect director.handle(900_000, switch(each(-1, 3), 0)) fails :unknown_room
+  expect director.handle(900_000, switch(study, 101)) fails :bad_level
   expect director == before
 }
 

@@ -61,6 +61,8 @@ static bool parse_line(const char *line, int64_t *time, presence_Event *event) {
     *event = (presence_Event){.kind = presence_Event_door_closed, .door_closed = door};
   } else if (fields == 6 && strcmp(verb, "daylight") == 0 && value >= 0) {
     *event = (presence_Event){.kind = presence_Event_daylight, .daylight = {.room = room, .lux = value}};
+  } else if (fields == 6 && strcmp(verb, "switch") == 0 && value >= 0 && value <= UINT8_MAX) {
+    *event = (presence_Event){.kind = presence_Event_switch_level, .switch_level = {.room = room, .level = value}};
   } else {
     return false;
   }

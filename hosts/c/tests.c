@@ -59,6 +59,17 @@ static void test_closed_door(void) {
   presence_drop_Director(&director);
 }
 
+static void test_switch(void) {
+  presence_Director director = start();
+  EXPECT(study_after(&director, 0, EVENT(motion, STUDY)) == 80);
+  EXPECT(study_after(&director, MINUTE, EVENT(switch_level, {.room = STUDY, .level = 45})) == NO_CHANGE);
+  EXPECT(study_after(&director, 2 * MINUTE, EVENT(daylight, {.room = STUDY, .lux = 900})) == NO_CHANGE);
+  EXPECT(presence_Director_status(&director, STUDY).value.is_manual);
+  EXPECT(study_after(&director, 11 * MINUTE, TICK) == 0);
+  EXPECT(!presence_Director_status(&director, STUDY).value.is_manual);
+  presence_drop_Director(&director);
+}
+
 static void test_bad_plan(void) {
   presence_RoomPlan plan[] = {rooms[HALL], {0}};
   presence_DirectorOrBadPlan made =
@@ -73,6 +84,7 @@ static void test_bad_events(void) {
   EXPECT(is_refused(&director, 4, TICK, presence_BadEvent_time_went_back));
   EXPECT(is_refused(&director, INT64_MAX, TICK, presence_BadEvent_bad_time));
   EXPECT(is_refused(&director, 5, EVENT(motion, INT64_MIN), presence_BadEvent_unknown_room));
+  EXPECT(is_refused(&director, 5, EVENT(switch_level, {.room = HALL, .level = 255}), presence_BadEvent_bad_level));
   EXPECT(!presence_Director_status(&director, ROOM_COUNT).is_some);
   EXPECT(study_after(&director, 5, EVENT(motion, STUDY)) == 80);
   presence_drop_Director(&director);
@@ -81,6 +93,7 @@ static void test_bad_events(void) {
 int main(void) {
   test_motion();
   test_closed_door();
+  test_switch();
   test_bad_plan();
   test_bad_events();
 }
