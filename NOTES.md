@@ -3,6 +3,8 @@
 ## Open questions about the spec
 - **How late can an echo be?** A report of a level can't be told from a press that chose the same
   level. The daemon gives an echo window, and inside it the echo wins, since the spec says "never".
+  So a press of exactly a level that was commanded within the window isn't manual. The director still
+  won't dim a light that was last reported off, and still turns off one that was reported on.
 - **Is a report of the level that the light is already set to a manual choice?** Not here. It may be a
   very late echo, or a switch that repeats its state.
 - **Is a doorway with no sensor a door?** Here it's a door that's always open, so a room that has
@@ -15,7 +17,8 @@
    opens or its safety timeout ends.
 2. What I set at the wall switch stands until the room empties.
 3. An echo of the director's own command is never taken for my choice.
-4. An automatic light dims for the whole warning before it goes out on me, and a wave brings it back.
+4. An automatic light that's on dims for the whole warning before a timeout puts it out, and a wave
+   brings it back.
 5. No light is left burning: an empty room's light is turned off, and a room empties within its
    safety timeout of the last sign of anyone.
 6. A daemon that sleeps until the next check misses nothing.

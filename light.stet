@@ -1,20 +1,37 @@
 // One room's light, and who is in charge of it.
+//
+// A switch reports a command's echo just as it reports a press, and radios lose, repeat and reorder
+// reports. So echoes aren't counted off against commands. Any report of a level that was commanded
+// within the echo window is an echo. It might really have been a press, so it's remembered just far
+// enough that the director neither fights that person nor leaves their light burning.
 
+import ./occupancy { Time }
 import ./plan { Level }
 
 pub type Light {
   // What it was last set to, by a command or by hand.
   pub readonly level: Level = 0,
   pub readonly is_manual: Bool = false,
+  // The switch's last report since the last command said off.
+  pub readonly was_reported_off: Bool = false,
+  // It has been set or reported on, since it was last set to off.
+  pub readonly may_be_on: Bool = false,
+  // For each level, the last time at which a report of it is an echo.
+  echoes_until: [Int; 101] = [-1; 101],
 }
 
 pub fn Light.new() -> Light { Light {} }
 
+pub fn Light.could_echo(self, level: Level, now: Time) -> Bool { now <= @echoes_until[level] }
+
 // Takes a level that the switch reported, and returns whether a person chose it.
-pub fn Light.hear(edit self, reported: Level) -> Bool {
-  // Switches repeat their level, which changes nothing.
-  if reported == @level { return false }
-  @level = reported
+pub fn Light.hear(edit self, now: Time, reported: Level) -> Bool {
+  @was_reported_off = reported == 0
+  if reported > 0 { @may_be_on = true }
+
+  // A switch may also repeat its level at any time.
+  if @could_echo(reported, now) or reported == @level { return false }
+  @set(reported)
   @is_manual = true
   true
 }
@@ -22,9 +39,19 @@ pub fn Light.hear(edit self, reported: Level) -> Bool {
 // The room has emptied, which ends a manual setting.
 pub fn Light.release(edit self) { @is_manual = false }
 
-// Returns the command to send, if the light needs one to be at this level and wasn't set by hand.
-pub fn Light.direct(edit self, wanted: Level) -> Level? {
-  if @is_manual or wanted == @level { return none }
-  @level = wanted
-  wanted
+// Whether the light needs a command to be at this level. With `must_be_sure`, it also needs one
+// if its reports suggest that it didn't stay off.
+pub fn Light.needs_command(self, wanted: Level, must_be_sure: Bool) -> Bool {
+  not @is_manual and (wanted != @level or (must_be_sure and wanted == 0 and @may_be_on))
+}
+
+pub fn Light.record_command(edit self, now: Time, level: Level, echo_window_ms: u32) {
+  @set(level)
+  @was_reported_off = false
+  @echoes_until[level] = now + echo_window_ms
+}
+
+fn Light.set(edit self, level: Level) {
+  @level = level
+  @may_be_on = level > 0
 }

@@ -21,6 +21,8 @@ pub data RoomPlan {
   // It stops needing it once daylight is above this, which is at least dark_lux. If the sensor can
   // see the lamp, leave a gap that's wider than what the lamp adds.
   bright_lux: u32,
+  // The longest that a command can take to come back as a report from the switch.
+  echo_window_ms: u32,
 }
 
 // Where a door leads. Anywhere that has no motion sensor counts as outside.

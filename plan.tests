@@ -7,6 +7,7 @@ const study = RoomPlan {
   warning_level: 20,
   dark_lux: 100,
   bright_lux: 300,
+  echo_window_ms: 10_000,
 }
 
 test "a usable room is accepted as it is" {

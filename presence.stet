@@ -15,7 +15,7 @@ pub type Event =
   | door_opened(Int)
   | door_closed(Int)
   | daylight(Daylight)
-  // A wall switch reported its level.
+  // A wall switch reported its level, which may be a press or the echo of a command.
   | switch_level(SwitchLevel)
 
 pub data Daylight { room: Int, lux: u32 }

@@ -40,14 +40,19 @@ pub fn Room.step(edit self, now: Time, signal: Signal) -> Level? {
   if @occupancy.presence is :empty { @light.release() }
   @apply(now, signal)
 
-  before = @light.level
-  command = @light.direct(@wanted_level(now))
-  if @light.level < before and now >= @warns_at() { @awaits_wave = true }
-  if was_occupied and @occupancy.presence is :empty and @awaits_wave {
-    @occupancy.learn_from_silence()
-  }
-
+  has_emptied = was_occupied and @occupancy.presence is :empty
+  command = @direct_light(now, has_emptied)
+  if has_emptied and @awaits_wave { @occupancy.learn_from_silence() }
   command
+}
+
+fn Room.direct_light(edit self, now: Time, has_emptied: Bool) -> Level? {
+  wanted = @wanted_level(now)
+  if not @light.needs_command(wanted, must_be_sure: has_emptied) { return none }
+
+  if wanted < @light.level and now >= @warns_at() { @awaits_wave = true }
+  @light.record_command(now, wanted, @settings.echo_window_ms)
+  wanted
 }
 
 fn Room.apply(edit self, now: Time, signal: Signal) {
@@ -64,7 +69,7 @@ fn Room.apply(edit self, now: Time, signal: Signal) {
     :possible_exit => @occupancy.see_possible_exit(@settings, now)
     :daylight(lux) => @is_dark = lux
       <= if @is_dark { @settings.bright_lux } else { @settings.dark_lux }
-    :switch(level) => if @light.hear(level) { @see_press(now) }
+    :switch(level) => if @light.hear(now, level) { @see_press(now) }
   }
 }
 
@@ -90,7 +95,9 @@ fn Room.see_door_open(edit self, now: Time) {
 fn Room.wanted_level(self, now: Time) -> Level {
   if @occupancy.presence is :empty or not @is_dark { return 0 }
   if now < @warns_at() { return @settings.on_level }
-  min(@settings.warning_level, @light.level)  // A warning never turns a light on.
+
+  // A warning never turns a light on.
+  if @light.was_reported_off { @light.level } else { min(@settings.warning_level, @light.level) }
 }
 
 fn Room.warns_at(self) -> Int { @occupancy.empties_at - @settings.warning_ms }

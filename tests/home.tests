@@ -27,6 +27,7 @@ pub const usual_room = RoomPlan {
   warning_level: 20,
   dark_lux: 100,
   bright_lux: 300,
+  echo_window_ms: 10_000,
 }
 
 pub const doors: List<DoorPlan> = [

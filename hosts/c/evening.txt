@@ -11,3 +11,12 @@
 19:00:00 motion study
 19:00:05 open study
 19:00:08 motion hall
+
+# They sit down in the lounge, and wave when it dims. The dimming echoes only after the wave.
+19:00:15 motion lounge
+19:09:47 motion lounge
+19:09:49 switch lounge 20
+
+# They turn it down by hand for a film, and it stays that way until the lounge empties.
+19:20:00 switch lounge 5
+19:30:00 motion lounge

@@ -20,6 +20,7 @@ enum { FRONT_DOOR, STUDY_DOOR, ARCHWAY, DOOR_COUNT };
   .warning_level = 20,            \
   .dark_lux = 100,                \
   .bright_lux = 300,              \
+  .echo_window_ms = 10 * SECOND,  \
 }
 
 static const presence_RoomPlan rooms[ROOM_COUNT] = {

@@ -70,6 +70,18 @@ static void test_switch(void) {
   presence_drop_Director(&director);
 }
 
+static void test_echo(void) {
+  presence_Director director = start();
+  EXPECT(study_after(&director, 0, EVENT(motion, STUDY)) == 80);
+  EXPECT(study_after(&director, 570 * SECOND, TICK) == 20);
+  EXPECT(study_after(&director, 572 * SECOND, EVENT(motion, STUDY)) == 80);
+  EXPECT(study_after(&director, 575 * SECOND, EVENT(switch_level, {.room = STUDY, .level = 20})) == NO_CHANGE);
+
+  presence_RoomStatus status = presence_Director_status(&director, STUDY).value;
+  EXPECT(!status.is_manual && status.level == 80 && status.learned_ms == 5 * MINUTE);
+  presence_drop_Director(&director);
+}
+
 static void test_bad_plan(void) {
   presence_RoomPlan plan[] = {rooms[HALL], {0}};
   presence_DirectorOrBadPlan made =
@@ -94,6 +106,7 @@ int main(void) {
   test_motion();
   test_closed_door();
   test_switch();
+  test_echo();
   test_bad_plan();
   test_bad_events();
 }

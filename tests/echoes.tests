@@ -1,0 +1,85 @@
+import ./home { Daemon, daylight, hall, study, switch }
+
+// The light is sent 80 at 0s, 20 at 9m 30s, and 80 again a second later.
+fn dimmed_and_waved() -> Daemon {
+  var daemon = Daemon()
+  daemon.report(0s, :motion(study))
+  daemon.report(9m + 31s, :motion(study))
+  daemon
+}
+
+test "echoes aren't manual, in any order and however often they come" {
+  var daemon = dimmed_and_waved()
+  for second in 32..36 { daemon.report(9m + 1s * second, switch(study, each(20, 80))) }
+  expect not daemon.status(study).is_manual
+  expect daemon.commands(study)[3..] == [(24m + 1s, 20), (24m + 31s, 0)]
+}
+
+test "an overtaken command can echo until the end of its window, and no later" {
+  var daemon = dimmed_and_waved()
+  late = each(0s, 1ms)
+  daemon.report(9m + 40s + late, switch(study, 20))
+  expect daemon.status(study).is_manual == (late == 1ms)
+}
+
+test "the latest command's echo is known however late it is" {
+  var daemon = dimmed_and_waved()
+  daemon.report(20m, switch(study, 80))
+  expect not daemon.status(study).is_manual
+}
+
+test "a press of another level is manual while echoes are due" {
+  var daemon = dimmed_and_waved()
+  daemon.report(9m + 32s, switch(study, each(0, 21, 100)))
+  expect daemon.status(study).is_manual
+}
+
+test "one room's command doesn't explain another room's report" {
+  var daemon = Daemon()
+  daemon.report(0s, :motion(study))
+  daemon.report(1s, switch(hall, 80))
+  expect daemon.status(hall).is_manual
+}
+
+test "an echo that comes after a press doesn't replace it" {
+  var daemon = Daemon()
+  daemon.report(0s, :motion(study))
+  daemon.report(1s, switch(study, 45))
+  daemon.report(2s, switch(study, 80))
+  expect daemon.status(study).is_manual and daemon.status(study).level == 45
+  expect daemon.commands(study) == [(0s, 80), (10m + 1s, 0)]
+}
+
+test "an echo doesn't bring an empty room back to life" {
+  var daemon = Daemon()
+  daemon.report(0s, :motion(study))
+  daemon.report(10m + 1s, switch(study, 0))
+  expect daemon.status(study).presence == :empty
+}
+
+test "a press to on that's taken for an echo doesn't leave the light burning" {
+  var daemon = Daemon()
+  daemon.report(0s, :motion(study))
+  daemon.report(1s, each(switch(study, 0), daylight(study, 900)))
+  daemon.report(2s, switch(study, 80))
+  (time, level) = daemon.commands(study).last() else panic("it was lit")
+  expect time >= 10m and level == 0
+}
+
+test "a press to off that's taken for an echo isn't undone by motion or the warning" {
+  var daemon = Daemon()
+  daemon.report(0s, :motion(study))
+  daemon.report(10m + 1s, :motion(study))
+  daemon.report(10m + 5s, switch(study, 0))
+  daemon.report(11m, :motion(study))
+  expect daemon.commands(study)[3..] == [(10m + 1s, 80), (26m, 0)]
+}
+
+test "but the warning is given if the light has echoed since that it's on" {
+  var daemon = Daemon()
+  daemon.report(0s, :motion(study))
+  daemon.report(10m + 1s, :motion(study))
+  daemon.report(10m + 5s, switch(study, 0))
+  daemon.report(10m + 6s, switch(study, 80))
+  expect daemon.commands(study)[4..] == [(24m + 31s, 20), (25m + 1s, 0)]
+}
