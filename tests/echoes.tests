@@ -83,3 +83,12 @@ test "but the warning is given if the light has echoed since that it's on" {
   daemon.report(10m + 6s, switch(study, 80))
   expect daemon.commands(study)[4..] == [(24m + 31s, 20), (25m + 1s, 0)]
 }
+
+test "a light that's reported on again partway through the warning gets the rest of it" {
+  var daemon = Daemon()
+  daemon.report(0s, :motion(study))
+  daemon.report(10m + 1s, :motion(study))
+  daemon.report(10m + 5s, switch(study, 0))
+  daemon.report(24m + 41s, switch(study, 80))
+  expect daemon.commands(study)[4..] == [(24m + 41s, 20), (25m + 1s, 0)]
+}

@@ -1,0 +1,190 @@
+// Lives random days in the home, over a radio that delays, repeats, reorders and loses echoes. A
+// witness checks the rules in NOTES.md from what it saw go in and come out, and shares no code with
+// the library.
+
+import random
+import ../plan { RoomPlan }
+import ../presence { Director, Event }
+import ./home { daylight, switch }
+
+const warning = 30_000
+const exit = 120_000
+const safety = 1_800_000
+const echo_window = 10_000
+const rooms = [home.hall, home.study, home.lounge]
+const doors_of: List<List<Int>> = [[0, 1, 3], [1, 2], [3]]
+
+// What the witness knows of one room.
+type Seen {
+  // The last motion or press.
+  sign_at: Int? = none,
+  shut_in_at: Int? = none,
+  manual: u8? = none,
+  level: u8 = 0,
+  is_dark: Bool = true,
+  // The switch has reported off since the last command, so there may be nothing to dim.
+  said_off: Bool = false,
+  // When it last took that back while undimmed. A warning that's already due begins only then.
+  said_on_again_at: Int = 0,
+  commands: List<(Int, u8)> = [],
+}
+
+fn Seen.hear(edit self, now: Int, level: u8) {
+  if @said_off and level > 0 and @level != 20 { @said_on_again_at = now }
+  @said_off = level == 0
+}
+
+type Echo { due: Int, room: Int, level: u8 }
+
+type World {
+  director: Director,
+  rng: random.Rng,
+  now: Int = 0,
+  next_check: Int? = none,
+  is_open: [Bool; 4] = [true; 4],
+  seen: List<Seen>,
+  echoes: List<Echo> = [],
+}
+
+fn World.new(seed: u64) -> World {
+  room = RoomPlan { ..home.usual_room, safety_timeout_ms: safety }
+  World { director: home.new_director(room), rng: random.new(seed), seen: List.filled(3, Seen {}) }
+}
+
+// Delivers each check and echo as it falls due.
+fn World.wait_until(edit self, time: Int) {
+  loop {
+    @echoes.sort_by(echo => echo.due)
+    check = @next_check else time + 1
+    if @echoes.first() is some(echo) and echo.due < check and echo.due <= time {
+      @now = echo.due
+      @seen[echo.room].hear(echo.due, echo.level)
+      @handle(switch(echo.room, echo.level))
+      _ = @echoes.remove(0)
+    } else if check <= time {
+      @now = check
+      @handle(:tick)
+    } else {
+      break
+    }
+  }
+
+  // Rule 6: a call that wasn't asked for finds nothing to do.
+  @now = time
+  var probe = copy @director
+  expect probe.handle(time, :tick).changes == []
+  for room in rooms { expect probe.status(room) == @director.status(room) }
+}
+
+fn World.act(edit self) {
+  room = @rng.below(3)
+  door = @rng.below(3)
+  match @rng.below(10) {
+    0..=3 => {
+      @seen[room].sign_at = @now
+      if doors_of[room].all(own => not @is_open[own]) { @seen[room].shut_in_at = @now }
+      @handle(:motion(room))
+      expect @director.status(room)?.presence is some(:likely | :shut_in)
+    }
+    4 => {
+      @is_open[door] = true
+      for beside in rooms {
+        if doors_of[beside].has(door) { @seen[beside].shut_in_at = none }
+      }
+
+      @handle(:door_opened(door))
+    }
+    5..=7 => {
+      @is_open[door] = false
+      @handle(:door_closed(door))
+    }
+    8 => {
+      lux = [u32(0), 100, 200, 301][@rng.below(4)]
+      if lux != 200 { @seen[room].is_dark = lux <= 100 }
+      @handle(daylight(room, lux))
+    }
+    else => @press(room, [u8(0), 20, 45, 80][@rng.below(4)])
+  }
+}
+
+fn World.press(edit self, room: Int, level: u8) {
+  now = @now
+  edit seen = @seen[room]
+  seen.hear(now, level)
+  is_like_echo = seen.commands.any(((at, sent)) => sent == level and now - at <= echo_window)
+  if not is_like_echo and level != seen.level {
+    (seen.manual, seen.level, seen.sign_at) = (level, level, now)
+    if seen.shut_in_at is not none { seen.shut_in_at = now }
+  }
+
+  @handle(switch(room, level))
+}
+
+fn World.handle(edit self, event: Event) {
+  decision = @director.handle(@now, event)
+  @next_check = decision.next_check_ms
+  if @next_check is some(check) { expect check > @now }
+
+  for room in rooms {
+    command = decision.changes.first_where(change => change.room == room)?.level
+    @check(room, command)
+    if command is some(level) {
+      for _ in 0..@rng.below(3) {
+        @echoes.push(Echo { due: @now + @rng.below(echo_window + 1), room, level })
+      }
+    }
+  }
+}
+
+fn World.check(edit self, room: Int, command: u8?) {
+  now = @now
+  status = @director.status(room) else panic("the home has this room")
+  is_empty = status.presence == :empty
+  edit seen = @seen[room]
+
+  // Rule 1.
+  if seen.shut_in_at is some(at) and now >= at + safety { seen.shut_in_at = none }
+  expect (status.presence == :shut_in) == (seen.shut_in_at is not none)
+
+  // Rules 2 and 3.
+  was_manual = seen.manual is not none
+  if is_empty { seen.manual = none }
+  expect status.is_manual == (seen.manual is not none)
+  if seen.manual is some(level) { expect command is none and status.level == level }
+
+  // Rule 4.
+  if command == 0 and seen.level > 0 and seen.is_dark and not was_manual and not seen.said_off {
+    expect seen.commands.last() == (max(now - warning, seen.said_on_again_at), 20)
+  }
+
+  if command is some(level) {
+    (seen.level, seen.said_off) = (level, false)
+    seen.commands.push((now, level))
+  }
+
+  // Rule 5, and no room empties in less than its exit timeout.
+  quiet_for = seen.sign_at.map(at => now - at) else safety
+  if is_empty { expect seen.level == 0 and quiet_for >= exit } else { expect quiet_for < safety }
+
+  // An automatic light is fully on while it's needed, at least until the earliest warning.
+  if seen.manual is none and quiet_for < exit - warning {
+    expect seen.level == if seen.is_dark { 80 } else { 0 }
+  }
+}
+
+test "the rules hold through a random day" (seed: u64) {
+  var world = World(seed)
+  for _ in 0..300 {
+    longest = [1, 3000, 15_000, 60_000, 700_000, 2_000_000][world.rng.below(6)]
+    pause = world.rng.below(longest)
+
+    // Half of the long pauses end just after a check, where a light has just changed.
+    is_near_check = longest > 60_000 and world.rng.below(2) == 0
+    start = if is_near_check { world.next_check else world.now } else { world.now }
+    world.wait_until(start + if is_near_check { pause % 3000 } else { pause })
+    world.act()
+  }
+
+  world.wait_until(world.now + safety)
+  expect world.next_check is none
+}
