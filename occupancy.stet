@@ -8,6 +8,9 @@ pub const max_time = 1 << 62
 // Milliseconds on the daemon's clock.
 pub type Time = Int where 0 <= it <= max_time
 
+// A time plus a timeout, which may have been lengthened by as much again.
+type Deadline = Int where 0 <= it <= max_time + (1 << 33)
+
 // The longest that it takes to walk from one room's sensor to the next one's.
 const crossing_ms = 60_000
 
@@ -24,7 +27,7 @@ pub type Presence =
 pub type Occupancy {
   pub readonly presence: Presence = :empty,
   // When the room empties if nothing more happens, or when it last did.
-  pub readonly empties_at: Int = 0,
+  pub readonly empties_at: Deadline = 0,
   // When someone last moved in the room, or opened one of its doors.
   pub readonly stirred_at: Time = 0,
   // What waves have added to the quiet and exit timeouts.

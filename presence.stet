@@ -2,6 +2,9 @@
 // the clock passes each event to `handle`, sends the changes that it returns, and calls again by
 // the time that it asks for.
 
+// A panic would take the daemon down with it.
+must not panic
+
 import ./door { Door }
 import ./occupancy { Presence, Time }
 import ./plan { BadPlan, DoorPlan, RoomPlan }
@@ -62,6 +65,10 @@ export fn Director.new(rooms: [RoomPlan], doors: [DoorPlan]) -> Director fails B
 // Takes one event. `now_ms` is when it reached the daemon, in milliseconds from 0 to 2^62, on a
 // clock that never goes back. A refused event changes nothing.
 export fn Director.handle(edit self, now_ms: Int, event: Event) -> Decision fails BadEvent {
+  // **Refusals.** Exactly the bad events are refused.
+  claim succeeds == (old @now <= now_ms <= 1 << 62 and (old self).can_take(event))
+  claim if fails { identical(self, old self) } else { @now == now_ms }
+
   now = Time.of(now_ms) else fail :bad_time
   if now < @now { fail :time_went_back }
   if @fault_in(event) is some(fault) { fail fault }
@@ -91,6 +98,16 @@ export fn Director.status(self, number: Int) -> RoomStatus? {
   }
 }
 
+spec fn Director.can_take(self, event: Event) -> Bool {
+  match event {
+    :tick => true
+    :motion(number) => 0 <= number < @rooms.size
+    :door_opened(number) | :door_closed(number) => 0 <= number < @doors.size
+    :daylight(reading) => 0 <= reading.room < @rooms.size
+    :switch_level(report) => 0 <= report.room < @rooms.size and report.level <= 100
+  }
+}
+
 fn Director.fault_in(self, event: Event) -> BadEvent? {
   match event {
     :motion(number) if not 0 <= number < @rooms.size => :unknown_room
@@ -104,6 +121,8 @@ fn Director.fault_in(self, event: Event) -> BadEvent? {
 
 // What the event means for one room, given the home as it was before it.
 fn Director.signal_for(self, number: Int, now: Time, event: Event) -> Signal {
+  proved require 0 <= number < @rooms.size and @can_take(event)
+
   match event {
     :tick => :nothing
     :motion(seen) if seen == number => if door.are_all_closed(@doors, number) {
@@ -123,6 +142,8 @@ fn Director.signal_for(self, number: Int, now: Time, event: Event) -> Signal {
 // own people explain the motion. Otherwise a cook would keep putting out a reader's light next
 // door.
 fn Director.could_have_walked(self, from: Int, to: Int, now: Time) -> Bool {
+  proved require 0 <= from < @rooms.size and 0 <= to < @rooms.size
+
   origin = @rooms[from].occupancy
   not @rooms[to].occupancy.is_occupied_at(now)
     and origin.could_be_crossing(now)

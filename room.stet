@@ -67,8 +67,7 @@ fn Room.apply(edit self, now: Time, signal: Signal) {
       @occupancy.see_possible_exit(@settings, now)
     }
     :possible_exit => @occupancy.see_possible_exit(@settings, now)
-    :daylight(lux) => @is_dark = lux
-      <= if @is_dark { @settings.bright_lux } else { @settings.dark_lux }
+    :daylight(lux) => @is_dark = lux <= @darkness_threshold()
     :switch(level) => if @light.hear(now, level) { @see_press(now) }
   }
 }
@@ -90,6 +89,11 @@ fn Room.see_press(edit self, now: Time) {
 fn Room.see_door_open(edit self, now: Time) {
   @awaits_wave = false  // The next motion may be a newcomer's.
   @occupancy.see_door_open(@settings, now)
+}
+
+// There are two, so that a reading that wavers around one doesn't make the light flicker.
+fn Room.darkness_threshold(self) -> u32 {
+  if @is_dark { @settings.bright_lux } else { @settings.dark_lux }
 }
 
 fn Room.wanted_level(self, now: Time) -> Level {
