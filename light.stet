@@ -17,7 +17,7 @@ pub type Light {
   // It has been set or reported on, since it was last set to off.
   pub readonly may_be_on: Bool = false,
   // For each level, the last time at which a report of it is an echo.
-  echoes_until: [Int; 101] = [-1; 101],
+  pub readonly echoes_until: [Int; 101] = [-1; 101],
 }
 
 pub fn Light.new() -> Light { Light {} }

@@ -9,6 +9,7 @@ import ./door { Door }
 import ./occupancy { Presence, Time }
 import ./plan { BadPlan, DoorPlan, RoomPlan }
 import ./room { Room, Signal }
+import ./rules { Turn }
 
 // Rooms and doors are given by their positions in the plan.
 pub type Event =
@@ -50,6 +51,9 @@ pub data RoomStatus {
 
 // The state of one home.
 pub type Director { rooms: List<Room>, doors: List<Door>, now: Time = 0 }
+  claim every number, each_room in @rooms {
+    if each_room.occupancy.presence is :shut_in { rules.is_shut(@doors, number) }
+  }
 
 // Starts with every room empty and every light taken to be off.
 export fn Director.new(rooms: [RoomPlan], doors: [DoorPlan]) -> Director fails BadPlan {
@@ -69,6 +73,15 @@ export fn Director.handle(edit self, now_ms: Int, event: Event) -> Decision fail
   claim succeeds == (old @now <= now_ms <= 1 << 62 and (old self).can_take(event))
   claim if fails { identical(self, old self) } else { @now == now_ms }
 
+  // **The rules,** which are in rules.stet.
+  claim @rooms.size == old @rooms.size
+  claim if succeeds {
+    every number, after in @rooms {
+      (old self).turn(number, after, now_ms, event).keeps_the_rules()
+    }
+  }
+
+  spec before = self
   now = Time.of(now_ms) else fail :bad_time
   if now < @now { fail :time_went_back }
   if @fault_in(event) is some(fault) { fail fault }
@@ -77,6 +90,13 @@ export fn Director.handle(edit self, now_ms: Int, event: Event) -> Decision fail
   @now = now
   var changes = List<Change>()
   for number, signal in signals {
+    invariant @rooms.size == before.rooms.size
+    invariant every done in 0..number {
+      before.turn(done, @rooms[done], now, event).keeps_the_rules()
+    }
+
+    invariant every later in number..@rooms.size { identical(@rooms[later], before.rooms[later]) }
+
     if @rooms[number].step(now, signal) is some(level) {
       changes.push(Change { room: number, level })
     }
@@ -96,6 +116,12 @@ export fn Director.status(self, number: Int) -> RoomStatus? {
     is_manual: found.light.is_manual,
     learned_ms: found.occupancy.learned_ms,
   }
+}
+
+spec fn Director.turn(self, number: Int, after: Room, now: Int, event: Event) -> Turn {
+  require 0 <= number < @rooms.size
+
+  Turn { number, before: @rooms[number], after, doors: @doors, now, event }
 }
 
 spec fn Director.can_take(self, event: Event) -> Bool {

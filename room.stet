@@ -27,6 +27,7 @@ pub type Room {
   // The light was dimmed or put out for lack of motion, and nobody has moved or come in since.
   awaits_wave: Bool = false,
 }
+  claim @settings.quiet_timeout_ms + @occupancy.learned_ms <= @settings.safety_timeout_ms
 
 pub fn Room.new(settings: Settings) -> Room {
   Room { settings, occupancy: Occupancy(), light: Light() }
