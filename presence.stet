@@ -57,6 +57,24 @@ pub type Director { rooms: List<Room>, doors: List<Door>, now: Time = 0 }
 
 // Starts with every room empty and every light taken to be off.
 export fn Director.new(rooms: [RoomPlan], doors: [DoorPlan]) -> Director fails BadPlan {
+  claim if succeeds {
+    result.rooms.size == rooms.size and result.doors.size == doors.size
+  }
+
+  claim if succeeds {
+    every number, made in result.rooms {
+      made.settings == rooms[number]
+        and made.occupancy.presence is :empty
+        and not made.light.is_manual
+        and made.light.level == 0
+        and every until in made.light.echoes_until { until < 0 }
+    }
+  }
+
+  claim if succeeds {
+    every number, made in result.doors { made.plan == doors[number] and made.is_open }
+  }
+
   var checked = List<Room>()
   for number, planned in rooms { checked.push(Room(plan.check_room(number, planned))) }
   if doors.find_where(planned => not planned.fits(rooms.size)) is some(number) {
@@ -81,6 +99,38 @@ export fn Director.handle(edit self, now_ms: Int, event: Event) -> Decision fail
     }
   }
 
+  // **Commands.** The changes are what was decided for each light.
+  claim if succeeds {
+    every change in result.changes {
+      0 <= change.room < @rooms.size and change.level == @rooms[change.room].light.level
+    }
+  }
+
+  claim if succeeds {
+    every number, after in @rooms {
+      (old self).turn(number, after, now_ms, event).is_told_by(result.changes)
+    }
+  }
+
+  // **The next check** is in the future, and in time for every room.
+  claim if succeeds and result.next_check_ms is some(check) { check > now_ms }
+  claim if succeeds {
+    every after in @rooms {
+      rules.is_checked_in_time(after, now_ms, result.next_check_ms)
+    }
+  }
+
+  // **Doors** are as they were last reported.
+  claim @doors.size == old @doors.size
+  claim if succeeds {
+    every number, after in @doors {
+      after.plan == (old @doors)[number].plan
+        and after.is_open
+          == (event == :door_opened(number)
+            or ((old @doors)[number].is_open and event != :door_closed(number)))
+    }
+  }
+
   spec before = self
   now = Time.of(now_ms) else fail :bad_time
   if now < @now { fail :time_went_back }
@@ -93,6 +143,14 @@ export fn Director.handle(edit self, now_ms: Int, event: Event) -> Decision fail
     invariant @rooms.size == before.rooms.size
     invariant every done in 0..number {
       before.turn(done, @rooms[done], now, event).keeps_the_rules()
+    }
+
+    invariant every done in 0..number {
+      before.turn(done, @rooms[done], now, event).is_told_by(changes)
+    }
+
+    invariant every change in changes {
+      0 <= change.room < number and change.level == @rooms[change.room].light.level
     }
 
     invariant every later in number..@rooms.size { identical(@rooms[later], before.rooms[later]) }

@@ -2,7 +2,7 @@
 // them for every room. They read only fields, and call none of the code that they judge.
 
 import ./door { Door }
-import ./presence { Event }
+import ./presence { Change, Event }
 import ./room { Room }
 
 // One room's part in one call.
@@ -119,4 +119,29 @@ pub spec fn Turn.keeps_the_rules(self) -> Bool {
     and @warns_first()
     and @leaves_time_to_wave()
     and @leaves_nothing_burning()
+}
+
+// The daemon is told of each level that the director sets, and of nothing for a manual light. A
+// level can echo for the window after each time that it's sent, and at no other time.
+pub spec fn Turn.is_told_by(self, changes: [Change]) -> Bool {
+  (before, after) = (@before.light, @after.light)
+  if changes.any(change => change.room == @number) {
+    not after.is_manual and every level in 0..=100 {
+      after.echoes_until[level]
+        == if level == after.level {
+          @now + @before.settings.echo_window_ms
+        } else {
+          before.echoes_until[level]
+        }
+    }
+  } else {
+    (after.is_manual or after.level == before.level) and after.echoes_until == before.echoes_until
+  }
+}
+
+// Rule 6. The check comes no later than the room's warning, or than its emptying after that.
+pub spec fn is_checked_in_time(room: Room, now: Int, check: Int?) -> Bool {
+  if room.occupancy.presence is :empty { return true }
+  warns_at = room.occupancy.empties_at - room.settings.warning_ms
+  check is some(time) and time <= if now < warns_at { warns_at } else { room.occupancy.empties_at }
 }
