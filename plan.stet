@@ -38,7 +38,8 @@ pub type BadPlan = bad_timeouts(Int) | bad_levels(Int) | bad_lux(Int) | bad_door
 pub type Level = u8 where it <= 100
 
 // A room's plan that has been checked.
-pub type Settings = RoomPlan where has_usable_timeouts(it) and has_usable_levels(it)
+pub type Settings = RoomPlan
+  where has_usable_timeouts(it) and has_usable_levels(it) and it.dark_lux <= it.bright_lux
 
 fn has_usable_timeouts(room: RoomPlan) -> Bool {
   room.warning_ms < room.exit_timeout_ms <= room.quiet_timeout_ms <= room.safety_timeout_ms

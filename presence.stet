@@ -66,6 +66,8 @@ export fn Director.new(rooms: [RoomPlan], doors: [DoorPlan]) -> Director fails B
       made.settings == rooms[number]
         and made.occupancy.presence is :empty
         and not made.light.is_manual
+        and made.is_dark
+        and not made.light.was_reported_off
         and made.light.level == 0
         and every until in made.light.echoes_until { until < 0 }
     }
@@ -167,6 +169,13 @@ export fn Director.handle(edit self, now_ms: Int, event: Event) -> Decision fail
 
 // Describes a room as of the last event, or returns none if the plan has no such room.
 export fn Director.status(self, number: Int) -> RoomStatus? {
+  claim (result is not none) == (0 <= number < @rooms.size)
+  claim if result is some(shown) {
+    shown.presence == @rooms[number].occupancy.presence
+      and shown.level == @rooms[number].light.level
+      and shown.is_manual == @rooms[number].light.is_manual
+  }
+
   found = try @rooms.get(number)
   RoomStatus {
     presence: found.occupancy.presence,

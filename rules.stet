@@ -75,10 +75,31 @@ pub spec fn Turn.respects_switch(self) -> Bool {
   not after.is_manual
 }
 
-// Rule 4. An automatic light is on until the warning, and dimmed during it.
+// Rule 4 lets off a room that isn't dark, and a light that's reported off. This says when those
+// are.
+pub spec fn Turn.believes_reports(self) -> Bool {
+  is_dark = if @event is :daylight(reading) and reading.room == @number {
+    reading.lux <= @before.settings.dark_lux
+      or (@before.is_dark and reading.lux <= @before.settings.bright_lux)
+  } else {
+    @before.is_dark
+  }
+
+  said_off = if @event is :switch_level(report) and report.room == @number {
+    report.level == 0
+  } else {
+    @before.light.was_reported_off
+  }
+
+  @after.is_dark == is_dark and (said_off or not @after.light.was_reported_off)
+}
+
+// Rule 4. An automatic light is off in daylight. In the dark, it's on until the warning, and
+// dimmed during it.
 pub spec fn Turn.warns_first(self) -> Bool {
   (settings, light) = (@before.settings, @after.light)
-  if @after.occupancy.presence is :empty or light.is_manual or not @after.is_dark { return true }
+  if @after.occupancy.presence is :empty or light.is_manual { return true }
+  if not @after.is_dark { return light.level == 0 }
   if @now < @after.occupancy.empties_at - settings.warning_ms {
     return light.level == settings.on_level
   }
@@ -116,6 +137,7 @@ pub spec fn Turn.keeps_the_rules(self) -> Bool {
   @after.settings == @before.settings
     and @holds_closed_room()
     and @respects_switch()
+    and @believes_reports()
     and @warns_first()
     and @leaves_time_to_wave()
     and @leaves_nothing_burning()
