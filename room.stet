@@ -41,15 +41,15 @@ pub fn Room.step(edit self, now: Time, signal: Signal) -> Level? {
   if @occupancy.presence is :empty { @light.release() }
   @apply(now, signal)
 
+  command = @direct_light(now)
   has_emptied = was_occupied and @occupancy.presence is :empty
-  command = @direct_light(now, has_emptied)
   if has_emptied and @awaits_wave { @occupancy.learn_from_silence() }
   command
 }
 
-fn Room.direct_light(edit self, now: Time, has_emptied: Bool) -> Level? {
+fn Room.direct_light(edit self, now: Time) -> Level? {
   wanted = @wanted_level(now)
-  if not @light.needs_command(wanted, must_be_sure: has_emptied) { return none }
+  if not @light.needs_command(wanted, must_be_sure: @occupancy.presence is :empty) { return none }
 
   if wanted < @light.level and now >= @warns_at() { @awaits_wave = true }
   @light.record_command(now, wanted, @settings.echo_window_ms)

@@ -1,4 +1,5 @@
-import ./home { Daemon, daylight, hall, study, switch }
+import ../plan { RoomPlan }
+import ./home { Daemon, daylight, hall, lounge, study, switch, usual_room }
 
 // The light is sent 80 at 0s, 20 at 9m 30s, and 80 again a second later.
 fn dimmed_and_waved() -> Daemon {
@@ -64,6 +65,40 @@ test "a press to on that's taken for an echo doesn't leave the light burning" {
   daemon.report(2s, switch(study, 80))
   (time, level) = daemon.commands(study).last() else panic("it was lit")
   expect time >= 10m and level == 0
+}
+
+// The lounge is sent 80 at 0s, 20 at 9m 30s and 0 at 10m, and 20 can echo until 10m 30s.
+fn emptied_with_echoes_due() -> Daemon {
+  var daemon = Daemon(RoomPlan { ..usual_room, echo_window_ms: 60_000 })
+  daemon.report(0s, :motion(lounge))
+  daemon.report(10m, :tick)
+  daemon
+}
+
+test "a light that's reported on in a room that's already empty is turned off again" {
+  var daemon = emptied_with_echoes_due()
+  daemon.report(10m + 2s, switch(lounge, 20))
+  expect daemon.status(lounge).presence == :empty and not daemon.status(lounge).is_manual
+  expect daemon.next_check_ms is none
+  expect daemon.commands(lounge) == [(0s, 80), (9m + 30s, 20), (10m, 0), (10m + 2s, 0)]
+}
+
+test "it's sent off once for each such report, and not for the echo of that" {
+  var daemon = emptied_with_echoes_due()
+  daemon.report(10m + 2s, switch(lounge, 20))
+  daemon.report(10m + 3s, switch(lounge, 0))
+  daemon.report(10m + 4s, :tick)
+  daemon.report(10m + 30s, switch(lounge, 20))
+  daemon.report(10m + 31s, switch(lounge, 0))
+  expect daemon.commands(lounge)[3..] == [(10m + 2s, 0), (10m + 30s, 0)]
+}
+
+test "someone who insists on that level is obeyed once its window ends" {
+  var daemon = emptied_with_echoes_due()
+  daemon.report(10m + 30s, switch(lounge, 20))
+  daemon.report(10m + 31s, switch(lounge, 20))
+  expect daemon.status(lounge).is_manual
+  expect daemon.commands(lounge)[3..] == [(10m + 30s, 0), (20m + 31s, 0)]
 }
 
 test "a press to off that's taken for an echo isn't undone by motion or the warning" {

@@ -10,7 +10,6 @@ import ./home { daylight, switch }
 const warning = 30_000
 const exit = 120_000
 const safety = 1_800_000
-const echo_window = 10_000
 const rooms = [home.hall, home.study, home.lounge]
 const doors_of: List<List<Int>> = [[0, 1, 3], [1, 2], [3]]
 
@@ -21,6 +20,8 @@ type Seen {
   shut_in_at: Int? = none,
   manual: u8? = none,
   level: u8 = 0,
+  // The latest level to be sent or reported, which is the best guess at what the lamp is doing.
+  lamp: u8 = 0,
   is_dark: Bool = true,
   // The switch has reported off since the last command, so there may be nothing to dim.
   said_off: Bool = false,
@@ -32,12 +33,14 @@ type Seen {
 fn Seen.hear(edit self, now: Int, level: u8) {
   if @said_off and level > 0 and @level != 20 { @said_on_again_at = now }
   @said_off = level == 0
+  @lamp = level
 }
 
 type Echo { due: Int, room: Int, level: u8 }
 
 type World {
   director: Director,
+  echo_window: u32,
   rng: random.Rng,
   now: Int = 0,
   next_check: Int? = none,
@@ -46,9 +49,14 @@ type World {
   echoes: List<Echo> = [],
 }
 
-fn World.new(seed: u64) -> World {
-  room = RoomPlan { ..home.usual_room, safety_timeout_ms: safety }
-  World { director: home.new_director(room), rng: random.new(seed), seen: List.filled(3, Seen {}) }
+fn World.new(seed: u64, echo_window: u32) -> World {
+  room = RoomPlan { ..home.usual_room, safety_timeout_ms: safety, echo_window_ms: echo_window }
+  World {
+    director: home.new_director(room),
+    echo_window,
+    rng: random.new(seed),
+    seen: List.filled(3, Seen {}),
+  }
 }
 
 // Delivers each check and echo as it falls due.
@@ -108,7 +116,7 @@ fn World.act(edit self) {
 }
 
 fn World.press(edit self, room: Int, level: u8) {
-  now = @now
+  (now, echo_window) = (@now, @echo_window)
   edit seen = @seen[room]
   seen.hear(now, level)
   is_like_echo = seen.commands.any(((at, sent)) => sent == level and now - at <= echo_window)
@@ -130,7 +138,7 @@ fn World.handle(edit self, event: Event) {
     @check(room, command)
     if command is some(level) {
       for _ in 0..@rng.below(3) {
-        @echoes.push(Echo { due: @now + @rng.below(echo_window + 1), room, level })
+        @echoes.push(Echo { due: @now + @rng.below(@echo_window + 1), room, level })
       }
     }
   }
@@ -158,13 +166,17 @@ fn World.check(edit self, room: Int, command: u8?) {
   }
 
   if command is some(level) {
-    (seen.level, seen.said_off) = (level, false)
+    (seen.level, seen.lamp, seen.said_off) = (level, level, false)
     seen.commands.push((now, level))
   }
 
   // Rule 5, and no room empties in less than its exit timeout.
   quiet_for = seen.sign_at.map(at => now - at) else safety
-  if is_empty { expect seen.level == 0 and quiet_for >= exit } else { expect quiet_for < safety }
+  if is_empty {
+    expect seen.level == 0 and seen.lamp == 0 and quiet_for >= exit
+  } else {
+    expect quiet_for < safety
+  }
 
   // An automatic light is fully on while it's needed, at least until the earliest warning.
   if seen.manual is none and quiet_for < exit - warning {
@@ -173,7 +185,8 @@ fn World.check(edit self, room: Int, command: u8?) {
 }
 
 test "the rules hold through a random day" (seed: u64) {
-  var world = World(seed)
+  // The longer window outlasts the warning, so a dimming can echo after the room has emptied.
+  var world = World(seed, echo_window: each(10_000, 60_000))
   for _ in 0..300 {
     longest = [1, 3000, 15_000, 60_000, 700_000, 2_000_000][world.rng.below(6)]
     pause = world.rng.below(longest)
