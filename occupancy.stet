@@ -30,6 +30,9 @@ pub type Occupancy {
   pub readonly empties_at: Deadline = 0,
   // When someone last moved in the room, or opened one of its doors.
   pub readonly stirred_at: Time = 0,
+  // The rooms whose doors to this one have closed since then, perhaps behind someone. Times
+  // couldn't say that, since a door may close in the same millisecond.
+  pub readonly closed_since_stir: List<Int> = [],
   // What waves have added to the quiet and exit timeouts.
   pub readonly learned_ms: u32 = 0,
 }
@@ -49,7 +52,7 @@ pub fn Occupancy.pass_time(edit self, now: Time) {
 }
 
 pub fn Occupancy.see_motion(edit self, settings: Settings, now: Time, is_shut: Bool) {
-  @stirred_at = now
+  @stir(now)
   @presence = if is_shut { :shut_in } else { :likely }
   @empties_at = now + if is_shut { settings.safety_timeout_ms } else { @quiet_timeout(settings) }
 }
@@ -62,10 +65,19 @@ pub fn Occupancy.see_press(edit self, settings: Settings, now: Time) {
 // Whoever was shut in can now leave. The quiet timeout runs from now and not from their last
 // motion, or the light would go out as soon as someone looked in on a reader.
 pub fn Occupancy.see_door_open(edit self, settings: Settings, now: Time) {
-  @stirred_at = now
+  @stir(now)
   if @presence is not :shut_in { return }
   @presence = :likely
   @empties_at = min(@empties_at, now + @quiet_timeout(settings))
+}
+
+pub fn Occupancy.see_door_close(edit self, neighbor: Int) {
+  @closed_since_stir.push_unique(neighbor)
+}
+
+fn Occupancy.stir(edit self, now: Time) {
+  @stirred_at = now
+  @closed_since_stir.clear()
 }
 
 // Someone may just have walked out. That can't be anyone who's shut in.

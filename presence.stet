@@ -163,7 +163,7 @@ export fn Director.handle(edit self, now_ms: Int, event: Event) -> Decision fail
   }
 
   if event is :door_opened(number) { @doors[number].open() }
-  if event is :door_closed(number) { @doors[number].close(now) }
+  if event is :door_closed(number) { @doors[number].close() }
   Decision { changes, next_check_ms: earliest_check(@rooms, now) }
 }
 
@@ -240,7 +240,7 @@ fn Director.could_have_walked(self, from: Int, to: Int, now: Time) -> Bool {
   origin = @rooms[from].occupancy
   not @rooms[to].occupancy.is_occupied_at(now)
     and origin.could_be_crossing(now)
-    and door.could_have_passed(@doors, from, to, origin.stirred_at)
+    and (origin.closed_since_stir.has(to) or door.is_open_between(@doors, from, to))
 }
 
 fn signal_of_opening(moved: Door, number: Int) -> Signal {
@@ -249,8 +249,11 @@ fn signal_of_opening(moved: Door, number: Int) -> Signal {
 }
 
 fn signal_of_closing(moved: Door, number: Int) -> Signal {
-  is_exit = moved.is_open and moved.touches(number) and moved.plan.leads_to is :outside
-  if is_exit { :possible_exit } else { :nothing }
+  if not moved.is_open or not moved.touches(number) { return :nothing }
+  match moved.plan.leads_to {
+    :outside => :possible_exit
+    :room(other) => :inside_door_closed(if other == number { moved.plan.room } else { other })
+  }
 }
 
 fn earliest_check(rooms: [Room], now: Time) -> Int? {

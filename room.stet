@@ -14,6 +14,8 @@ pub type Signal =
   | motion_while_shut
   | inside_door_opened
   | outside_door_opened
+  // The door to this other room closed.
+  | inside_door_closed(Int)
   // An outside door closed, or someone appeared next door who could have come from here.
   | possible_exit
   | daylight(u32)
@@ -67,6 +69,7 @@ fn Room.apply(edit self, now: Time, signal: Signal) {
       @see_door_open(now)
       @occupancy.see_possible_exit(@settings, now)
     }
+    :inside_door_closed(neighbor) => @occupancy.see_door_close(neighbor)
     :possible_exit => @occupancy.see_possible_exit(@settings, now)
     :daylight(lux) => @is_dark = lux <= @darkness_threshold()
     :switch(level) => if @light.hear(now, level) { @see_press(now) }

@@ -1,4 +1,5 @@
-import ./home { Daemon, front_door, garden_door, hall, lounge, study, study_door }
+import ../presence { Event }
+import ./home { Daemon, front_door, garden_door, hall, lounge, study, study_door, switch }
 
 test "someone who appears next door has probably left" {
   var daemon = Daemon()
@@ -60,6 +61,42 @@ test "someone can close the door behind them before they're seen" {
   daemon.report(1h + 2s, :door_closed(study_door))
   daemon.report(1h + 3s, :motion(hall))
   expect daemon.commands(study).last() == (1h + 2m + 3s, 0)
+}
+
+test "they can close it in the very millisecond that they stir" {
+  var daemon = Daemon()
+  daemon.report(0s, :door_closed(study_door))
+  daemon.report(1s, :motion(study))
+  daemon.report(5m, :door_opened(study_door))
+  if each(false, true) { daemon.report(5m, :motion(study)) }
+  daemon.report(5m, :door_closed(study_door))
+  daemon.report(5m + 5s, :motion(hall))
+  expect daemon.status(study).presence == :leaving
+}
+
+test "but a door that closed before they stirred keeps them in, even in the same millisecond" {
+  var daemon = Daemon()
+  daemon.report(1s, :door_closed(study_door))
+  daemon.report(1s, each(Event.motion(study), switch(study, 45)))
+  daemon.report(5s, :motion(hall))
+  expect daemon.status(study).presence == :likely
+}
+
+test "a door that closed behind someone only leads to the room on its other side" {
+  var daemon = Daemon()
+  daemon.report(0s, :motion(study))
+  daemon.report(1s, :door_closed(study_door))
+  daemon.report(5s, :motion(lounge))
+  expect daemon.status(study).presence == :likely
+}
+
+test "a door that closes lets someone through from either side" {
+  var daemon = Daemon()
+  (from, to) = each((study, hall), (hall, study))
+  daemon.report(0s, :motion(from))
+  daemon.report(1s, :door_closed(study_door))
+  daemon.report(5s, :motion(to))
+  expect daemon.status(from).presence == :leaving
 }
 
 test "a room that's shut in the same millisecond isn't released by motion next door" {
