@@ -114,8 +114,13 @@ export fn Director.handle(edit self, now_ms: Int, event: Event) -> Decision fail
     }
   }
 
-  // **The next check** is in the future, and in time for every room.
-  claim if succeeds and result.next_check_ms is some(check) { check > now_ms }
+  claim if succeeds { rules.is_one_per_room_in_order(result.changes) }
+
+  // **The next check** is in the future, needed by some room, and in time for every room.
+  claim if succeeds and result.next_check_ms is some(check) {
+    check > now_ms and rules.is_check_needed(@rooms, now_ms, check)
+  }
+
   claim if succeeds {
     every after in @rooms {
       rules.is_checked_in_time(after, now_ms, result.next_check_ms)
@@ -155,6 +160,7 @@ export fn Director.handle(edit self, now_ms: Int, event: Event) -> Decision fail
       0 <= change.room < number and change.level == @rooms[change.room].light.level
     }
 
+    invariant rules.is_one_per_room_in_order(changes)
     invariant every later in number..@rooms.size { identical(@rooms[later], before.rooms[later]) }
 
     if @rooms[number].step(now, signal) is some(level) {

@@ -45,6 +45,30 @@ spec fn Turn.saw_press(self) -> Bool {
     and @now > @before.light.echoes_until[report.level]
 }
 
+// Whether the switch's last report since the last command said off, counting this event.
+spec fn Turn.said_off(self) -> Bool {
+  if @event is :switch_level(report) and report.room == @number { return report.level == 0 }
+  @before.light.was_reported_off
+}
+
+// Whether the light has been set or reported on since it was last set to off, counting this event.
+spec fn Turn.may_be_on(self) -> Bool {
+  if @event is :switch_level(report) and report.room == @number {
+    if report.level > 0 { return true }
+    if @saw_press() { return false }
+  }
+
+  @before.light.may_be_on
+}
+
+// The only reasons for a command: an automatic light's level has changed, or an empty room's light
+// may be on.
+spec fn Turn.calls_for_command(self) -> Bool {
+  not @after.light.is_manual
+    and (@after.light.level != @before.light.level
+      or (@after.occupancy.presence is :empty and @may_be_on()))
+}
+
 // Rule 1.
 pub spec fn Turn.holds_closed_room(self) -> Bool {
   after = @after.occupancy
@@ -75,8 +99,7 @@ pub spec fn Turn.respects_switch(self) -> Bool {
   not after.is_manual
 }
 
-// Rule 4 lets off a room that isn't dark, and a light that's reported off. This says when those
-// are.
+// Rules 4 and 5 depend on what's remembered of the daylight and the switch. This says what that is.
 pub spec fn Turn.believes_reports(self) -> Bool {
   is_dark = if @event is :daylight(reading) and reading.room == @number {
     reading.lux <= @before.settings.dark_lux
@@ -85,17 +108,17 @@ pub spec fn Turn.believes_reports(self) -> Bool {
     @before.is_dark
   }
 
-  said_off = if @event is :switch_level(report) and report.room == @number {
-    report.level == 0
-  } else {
-    @before.light.was_reported_off
-  }
-
-  @after.is_dark == is_dark and (said_off or not @after.light.was_reported_off)
+  light = @after.light
+  @after.is_dark == is_dark
+    and if @calls_for_command() {
+      not light.was_reported_off and light.may_be_on == (light.level > 0)
+    } else {
+      light.was_reported_off == @said_off() and light.may_be_on == @may_be_on()
+    }
 }
 
 // Rule 4. An automatic light is off in daylight. In the dark, it's on until the warning, and
-// dimmed during it.
+// dimmed during it. One that's already dimmer, or was reported off, is left as it is.
 pub spec fn Turn.warns_first(self) -> Bool {
   (settings, light) = (@before.settings, @after.light)
   if @after.occupancy.presence is :empty or light.is_manual { return true }
@@ -104,9 +127,8 @@ pub spec fn Turn.warns_first(self) -> Bool {
     return light.level == settings.on_level
   }
 
-  @before.light.level < settings.warning_level
-    or light.was_reported_off
-    or light.level == settings.warning_level
+  is_left_alone = @before.light.level < settings.warning_level or @said_off()
+  light.level == if is_left_alone { @before.light.level } else { settings.warning_level }
 }
 
 // Rule 4. No event takes away any of the warning, and motion always puts it off.
@@ -123,7 +145,10 @@ pub spec fn Turn.leaves_time_to_wave(self) -> Bool {
 // Rule 5.
 pub spec fn Turn.leaves_nothing_burning(self) -> Bool {
   after = @after.occupancy
-  if after.presence is :empty { return @after.light.level == 0 }
+  if after.presence is :empty {
+    return @after.light.level == 0 and not @after.light.may_be_on
+  }
+
   latest = if @saw_motion() or @saw_press() {
     @now + @before.settings.safety_timeout_ms
   } else {
@@ -143,12 +168,12 @@ pub spec fn Turn.keeps_the_rules(self) -> Bool {
     and @leaves_nothing_burning()
 }
 
-// The daemon is told of each level that the director sets, and of nothing for a manual light. A
+// The daemon is given each command that's called for, and no other. A
 // level can echo for the window after each time that it's sent, and at no other time.
 pub spec fn Turn.is_told_by(self, changes: [Change]) -> Bool {
   (before, after) = (@before.light, @after.light)
   if changes.any(change => change.room == @number) {
-    not after.is_manual and every level in 0..=100 {
+    @calls_for_command() and every level in 0..=100 {
       after.echoes_until[level]
         == if level == after.level {
           @now + @before.settings.echo_window_ms
@@ -157,13 +182,30 @@ pub spec fn Turn.is_told_by(self, changes: [Change]) -> Bool {
         }
     }
   } else {
-    (after.is_manual or after.level == before.level) and after.echoes_until == before.echoes_until
+    not @calls_for_command() and after.echoes_until == before.echoes_until
   }
 }
 
-// Rule 6. The check comes no later than the room's warning, or than its emptying after that.
-pub spec fn is_checked_in_time(room: Room, now: Int, check: Int?) -> Bool {
-  if room.occupancy.presence is :empty { return true }
+pub spec fn is_one_per_room_in_order(changes: [Change]) -> Bool {
+  every later, change in changes {
+    every earlier in 0..later { changes[earlier].room < change.room }
+  }
+}
+
+// When an occupied room's warning begins, or if it has begun, when the room empties.
+spec fn due_at(room: Room, now: Int) -> Int {
   warns_at = room.occupancy.empties_at - room.settings.warning_ms
-  check is some(time) and time <= if now < warns_at { warns_at } else { room.occupancy.empties_at }
+  if now < warns_at { warns_at } else { room.occupancy.empties_at }
+}
+
+// Rule 6. The check comes no later than the room is due.
+pub spec fn is_checked_in_time(room: Room, now: Int, check: Int?) -> Bool {
+  room.occupancy.presence is :empty or (check is some(time) and time <= due_at(room, now))
+}
+
+// The daemon is only woken when an occupied room is due.
+pub spec fn is_check_needed(rooms: [Room], now: Int, check: Int) -> Bool {
+  any room in rooms {
+    room.occupancy.presence is not :empty and check == due_at(room, now)
+  }
 }
