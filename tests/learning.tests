@@ -1,5 +1,5 @@
 import ../plan { RoomPlan }
-import ./home { Daemon, hall, lounge, study, study_door, usual_room }
+import ./home { Daemon, daylight, garden_door, hall, lounge, study, study_door, switch, usual_room }
 
 // The room is seen at 0s, dims at 9m 30s, and would go out at 10m.
 fn waved_at(time: Duration, room: Int = study) -> Daemon {
@@ -32,6 +32,23 @@ test "the exit timeout grows by as much" {
   expect daemon.commands(lounge).last() == (9m + 45s + 7m, 0)
 }
 
+test "a shut room's door that opens leaves it the timeout that it learned" {
+  var daemon = waved_at(9m + 40s)
+  for door in [study_door, garden_door] { daemon.report(10m, :door_closed(door)) }
+  daemon.report(11m, :motion(study))
+  (door, timeout) = each((study_door, 15m), (garden_door, 7m))
+  daemon.report(1h, :door_opened(door))
+  expect daemon.commands(study).last() == (1h + timeout, 0)
+}
+
+test "someone who answers the warning at the switch isn't waving when they next move" {
+  var daemon = Daemon()
+  daemon.report(0s, :motion(study))
+  daemon.report(each(9m + 40s, 10m + 5s), switch(study, 45))
+  daemon.report(10m + 10s, :motion(study))
+  expect daemon.status(study).learned_ms == 0
+}
+
 test "someone who comes in by a door during the warning isn't waving" {
   var daemon = Daemon()
   daemon.report(0s, :motion(study))
@@ -55,6 +72,23 @@ test "warnings that nobody answers wear the lesson away" {
 
   for hour in 1..100 { daemon.report(1h * hour, :motion(study)) }
   expect daemon.status(study).learned_ms == 0
+}
+
+test "nothing is forgotten when a room empties with its light already off" {
+  var daemon = waved_at(9m + 40s)
+  daemon.report(11m, each(daylight(study, 900), switch(study, 0)))
+  daemon.report(1h, :tick)
+  expect daemon.status(study).presence == :empty
+  expect daemon.status(study).learned_ms == 300_000
+}
+
+test "turning off an empty room's light again forgets nothing more" {
+  var daemon = Daemon(RoomPlan { ..usual_room, echo_window_ms: 60_000 })
+  daemon.report(0s, :motion(study))
+  daemon.report(9m + 40s, :motion(study))
+  daemon.report(24m + 42s, switch(study, 20))
+  expect daemon.commands(study).last() == (24m + 42s, 0)
+  expect daemon.status(study).learned_ms == 262_500
 }
 
 test "a reader who stirs every 25 minutes is soon left in peace" {

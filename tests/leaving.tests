@@ -1,3 +1,4 @@
+import ../occupancy { Presence }
 import ../presence { Event }
 import ./home { Daemon, front_door, garden_door, hall, lounge, study, study_door, switch }
 
@@ -28,6 +29,26 @@ test "a reader who has been still isn't the one who appears next door" {
   daemon.report(0s, :motion(lounge))
   daemon.report(1m + 1ms, :motion(hall))
   expect daemon.commands(lounge).last() == (10m, 0)
+}
+
+test "but one who has just pressed the switch may be, and an echo is no such sign" {
+  var daemon = Daemon()
+  (level, presence) = each((u8(45), Presence.leaving), (u8(80), Presence.likely))
+  daemon.report(0s, :motion(lounge))
+  daemon.report(5m, switch(lounge, level))
+  daemon.report(5m + 5s, :motion(hall))
+  expect daemon.status(lounge).presence == presence
+}
+
+test "on a late call, a neighbor whose time is up explains no motion" {
+  var director = home.new_director()
+  (now, presence) = each((599_999, Presence.likely), (600_000, Presence.leaving))
+  _ = director.handle(0, :motion(hall))
+  _ = director.handle(560_000, :motion(lounge))
+
+  // The hall's time is up at 10m, with no tick to say so.
+  _ = director.handle(now, :motion(hall))
+  expect director.status(lounge)?.presence == presence
 }
 
 test "motion next door is explained by whoever was already there" {
