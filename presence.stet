@@ -51,6 +51,7 @@ pub data RoomStatus {
 
 // The state of one home.
 pub type Director { rooms: List<Room>, doors: List<Door>, now: Time = 0 }
+  claim every each_door in @doors { rules.joins_two_places(each_door.plan, @rooms.size) }
   claim every number, each_room in @rooms {
     if each_room.occupancy.presence is :shut_in { rules.is_shut(@doors, number) }
   }
@@ -194,7 +195,7 @@ export fn Director.status(self, number: Int) -> RoomStatus? {
 spec fn Director.turn(self, number: Int, after: Room, now: Int, event: Event) -> Turn {
   require 0 <= number < @rooms.size
 
-  Turn { number, before: @rooms[number], after, doors: @doors, now, event }
+  Turn { number, before: @rooms[number], after, rooms: @rooms, doors: @doors, now, event }
 }
 
 spec fn Director.can_take(self, event: Event) -> Bool {

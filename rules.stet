@@ -2,6 +2,7 @@
 // them for every room. They read only fields, and call none of the code that they judge.
 
 import ./door { Door }
+import ./plan { DoorPlan }
 import ./presence { Change, Event }
 import ./room { Room }
 
@@ -10,9 +11,16 @@ pub spec data Turn {
   number: Int,
   before: Room,
   after: Room,
+  // The whole home, as it was before the call.
+  rooms: List<Room>,
   doors: List<Door>,
   now: Int,
   event: Event,
+}
+
+pub spec fn joins_two_places(door: DoorPlan, room_count: Int) -> Bool {
+  0 <= door.room < room_count
+    and if door.leads_to is :room(other) { 0 <= other < room_count and other != door.room }
 }
 
 spec fn borders(door: Door, number: Int) -> Bool {
@@ -31,10 +39,12 @@ spec fn Turn.had_door_opened(self) -> Bool {
   @event is :door_opened(moved) and 0 <= moved < @doors.size and borders(@doors[moved], @number)
 }
 
-// The room was occupied, and its time wasn't up when the event came.
-spec fn Turn.was_occupied(self) -> Bool {
-  @before.occupancy.presence is not :empty and @now < @before.occupancy.empties_at
+// The room is occupied, and its time isn't up.
+spec fn is_occupied(room: Room, now: Int) -> Bool {
+  room.occupancy.presence is not :empty and now < room.occupancy.empties_at
 }
+
+spec fn Turn.was_occupied(self) -> Bool { is_occupied(@before, @now) }
 
 // The switch reported a new level, which no command within the echo window explains.
 spec fn Turn.saw_press(self) -> Bool {
@@ -43,6 +53,41 @@ spec fn Turn.saw_press(self) -> Bool {
     and report.level <= 100
     and report.level != @before.light.level
     and @now > @before.light.echoes_until[report.level]
+}
+
+// Whether this door of the room is one that the event opened or closed. A repeated report does
+// neither.
+spec fn Turn.swung(self, door: Int) -> Bool {
+  0 <= door < @doors.size
+    and borders(@doors[door], @number)
+    and if @doors[door].is_open {
+      @event == :door_closed(door)
+    } else {
+      @event == :door_opened(door)
+    }
+}
+
+// Someone moved in the room, pressed its switch, or opened one of its doors.
+spec fn Turn.saw_stir(self) -> Bool {
+  @saw_motion() or @saw_press() or (@event is :door_opened(door) and @swung(door))
+}
+
+// An outside door opened or closed, or someone appeared in an empty room next door, within a minute
+// of a stir here, by a door that has been open since.
+spec fn Turn.saw_exit(self) -> Bool {
+  before = @before.occupancy
+  match @event {
+    :door_opened(door) | :door_closed(door) =>
+      @swung(door) and @doors[door].plan.leads_to is :outside
+    :motion(seen) => 0 <= seen < @rooms.size
+      and seen != @number
+      and not is_occupied(@rooms[seen], @now)
+      and @now <= before.stirred_at + 60_000
+      and (before.closed_since_stir.has(seen) or any door in @doors {
+        door.is_open and borders(door, @number) and borders(door, seen)
+      })
+    :tick | :daylight(_) | :switch_level(_) => false
+  }
 }
 
 // Whether the switch's last report since the last command said off, counting this event.
@@ -158,6 +203,48 @@ pub spec fn Turn.leaves_nothing_burning(self) -> Bool {
   @now < after.empties_at <= latest
 }
 
+// Who could have left depends on the last stir, and on the doors that have closed since.
+pub spec fn Turn.remembers_stirs(self) -> Bool {
+  (before, after) = (@before.occupancy, @after.occupancy)
+  if @saw_stir() {
+    return after.stirred_at == @now and after.closed_since_stir.size == 0
+  }
+
+  after.stirred_at == before.stirred_at and every other: Int {
+    after.closed_since_stir.has(other)
+      == (before.closed_since_stir.has(other)
+        or (@event is :door_closed(door)
+          and @swung(door)
+          and other != @number
+          and borders(@doors[door], other)))
+  }
+}
+
+// The quiet and exit timeouts. Rule 1 says when the room is shut in instead.
+pub spec fn Turn.times_out(self) -> Bool {
+  (before, after) = (@before.occupancy, @after.occupancy)
+  quiet_ends = @now + @before.settings.quiet_timeout_ms + after.learned_ms
+  exit_ends = @now + @before.settings.exit_timeout_ms + after.learned_ms
+  if after.presence is :shut_in { return true }
+  if @saw_motion() or @saw_press() {
+    return after.presence is :likely and after.empties_at == quiet_ends
+  }
+
+  if not @was_occupied() {
+    return after.presence is :empty and after.empties_at == before.empties_at
+  }
+
+  if @saw_exit() and before.presence is not :leaving {
+    return after.presence is :leaving and after.empties_at == min(before.empties_at, exit_ends)
+  }
+
+  if before.presence is :shut_in {
+    return after.presence is :likely and after.empties_at == min(before.empties_at, quiet_ends)
+  }
+
+  after.presence == before.presence and after.empties_at == before.empties_at
+}
+
 pub spec fn Turn.keeps_the_rules(self) -> Bool {
   @after.settings == @before.settings
     and @holds_closed_room()
@@ -166,6 +253,8 @@ pub spec fn Turn.keeps_the_rules(self) -> Bool {
     and @warns_first()
     and @leaves_time_to_wave()
     and @leaves_nothing_burning()
+    and @remembers_stirs()
+    and @times_out()
 }
 
 // The daemon is given each command that's called for, and no other. A
