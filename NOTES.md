@@ -32,8 +32,10 @@
 - A room with no doors in the plan counts as one whose doors are all closed.
 - A door report that repeats the door's state means nothing.
 - The warning is the last part of a timeout, and isn't added to it. A check that comes late shortens it.
-- A wave is motion during the warning, or up to 30 seconds after the light goes out, unless one of the
-  room's doors opened in between.
+- A wave is the first motion after a timeout dims the light or puts it out, up to 30 seconds after the
+  room's time is up, unless one of the room's doors opened or its switch was pressed in between.
+- A room forgets some of its learning when it empties while it's waiting for a wave. That includes a
+  manual light that goes out with no warning, but not a light that was off all along.
 - Daylight turns an automatic light on or off at once, with no warning.
 - A press shows that someone is in the room, as motion does, but it doesn't shut anyone in, since a
   switch may be outside its room's door.

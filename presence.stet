@@ -66,9 +66,12 @@ export fn Director.new(rooms: [RoomPlan], doors: [DoorPlan]) -> Director fails B
     every number, made in result.rooms {
       made.settings == rooms[number]
         and made.occupancy.presence is :empty
+        and made.occupancy.learned_ms == 0
+        and not made.awaits_wave
         and not made.light.is_manual
         and made.is_dark
         and not made.light.was_reported_off
+        and not made.light.may_be_on
         and made.light.level == 0
         and every until in made.light.echoes_until { until < 0 }
     }
@@ -181,6 +184,7 @@ export fn Director.status(self, number: Int) -> RoomStatus? {
     shown.presence == @rooms[number].occupancy.presence
       and shown.level == @rooms[number].light.level
       and shown.is_manual == @rooms[number].light.is_manual
+      and shown.learned_ms == @rooms[number].occupancy.learned_ms
   }
 
   found = try @rooms.get(number)

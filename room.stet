@@ -27,7 +27,7 @@ pub type Room {
   pub readonly light: Light,
   pub readonly is_dark: Bool = true,
   // The light was dimmed or put out for lack of motion, and nobody has moved or come in since.
-  awaits_wave: Bool = false,
+  pub readonly awaits_wave: Bool = false,
 }
   claim @settings.quiet_timeout_ms + @occupancy.learned_ms <= @settings.safety_timeout_ms
 

@@ -245,6 +245,26 @@ pub spec fn Turn.times_out(self) -> Bool {
   after.presence == before.presence and after.empties_at == before.empties_at
 }
 
+// A wave is awaited from when the light is lowered for lack of motion until the next stir.
+pub spec fn Turn.waits_for_wave(self) -> Bool {
+  was_lowered = @calls_for_command()
+    and @after.light.level < @before.light.level
+    and @now >= @after.occupancy.empties_at - @before.settings.warning_ms
+  @after.awaits_wave == (was_lowered or (@before.awaits_wave and not @saw_stir()))
+}
+
+// A wave makes the quiet timeout half as long again, and emptying without one forgets an eighth.
+pub spec fn Turn.learns(self) -> Bool {
+  (before, after, settings) = (@before.occupancy, @after.occupancy, @before.settings)
+  if @saw_motion() and @before.awaits_wave and @now <= before.empties_at + 30_000 {
+    longer = ((settings.quiet_timeout_ms + before.learned_ms) * 3 + 1) / 2
+    return settings.quiet_timeout_ms + after.learned_ms == min(longer, settings.safety_timeout_ms)
+  }
+
+  is_unanswered = before.presence is not :empty and after.presence is :empty and @after.awaits_wave
+  after.learned_ms == if is_unanswered { before.learned_ms * 7 / 8 } else { before.learned_ms }
+}
+
 pub spec fn Turn.keeps_the_rules(self) -> Bool {
   @after.settings == @before.settings
     and @holds_closed_room()
@@ -255,6 +275,8 @@ pub spec fn Turn.keeps_the_rules(self) -> Bool {
     and @leaves_nothing_burning()
     and @remembers_stirs()
     and @times_out()
+    and @waits_for_wave()
+    and @learns()
 }
 
 // The daemon is given each command that's called for, and no other. A
