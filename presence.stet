@@ -2,8 +2,9 @@
 // the clock passes each event to `handle`, sends the changes that it returns, and calls again by
 // the time that it asks for.
 
-// A panic would take the daemon down with it.
+// A panic would take the daemon down with it, and a call that never returned would hang it.
 must not panic
+must terminate
 
 import ./door { Door }
 import ./occupancy { Presence, Time }
@@ -58,8 +59,26 @@ pub type Director { rooms: List<Room>, doors: List<Door>, now: Time = 0 }
 
 // Starts with every room empty and every light taken to be off.
 export fn Director.new(rooms: [RoomPlan], doors: [DoorPlan]) -> Director fails BadPlan {
+  // Exactly the bad plans are refused, and the part that's named has the fault that's named.
+  claim succeeds == rules.is_usable(rooms, doors)
+  claim if fails :bad_timeouts(number) {
+    0 <= number < rooms.size and not rules.has_timeouts_in_order(rooms[number])
+  }
+
+  claim if fails :bad_levels(number) {
+    0 <= number < rooms.size and not rules.has_levels_in_order(rooms[number])
+  }
+
+  claim if fails :bad_lux(number) {
+    0 <= number < rooms.size and rooms[number].dark_lux > rooms[number].bright_lux
+  }
+
+  claim if fails :bad_door(number) {
+    0 <= number < doors.size and not rules.joins_two_places(doors[number], rooms.size)
+  }
+
   claim if succeeds {
-    result.rooms.size == rooms.size and result.doors.size == doors.size
+    result.rooms.size == rooms.size and result.doors.size == doors.size and result.now == 0
   }
 
   claim if succeeds {

@@ -2,7 +2,7 @@
 // them for every room. They read only fields, and call none of the code that they judge.
 
 import ./door { Door }
-import ./plan { DoorPlan }
+import ./plan { DoorPlan, RoomPlan }
 import ./presence { Change, Event }
 import ./room { Room }
 
@@ -16,11 +16,6 @@ pub spec data Turn {
   doors: List<Door>,
   now: Int,
   event: Event,
-}
-
-pub spec fn joins_two_places(door: DoorPlan, room_count: Int) -> Bool {
-  0 <= door.room < room_count
-    and if door.leads_to is :room(other) { 0 <= other < room_count and other != door.room }
 }
 
 spec fn borders(door: Door, number: Int) -> Bool {
@@ -319,4 +314,26 @@ pub spec fn is_check_needed(rooms: [Room], now: Int, check: Int) -> Bool {
   any room in rooms {
     room.occupancy.presence is not :empty and check == due_at(room, now)
   }
+}
+
+// Rule 7. These are the limits that plan.stet describes.
+pub spec fn is_usable(rooms: [RoomPlan], doors: [DoorPlan]) -> Bool {
+  (every door in doors { joins_two_places(door, rooms.size) }) and every room in rooms {
+    has_timeouts_in_order(room) and has_levels_in_order(room) and room.dark_lux <= room.bright_lux
+  }
+}
+
+pub spec fn has_timeouts_in_order(room: RoomPlan) -> Bool {
+  room.exit_timeout_ms > room.warning_ms
+    and room.quiet_timeout_ms >= room.exit_timeout_ms
+    and room.safety_timeout_ms >= room.quiet_timeout_ms
+}
+
+pub spec fn has_levels_in_order(room: RoomPlan) -> Bool {
+  1 <= room.on_level <= 100 and if room.warning_ms > 0 { 1 <= room.warning_level < room.on_level }
+}
+
+pub spec fn joins_two_places(door: DoorPlan, room_count: Int) -> Bool {
+  0 <= door.room < room_count
+    and if door.leads_to is :room(other) { 0 <= other < room_count and other != door.room }
 }
