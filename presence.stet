@@ -215,6 +215,9 @@ export fn Director.status(self, number: Int) -> RoomStatus? {
   }
 }
 
+// For the invariants in proved.stet.
+pub spec fn Director.all_rooms(self) -> [Room] { @rooms }
+
 spec fn Director.turn(self, number: Int, after: Room, now: Int, event: Event) -> Turn {
   require 0 <= number < @rooms.size
 
