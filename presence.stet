@@ -217,6 +217,8 @@ export fn Director.status(self, number: Int) -> RoomStatus? {
 
 // For the invariants in proved.stet.
 pub spec fn Director.all_rooms(self) -> [Room] { @rooms }
+pub spec fn Director.all_doors(self) -> [Door] { @doors }
+pub spec fn Director.time(self) -> Int { @now }
 
 spec fn Director.turn(self, number: Int, after: Room, now: Int, event: Event) -> Turn {
   require 0 <= number < @rooms.size

@@ -1,10 +1,11 @@
 // The rules of NOTES.md over a whole series of calls, as someone outside the library would judge
 // them. Each function makes the real calls, watches one room, and is proved to return true. Its
-// verdict rests only on what went in and came out, so a slip that's in both the library's records
-// and rules.stet can't hide here. Only the invariants look inside.
+// verdict rests only on what went in and came out, and on none of the library's own records, which
+// rules.stet shares with the code. Only the invariants look inside.
 
 import ./plan { DoorPlan, RoomPlan }
 import ./presence { Decision, Director, Event }
+import ./room { Room }
 
 pub data Call { now: Int, event: Event }
 
@@ -14,6 +15,98 @@ fn command_for(room: Int, decision: Decision) -> u8? {
 
 fn report_from(room: Int, event: Event) -> u8? {
   if event is :switch_level(report) and report.room == room { report.level } else { none }
+}
+
+// Whether a daemon that sends each tick on time could make this call.
+fn Call.is_punctual(self, next_check: Int?) -> Bool {
+  check = next_check else return true
+  @now < check or (@now == check and @event is :tick)
+}
+
+fn borders(door: DoorPlan, room: Int) -> Bool { door.room == room or door.leads_to == :room(room) }
+
+// Rule 1. Motion after all the room's doors were reported closed holds it, until one is reported
+// open or the safety timeout ends.
+pub fn holds_closed_room(rooms: [RoomPlan], doors: [DoorPlan], room: Int, calls: [Call]) -> Bool {
+  require 0 <= room < rooms.size
+  claim if succeeds { result }
+
+  var director = Director(rooms, doors), is_open = List.filled(doors.size, true), held_until = 0
+  for call in calls {
+    invariant director.all_rooms().size == rooms.size
+    invariant director.all_rooms()[room].settings == rooms[room]
+    invariant director.all_doors().size == doors.size == is_open.size
+    invariant every number, door in director.all_doors() {
+      door.plan == doors[number] and door.is_open == is_open[number]
+    }
+
+    invariant held_until <= director.time() + rooms[room].safety_timeout_ms
+    invariant held_until == 0
+      or (director.all_rooms()[room].occupancy.presence is :shut_in
+        and held_until <= director.all_rooms()[room].occupancy.empties_at)
+
+    _ = director.handle(call.now, call.event) catch _ { continue }
+    if call.now >= held_until { held_until = 0 }
+    if call.event is :door_closed(door) { is_open[door] = false }
+    if call.event is :door_opened(door) {
+      is_open[door] = true
+      if borders(doors[door], room) { held_until = 0 }
+    }
+
+    is_shut = every door in 0..doors.size { not (is_open[door] and borders(doors[door], room)) }
+    if call.event == :motion(room) and is_shut {
+      held_until = call.now + rooms[room].safety_timeout_ms
+    }
+
+    if call.now < held_until and director.status(room)?.presence == :empty { return false }
+  }
+
+  true
+}
+
+// Rule 2. Once a level is reported that's new, and wasn't sent within the window, the light is sent
+// nothing until the room is empty.
+pub fn never_fights_the_switch(
+  rooms: [RoomPlan],
+  doors: [DoorPlan],
+  room: Int,
+  level: u8,
+  calls: [Call],
+) -> Bool {
+  require 0 <= room < rooms.size and level <= 100
+  claim if succeeds { result }
+
+  var director = Director(rooms, doors)
+  var next_check: Int? = none
+  var echoes_until = -1
+  var was_chosen = false
+  for call in calls {
+    invariant director.all_rooms().size == rooms.size
+    invariant director.all_rooms()[room].settings == rooms[room]
+    invariant director.all_rooms()[room].light.echoes_until[level] <= echoes_until
+    invariant if was_chosen {
+      director.all_rooms()[room].light.is_manual
+        and director.all_rooms()[room].occupancy.presence is not :empty
+        and next_check is some(check)
+        and check <= director.all_rooms()[room].occupancy.empties_at
+    }
+
+    // After a missed check, the room may have emptied and filled again unseen.
+    if not call.is_punctual(next_check) { was_chosen = false }
+    is_new = director.status(room)?.level != level
+    decision = director.handle(call.now, call.event) catch _ { continue }
+    next_check = decision.next_check_ms
+    if director.status(room)?.presence == :empty { was_chosen = false }
+    if report_from(room, call.event) == level and is_new and call.now > echoes_until {
+      was_chosen = true
+    }
+
+    command = command_for(room, decision)
+    if was_chosen and command is not none { return false }
+    if command == level { echoes_until = call.now + rooms[room].echo_window_ms }
+  }
+
+  true
 }
 
 // Rule 3. A report of a level that was sent within the window never begins or changes a manual
@@ -47,6 +140,56 @@ pub fn never_takes_echo_for_choice(
   }
 
   true
+}
+
+// Rule 4. If the daemon is punctual, a light that the director turned on is turned off only after a
+// whole warning, unless daylight or the switch has had a say.
+pub fn warns_before_dark(rooms: [RoomPlan], doors: [DoorPlan], room: Int, calls: [Call]) -> Bool {
+  require 0 <= room < rooms.size and rooms[room].warning_ms > 0
+  claim if succeeds { result }
+
+  plan = rooms[room]
+  var director = Director(rooms, doors), next_check: Int? = none
+  var is_owed_warning = false, dimmed_at: Int? = none
+  for call in calls {
+    invariant director.all_rooms().size == rooms.size
+    invariant director.all_rooms()[room].settings == plan
+    invariant if is_owed_warning {
+      awaits_warning_or_has_it(director.all_rooms()[room], director.time(), dimmed_at, next_check)
+    }
+
+    if not call.is_punctual(next_check) { is_owed_warning = false }
+    decision = director.handle(call.now, call.event) catch _ { continue }
+    next_check = decision.next_check_ms
+    is_bright =
+      call.event is :daylight(reading) and reading.room == room and reading.lux > plan.bright_lux
+    if is_bright or report_from(room, call.event) == 0 or director.status(room)?.is_manual == true {
+      is_owed_warning = false
+    }
+
+    level = command_for(room, decision) else continue
+    if level == 0 and is_owed_warning and dimmed_at != call.now - plan.warning_ms { return false }
+    if level != plan.warning_level { is_owed_warning = level == plan.on_level }
+    dimmed_at = if level == plan.warning_level { call.now } else { none }
+  }
+
+  true
+}
+
+spec fn awaits_warning_or_has_it(room: Room, now: Int, dimmed_at: Int?, next_check: Int?) -> Bool {
+  warns_at = room.occupancy.empties_at - room.settings.warning_ms
+  room.occupancy.presence is not :empty
+    and room.is_dark
+    and not room.light.is_manual
+    and not room.light.was_reported_off
+    and next_check is some(check)
+    and if dimmed_at is some(time) {
+      room.light.level == room.settings.warning_level
+        and time == warns_at <= now
+        and check <= room.occupancy.empties_at
+    } else {
+      room.light.level == room.settings.on_level and check <= warns_at
+    }
 }
 
 // Rule 5. In an empty room, the latest level to be reported or sent is off.
