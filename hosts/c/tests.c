@@ -102,6 +102,24 @@ static void test_bad_events(void) {
   presence_drop_Director(&director);
 }
 
+// The interface stops at a kind that doesn't exist, before the library can refuse it. Each presence_try_
+// function makes its call inside presence_TRY.
+static void test_bad_kinds(void) {
+  presence_RoomPlanSlice plan = {rooms, ROOM_COUNT};
+  presence_DirectorOrBadPlan made;
+  presence_DecisionOrBadEvent answer;
+
+  presence_Heap heap = {0};
+  presence_Event event = {.kind = 99};
+  EXPECT(presence_try_Director_new(&heap, plan, (presence_DoorPlanSlice){doors, DOOR_COUNT}, &made) == presence_RETURNED);
+  EXPECT(presence_try_Director_handle(&heap, &made.ok, 0, &event, &answer) == presence_PANICKED);
+  EXPECT(presence_try_Director_handle(&heap, &made.ok, 0, &TICK, &answer) == presence_HEAP_LOST);
+
+  presence_Heap other_heap = {0};
+  presence_DoorPlan door = {.room = HALL, .leads_to = {.kind = 99}};
+  EXPECT(presence_try_Director_new(&other_heap, plan, (presence_DoorPlanSlice){&door, 1}, &made) == presence_PANICKED);
+}
+
 int main(void) {
   test_motion();
   test_closed_door();
@@ -109,4 +127,5 @@ int main(void) {
   test_echo();
   test_bad_plan();
   test_bad_events();
+  test_bad_kinds();
 }
