@@ -170,7 +170,7 @@ export fn Director.handle(edit self, now_ms: Int, event: Event) -> Decision fail
   @now = now
   var changes = List<Change>()
   for number, signal in signals {
-    invariant @rooms.size == before.rooms.size
+    // Each room that has had its turn has kept the rules.
     invariant every done in 0..number {
       before.turn(done, @rooms[done], now, event).keeps_the_rules()
     }
@@ -184,6 +184,8 @@ export fn Director.handle(edit self, now_ms: Int, event: Event) -> Decision fail
     }
 
     invariant rules.is_one_per_room_in_order(changes)
+
+    // The rest are as they were when their signals were worked out.
     invariant every later in number..@rooms.size { identical(@rooms[later], before.rooms[later]) }
 
     if @rooms[number].step(now, signal) is some(level) {

@@ -81,8 +81,6 @@ pub fn never_fights_the_switch(
   var echoes_until = -1
   var was_chosen = false
   for call in calls {
-    invariant director.all_rooms().size == rooms.size
-    invariant director.all_rooms()[room].settings == rooms[room]
     invariant director.all_rooms()[room].light.echoes_until[level] <= echoes_until
     invariant if was_chosen {
       director.all_rooms()[room].light.is_manual
@@ -123,7 +121,6 @@ pub fn never_takes_echo_for_choice(
 
   var director = Director(rooms, doors), echoes_until = -1
   for call in calls {
-    invariant director.all_rooms().size == rooms.size
     invariant director.all_rooms()[room].settings == rooms[room]
     invariant echoes_until < 0
       or echoes_until == director.all_rooms()[room].light.echoes_until[level]
@@ -204,7 +201,6 @@ pub fn leaves_no_lamp_burning(
 
   var director = Director(rooms, doors), lamp: u8 = 0
   for call in calls {
-    invariant director.all_rooms().size == rooms.size
     invariant lamp == 0 or director.all_rooms()[room].light.may_be_on
 
     decision = director.handle(call.now, call.event) catch _ { continue }

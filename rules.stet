@@ -274,8 +274,8 @@ pub spec fn Turn.keeps_the_rules(self) -> Bool {
     and @learns()
 }
 
-// The daemon is given each command that's called for, and no other. A
-// level can echo for the window after each time that it's sent, and at no other time.
+// The daemon is given each command that's called for, and no other. A level can echo for the window
+// after each time that it's sent, and at no other time.
 pub spec fn Turn.is_told_by(self, changes: [Change]) -> Bool {
   (before, after) = (@before.light, @after.light)
   if changes.any(change => change.room == @number) {
