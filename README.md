@@ -43,29 +43,46 @@ if (answer.kind == presence_DecisionOrBadEvent_ok) {
   was learned. It's kept only in memory.
 - A reported level is an echo if it was commanded within the room's echo window. Any other new level is a
   manual setting, and the light is sent nothing until the room empties.
+- A light that's reported on in an empty room is sent off again, if the report was taken for an echo.
 
 [NOTES.md](NOTES.md) has the finer rules, and the questions that the spec left open.
 
 ## What's proved
-These hold for every plan and every series of events. [rules.stet](rules.stet) has the exact words.
+These hold for every plan and every series of events. [rules.stet](rules.stet) has the exact words, as
+what one call may do. [proved.stet](proved.stet) proves the rules on closed rooms, the switch, echoes,
+the warning, burning lamps and sleeping again over a series of calls, from only what a daemon can see.
 - A room where motion was seen after all its doors closed stays occupied until one of them opens or its
   safety timeout ends.
 - A manual setting stands, and its light is sent nothing, until the room empties. Then it ends.
 - A report of a level that was commanded within the echo window, or that the light is already set to,
   never begins or changes a manual setting. Every other report does.
-- An automatic light is off in daylight. In the dark it's fully on until the warning, and then dimmed,
-  unless it was already dimmer or its switch last reported off. Motion ends a warning, and no event
-  makes a room empty too soon for a whole one.
-- An empty room's light has been set to off. A room is empty at the first call that comes a safety
-  timeout or more after its last motion or press.
-- The next check is in the future, and no later than any room's next warning or emptying.
-- An event is refused exactly when its time, room, door or level is bad, and then nothing changes.
-- The library's code never panics. The C interface still aborts the process if it's given a `kind`
-  that doesn't exist, or memory runs out, unless the call is inside `presence_TRY`.
+- An automatic light is off in daylight. In the dark it's fully on until the warning, and then dimmed.
+  If it was already dimmer, or its switch last reported off, it's left as it is. Motion ends a warning,
+  and no event makes a room empty too soon for a whole one.
+- In an empty room, the latest level to be sent or reported is off. A room is empty at the first call
+  that comes a safety timeout or more after its last motion or press.
+- Who could have left a room, each timeout's length, and what's learned and forgotten are as "How it
+  decides" and NOTES.md say.
+- A command is sent exactly when an automatic light's level changes, or an empty room's light may still
+  be on. A call returns at most one for each room, in the plan's order.
+- The next check is exactly the earliest time at which a room's warning begins or it empties, and there's
+  none when every room is empty. A tick that comes before it sends nothing and changes no status.
+- A plan is refused exactly when it breaks a limit in [plan.stet](plan.stet), and the refusal names a
+  part that does. An event is refused exactly when its time, room, door or level is bad, and then nothing
+  changes.
+- The library's code never panics, and every call returns.
+
+### Where the proofs stop
+- They're about reports and commands, and not about people and lamps. A command that's lost isn't made
+  up for until the switch reports, and a press that looks just like an echo is taken for one.
+- A warning is only whole if the daemon sends each tick on time, and before any other event of that
+  millisecond. A late call finds that a room has emptied, which also ends its manual setting.
+- They don't cover the generated C interface. It checks each `kind` at run time, and aborts the process
+  if one doesn't exist or memory runs out. Inside `presence_TRY` the daemon survives, but has to make a
+  new director.
 
 ## What's only tested
-Who could have left a room, the lengths of the quiet and exit timeouts, learning, which plans are refused,
-turning off a light whose press was taken for an echo, and the C caller. Besides examples, the tests live
-random days over a radio that delays, repeats, reorders and loses echoes.
+Which reason a refused event is given, the C interface and the sample daemon. Besides examples, the tests
+live random days over a radio that delays, repeats, reorders and loses echoes.
 
 An event takes about half a microsecond in a home of 30 rooms, and 30 microseconds with 1,000.
