@@ -35,7 +35,8 @@
 - A wave is the first motion after a timeout dims the light or puts it out, up to 30 seconds after the
   room's time is up, unless one of the room's doors opened or its switch was pressed in between.
 - A room forgets some of its learning when it empties while it's waiting for a wave. That includes a
-  manual light that goes out with no warning, but not a light that was off all along.
+  manual light that goes out with no warning, but not a light that was off all along. Nothing is
+  forgotten if the call that finds its time up also brings motion or a press there.
 - Daylight turns an automatic light on or off at once, with no warning.
 - A press shows that someone is in the room, as motion does, but it doesn't shut anyone in, since a
   switch may be outside its room's door.
