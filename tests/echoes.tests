@@ -101,6 +101,21 @@ test "someone who insists on that level is obeyed once its window ends" {
   expect daemon.commands(lounge)[3..] == [(10m + 30s, 0), (20m + 31s, 0)]
 }
 
+// The light is sent 0 at 10m, and 80 again a second later.
+fn put_out_and_waved() -> Daemon {
+  var daemon = Daemon()
+  daemon.report(0s, :motion(study))
+  daemon.report(10m + 1s, :motion(study))
+  daemon
+}
+
+test "a delayed echo of off doesn't cost the next warning, if the echo of on is early or lost" {
+  var daemon = put_out_and_waved()
+  if each(true, false) { daemon.report(10m + 2s, switch(study, 80)) }
+  daemon.report(10m + 3s, switch(study, 0))
+  expect daemon.commands(study)[4..] == [(24m + 31s, 20), (25m + 1s, 0)]
+}
+
 test "a press to off that's taken for an echo isn't undone by motion or the warning" {
   var daemon = Daemon()
   daemon.report(0s, :motion(study))
