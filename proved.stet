@@ -140,14 +140,15 @@ pub fn never_takes_echo_for_choice(
 }
 
 // Rule 4. If the daemon is punctual, a light that the director turned on is turned off only after a
-// whole warning, unless daylight or the switch has had a say.
+// whole warning, unless daylight or a person may have had a say. An off command's first echo is no
+// excuse, whenever it comes.
 pub fn warns_before_dark(rooms: [RoomPlan], doors: [DoorPlan], room: Int, calls: [Call]) -> Bool {
   require 0 <= room < rooms.size and rooms[room].warning_ms > 0
   claim if succeeds { result }
 
   plan = rooms[room]
   var director = Director(rooms, doors), next_check: Int? = none
-  var is_owed_warning = false, dimmed_at: Int? = none
+  var is_owed_warning = false, dimmed_at: Int? = none, is_off_echo_due = false
   for call in calls {
     invariant director.all_rooms().size == rooms.size
     invariant director.all_rooms()[room].settings == plan
@@ -160,11 +161,14 @@ pub fn warns_before_dark(rooms: [RoomPlan], doors: [DoorPlan], room: Int, calls:
     next_check = decision.next_check_ms
     is_bright =
       call.event is :daylight(reading) and reading.room == room and reading.lux > plan.bright_lux
-    if is_bright or report_from(room, call.event) == 0 or director.status(room)?.is_manual == true {
-      is_owed_warning = false
+    if is_bright or director.status(room)?.is_manual == true { is_owed_warning = false }
+    if report_from(room, call.event) == 0 {
+      if not is_off_echo_due { is_owed_warning = false }
+      is_off_echo_due = false
     }
 
     level = command_for(room, decision) else continue
+    if level == 0 { is_off_echo_due = true }
     if level == 0 and is_owed_warning and dimmed_at != call.now - plan.warning_ms { return false }
     if level != plan.warning_level { is_owed_warning = level == plan.on_level }
     dimmed_at = if level == plan.warning_level { call.now } else { none }

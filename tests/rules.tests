@@ -23,7 +23,10 @@ type Seen {
   // The latest level to be sent or reported, which is the best guess at what the lamp is doing.
   lamp: u8 = 0,
   is_dark: Bool = true,
-  // The switch has reported off since the last command, so there may be nothing to dim.
+  // The levels that haven't been reported since they were last sent.
+  unechoed: List<u8> = [],
+  // The switch's last report said off, and wasn't an echo that was due, so there may be nothing to
+  // dim.
   said_off: Bool = false,
   // When it last took that back while undimmed. A warning that's already due begins only then.
   said_on_again_at: Int = 0,
@@ -31,8 +34,10 @@ type Seen {
 }
 
 fn Seen.hear(edit self, now: Int, level: u8) {
-  if @said_off and level > 0 and @level != 20 { @said_on_again_at = now }
-  @said_off = level == 0
+  says_off = level == 0 and not @unechoed.has(0)
+  if @said_off and not says_off and @level != 20 { @said_on_again_at = now }
+  @said_off = says_off
+  @unechoed.retain(sent => sent != level)
   @lamp = level
 }
 
@@ -168,6 +173,7 @@ fn World.check(edit self, room: Int, command: u8?) {
   if command is some(level) {
     (seen.level, seen.lamp, seen.said_off) = (level, level, false)
     seen.commands.push((now, level))
+    seen.unechoed.push_unique(level)
   }
 
   // Rule 5, and no room empties in less than its exit timeout.
