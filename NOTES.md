@@ -4,9 +4,11 @@
 - **How late can an echo be?** A report of a level can't be told from a press that chose the same
   level. The daemon gives an echo window, and inside it the echo wins, since the spec says "never".
   So a press of exactly a level that was commanded within the window isn't manual. The director still
-  won't dim a light that was last reported off, and still turns off one that was reported on: when the
-  room empties, or at once if it's already empty. So such a press in an empty room is undone, until
-  motion is seen there or the window ends.
+  turns off a light that was reported on: when the room empties, or at once if it's already empty. So
+  such a press in an empty room is undone, until motion is seen there or the window ends.
+- **Is a second report of off, inside the window, a press or a repeated echo?** The first is taken for the
+  echo. If a second is the switch's last word, the light isn't dimmed, since that could turn it on. So a
+  repeated echo can cost a warning, and if the echo was lost, a light that was pressed off glows for one.
 - **Is a report of the level that the light is already set to a manual choice?** Not here. It may be a
   very late echo, or a switch that repeats its state.
 - **Is a doorway with no sensor a door?** Here it's a door that's always open, so a room that has

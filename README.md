@@ -57,8 +57,8 @@ the warning, burning lamps and sleeping again over a series of calls, from only 
 - A report of a level that was commanded within the echo window, or that the light is already set to,
   never begins or changes a manual setting. Every other report does.
 - An automatic light is off in daylight. In the dark it's fully on until the warning, and then dimmed.
-  If it was already dimmer, or its switch last reported off, it's left as it is. Motion ends a warning,
-  and no event makes a room empty too soon for a whole one.
+  It's left as it is if it was already dimmer, or if its switch last reported off and that wasn't the first
+  echo of an off. Motion ends a warning, and no event makes a room empty too soon for a whole one.
 - In an empty room, the latest level to be sent or reported is off. A room is empty at the first call
   that comes a safety timeout or more after its last motion or press.
 - Who could have left a room, each timeout's length, and what's learned and forgotten are as "How it

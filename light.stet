@@ -1,9 +1,9 @@
 // One room's light, and who is in charge of it.
 //
 // A switch reports a command's echo just as it reports a press, and radios lose, repeat and reorder
-// reports. So echoes aren't counted off against commands. Any report of a level that was commanded
-// within the echo window is an echo. It might really have been a press, so it's remembered just far
-// enough that the director neither fights that person nor leaves their light burning.
+// reports. So any report of a level that was commanded within the echo window is an echo. The first
+// is the one that was due. Another might really have been a press, so it's remembered just far
+// enough that the director doesn't fight that person. Neither may leave a light burning.
 
 import ./occupancy { Time }
 import ./plan { Level }
@@ -12,12 +12,14 @@ pub type Light {
   // What it was last set to, by a command or by hand.
   pub readonly level: Level = 0,
   pub readonly is_manual: Bool = false,
-  // The switch's last report since the last command said off.
+  // The switch's last report since the last command said off, and wasn't an echo that was due.
   pub readonly was_reported_off: Bool = false,
   // It has been set or reported on, since it was last set to off.
   pub readonly may_be_on: Bool = false,
   // For each level, the last time at which a report of it is an echo.
   pub readonly echoes_until: [Int; 101] = [-1; 101],
+  // For each level, whether it has been commanded since it was last reported.
+  pub readonly is_echo_due: [Bool; 101] = [false; 101],
 }
 
 pub fn Light.new() -> Light { Light {} }
@@ -26,7 +28,8 @@ pub fn Light.could_echo(self, level: Level, now: Time) -> Bool { now <= @echoes_
 
 // Takes a level that the switch reported, and returns whether a person chose it.
 pub fn Light.hear(edit self, now: Time, reported: Level) -> Bool {
-  @was_reported_off = reported == 0
+  @was_reported_off = reported == 0 and not @is_echo_due[0]
+  @is_echo_due[reported] = false
   if reported > 0 { @may_be_on = true }
 
   // A switch may also repeat its level at any time.
@@ -49,6 +52,7 @@ pub fn Light.record_command(edit self, now: Time, level: Level, echo_window_ms: 
   @set(level)
   @was_reported_off = false
   @echoes_until[level] = now + echo_window_ms
+  @is_echo_due[level] = true
 }
 
 fn Light.set(edit self, level: Level) {

@@ -92,6 +92,7 @@ export fn Director.new(rooms: [RoomPlan], doors: [DoorPlan]) -> Director fails B
         and not made.light.was_reported_off
         and not made.light.may_be_on
         and made.light.level == 0
+        and not made.light.is_echo_due.has(true)
         and every until in made.light.echoes_until { until < 0 }
     }
   }

@@ -152,6 +152,7 @@ pub fn warns_before_dark(rooms: [RoomPlan], doors: [DoorPlan], room: Int, calls:
   for call in calls {
     invariant director.all_rooms().size == rooms.size
     invariant director.all_rooms()[room].settings == plan
+    invariant if is_off_echo_due { director.all_rooms()[room].light.is_echo_due[0] }
     invariant if is_owed_warning {
       awaits_warning_or_has_it(director.all_rooms()[room], director.time(), dimmed_at, next_check)
     }

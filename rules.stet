@@ -41,6 +41,10 @@ spec fn is_occupied(room: Room, now: Int) -> Bool {
 
 spec fn Turn.was_occupied(self) -> Bool { is_occupied(@before, @now) }
 
+spec fn Turn.reported(self, level: Int) -> Bool {
+  @event is :switch_level(report) and report.room == @number and report.level == level
+}
+
 // The switch reported a new level, which no command within the echo window explains.
 spec fn Turn.saw_press(self) -> Bool {
   @event is :switch_level(report)
@@ -85,9 +89,13 @@ spec fn Turn.saw_exit(self) -> Bool {
   }
 }
 
-// Whether the switch's last report since the last command said off, counting this event.
+// Whether the switch's last report since the last command said off, and wasn't an echo that was
+// due, counting this event.
 spec fn Turn.said_off(self) -> Bool {
-  if @event is :switch_level(report) and report.room == @number { return report.level == 0 }
+  if @event is :switch_level(report) and report.room == @number {
+    return report.level == 0 and not @before.light.is_echo_due[0]
+  }
+
   @before.light.was_reported_off
 }
 
@@ -155,6 +163,15 @@ pub spec fn Turn.believes_reports(self) -> Bool {
     } else {
       light.was_reported_off == @said_off() and light.may_be_on == @may_be_on()
     }
+}
+
+// A level's echo is due from when it's sent until it's next reported.
+pub spec fn Turn.expects_echoes(self) -> Bool {
+  every level in 0..=100 {
+    @after.light.is_echo_due[level]
+      == ((@calls_for_command() and level == @after.light.level)
+        or (@before.light.is_echo_due[level] and not @reported(level)))
+  }
 }
 
 // Rule 4. An automatic light is off in daylight. In the dark, it's on until the warning, and
@@ -265,6 +282,7 @@ pub spec fn Turn.keeps_the_rules(self) -> Bool {
     and @holds_closed_room()
     and @respects_switch()
     and @believes_reports()
+    and @expects_echoes()
     and @warns_first()
     and @leaves_time_to_wave()
     and @leaves_nothing_burning()

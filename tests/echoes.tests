@@ -117,27 +117,24 @@ test "a delayed echo of off doesn't cost the next warning, if the echo of on is 
 }
 
 test "a press to off that's taken for an echo isn't undone by motion or the warning" {
-  var daemon = Daemon()
-  daemon.report(0s, :motion(study))
-  daemon.report(10m + 1s, :motion(study))
+  var daemon = put_out_and_waved()
+  daemon.report(10m + 2s, switch(study, 0))
   daemon.report(10m + 5s, switch(study, 0))
   daemon.report(11m, :motion(study))
   expect daemon.commands(study)[3..] == [(10m + 1s, 80), (26m, 0)]
 }
 
 test "but the warning is given if the light has echoed since that it's on" {
-  var daemon = Daemon()
-  daemon.report(0s, :motion(study))
-  daemon.report(10m + 1s, :motion(study))
+  var daemon = put_out_and_waved()
+  daemon.report(10m + 2s, switch(study, 0))
   daemon.report(10m + 5s, switch(study, 0))
   daemon.report(10m + 6s, switch(study, 80))
   expect daemon.commands(study)[4..] == [(24m + 31s, 20), (25m + 1s, 0)]
 }
 
 test "a light that's reported on again partway through the warning gets the rest of it" {
-  var daemon = Daemon()
-  daemon.report(0s, :motion(study))
-  daemon.report(10m + 1s, :motion(study))
+  var daemon = put_out_and_waved()
+  daemon.report(10m + 2s, switch(study, 0))
   daemon.report(10m + 5s, switch(study, 0))
   daemon.report(24m + 41s, switch(study, 80))
   expect daemon.commands(study)[4..] == [(24m + 41s, 20), (25m + 1s, 0)]
