@@ -139,3 +139,35 @@ test "a light that's reported on again partway through the warning gets the rest
   daemon.report(24m + 41s, switch(study, 80))
   expect daemon.commands(study)[4..] == [(24m + 41s, 20), (25m + 1s, 0)]
 }
+
+test "someone whose press to off was taken for an echo can turn the light on again" {
+  var daemon = put_out_and_waved()
+  daemon.report(10m + 1s, switch(study, 0))
+  daemon.report(10m + 2s, switch(study, 80))
+  daemon.report(10m + 5s, switch(study, 0))
+  daemon.report(24m + 41s, switch(study, 80))
+  expect daemon.commands(study)[4..] == [(39m + 41s, 0)]
+}
+
+test "someone whose press to on was taken for an echo can turn it off, and dusk leaves it off" {
+  var daemon = Daemon()
+  daemon.report(0s, :motion(study))
+  daemon.report(0s, switch(study, 80))
+  daemon.report(1s, daylight(study, 900))
+  daemon.report(1s, switch(study, 0))
+  daemon.report(3s, switch(study, 80))
+  daemon.report(2m, switch(study, 0))
+  daemon.report(3m, daylight(study, 0))
+  expect daemon.commands(study) == [(0s, 80), (1s, 0)]
+}
+
+test "someone who flicked the light off and on as they came in can turn it off for the night" {
+  var daemon = Daemon()
+  daemon.report(0s, :motion(study))
+  daemon.report(1s, switch(study, 80))
+  daemon.report(2s, switch(study, 0))
+  daemon.report(3s, switch(study, 80))
+  daemon.report(9m + 55s, switch(study, 0))
+  daemon.report(10m + 5s, :motion(study))
+  expect daemon.commands(study) == [(0s, 80)]
+}
