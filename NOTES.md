@@ -9,8 +9,8 @@
 - **Is a second report of off, inside the window, a press or a repeated echo?** The first is taken for the
   echo. If a second is the switch's last word, the light isn't dimmed, since that could turn it on. So a
   repeated echo can cost a warning, and if the echo was lost, a light that was pressed off glows for one.
-- **Is a report of the level that the light is already set to a manual choice?** Not here. It may be a
-  very late echo, or a switch that repeats its state.
+- **Is a report of the level that the light is already set to a manual choice?** Only if the switch is
+  coming back to it. Otherwise it may be a very late echo, or a switch that repeats its state.
 - **Is a doorway with no sensor a door?** Here it's a door that's always open, so a room that has
   one is never held for its safety timeout.
 - **Is a manual setting dimmed as a warning?** Not here, since it "stands until the room empties".
@@ -40,5 +40,7 @@
   manual light that goes out with no warning, but not a light that was off all along. Nothing is
   forgotten if the call that finds its time up also brings motion or a press there.
 - Daylight turns an automatic light on or off at once, with no warning.
+- A report of the level that the light is already set to is a press if the switch is coming back to it:
+  its last report was of another level, neither report is a command's first echo, and the window has ended.
 - A press shows that someone is in the room, as motion does, but it doesn't shut anyone in, since a
   switch may be outside its room's door.

@@ -41,8 +41,8 @@ if (answer.kind == presence_DecisionOrBadEvent_ok) {
 - Waving the light back on makes that room's quiet timeout half as long again, up to its safety timeout,
   and adds as much to its exit timeout. Each warning that nobody answers takes away an eighth of what
   was learned. It's kept only in memory.
-- A reported level is an echo if it was commanded within the room's echo window. Any other new level is a
-  manual setting, and the light is sent nothing until the room empties.
+- A reported level is an echo if it was commanded within the room's echo window. Any other change of level is
+  a manual setting, and the light is sent nothing until the room empties.
 - A light that's reported on in an empty room is sent off again, if the report was taken for an echo.
 
 [NOTES.md](NOTES.md) has the finer rules, and the questions that the spec left open.
@@ -54,8 +54,9 @@ the warning, burning lamps and sleeping again over a series of calls, from only 
 - A room where motion was seen after all its doors closed stays occupied until one of them opens or its
   safety timeout ends.
 - A manual setting stands, and its light is sent nothing, until the room empties. Then it ends.
-- A report of a level that was commanded within the echo window, or that the light is already set to,
-  never begins or changes a manual setting. Every other report does.
+- A report of a level that was commanded within the echo window never begins or changes a manual setting.
+  Nor does a report of the level that the light is already set to, unless the switch is coming back to it
+  as NOTES.md says. Every other report does.
 - An automatic light is off in daylight. In the dark it's fully on until the warning, and then dimmed.
   It's left as it is if it was already dimmer, or if its switch last reported off and that wasn't the first
   echo of an off. Motion ends a warning, and no event makes a room empty too soon for a whole one.

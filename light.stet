@@ -12,8 +12,8 @@ pub type Light {
   // What it was last set to, by a command or by hand.
   pub readonly level: Level = 0,
   pub readonly is_manual: Bool = false,
-  // The switch's last report since the last command said off, and wasn't an echo that was due.
-  pub readonly was_reported_off: Bool = false,
+  // The switch's last report since then, if it was of another level and no echo of that was due.
+  pub readonly possible_press: Level? = none,
   // It has been set or reported on, since it was last set to off.
   pub readonly may_be_on: Bool = false,
   // For each level, the last time at which a report of it is an echo.
@@ -28,12 +28,17 @@ pub fn Light.could_echo(self, level: Level, now: Time) -> Bool { now <= @echoes_
 
 // Takes a level that the switch reported, and returns whether a person chose it.
 pub fn Light.hear(edit self, now: Time, reported: Level) -> Bool {
-  @was_reported_off = reported == 0 and not @is_echo_due[0]
+  was_due = @is_echo_due[reported]
   @is_echo_due[reported] = false
   if reported > 0 { @may_be_on = true }
 
-  // A switch may also repeat its level at any time.
-  if @could_echo(reported, now) or reported == @level { return false }
+  // A switch may repeat its level at any time, but coming back to it from another is a change.
+  is_change = reported != @level or (@possible_press is not none and not was_due)
+  if @could_echo(reported, now) or not is_change {
+    @possible_press = if reported != @level and not was_due { reported } else { none }
+    return false
+  }
+
   @set(reported)
   @is_manual = true
   true
@@ -50,12 +55,12 @@ pub fn Light.needs_command(self, wanted: Level, must_be_sure: Bool) -> Bool {
 
 pub fn Light.record_command(edit self, now: Time, level: Level, echo_window_ms: u32) {
   @set(level)
-  @was_reported_off = false
   @echoes_until[level] = now + echo_window_ms
   @is_echo_due[level] = true
 }
 
 fn Light.set(edit self, level: Level) {
   @level = level
+  @possible_press = none
   @may_be_on = level > 0
 }

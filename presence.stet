@@ -89,7 +89,7 @@ export fn Director.new(rooms: [RoomPlan], doors: [DoorPlan]) -> Director fails B
         and not made.awaits_wave
         and not made.light.is_manual
         and made.is_dark
-        and not made.light.was_reported_off
+        and made.light.possible_press is none
         and not made.light.may_be_on
         and made.light.level == 0
         and not made.light.is_echo_due.has(true)

@@ -183,7 +183,7 @@ spec fn awaits_warning_or_has_it(room: Room, now: Int, dimmed_at: Int?, next_che
   room.occupancy.presence is not :empty
     and room.is_dark
     and not room.light.is_manual
-    and not room.light.was_reported_off
+    and room.light.possible_press != 0
     and next_check is some(check)
     and if dimmed_at is some(time) {
       room.light.level == room.settings.warning_level

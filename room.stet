@@ -105,7 +105,7 @@ fn Room.wanted_level(self, now: Time) -> Level {
   if now < @warns_at() { return @settings.on_level }
 
   // A warning never turns a light on.
-  if @light.was_reported_off { @light.level } else { min(@settings.warning_level, @light.level) }
+  if @light.possible_press == 0 { @light.level } else { min(@settings.warning_level, @light.level) }
 }
 
 fn Room.warns_at(self) -> Int { @occupancy.empties_at - @settings.warning_ms }

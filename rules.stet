@@ -45,12 +45,14 @@ spec fn Turn.reported(self, level: Int) -> Bool {
   @event is :switch_level(report) and report.room == @number and report.level == level
 }
 
-// The switch reported a new level, which no command within the echo window explains.
+// The switch reported a change, which no command within the echo window explains. That's a new
+// level, or the light's own level again after a possible press, unless its echo was still due.
 spec fn Turn.saw_press(self) -> Bool {
   @event is :switch_level(report)
     and report.room == @number
     and report.level <= 100
-    and report.level != @before.light.level
+    and (report.level != @before.light.level
+      or (@before.light.possible_press is not none and not @before.light.is_echo_due[report.level]))
     and @now > @before.light.echoes_until[report.level]
 }
 
@@ -89,14 +91,19 @@ spec fn Turn.saw_exit(self) -> Bool {
   }
 }
 
-// Whether the switch's last report since the last command said off, and wasn't an echo that was
-// due, counting this event.
-spec fn Turn.said_off(self) -> Bool {
-  if @event is :switch_level(report) and report.room == @number {
-    return report.level == 0 and not @before.light.is_echo_due[0]
+// The switch's last report since the light was set, if it was of another level and no echo of that
+// was due, counting this event.
+spec fn Turn.possible_press(self) -> u8? {
+  light = @before.light
+  if @event is :switch_level(report) and report.room == @number and report.level <= 100 {
+    if @saw_press() or report.level == light.level or light.is_echo_due[report.level] {
+      return none
+    }
+
+    return report.level
   }
 
-  @before.light.was_reported_off
+  light.possible_press
 }
 
 // Whether the light has been set or reported on since it was last set to off, counting this event.
@@ -159,9 +166,9 @@ pub spec fn Turn.believes_reports(self) -> Bool {
   light = @after.light
   @after.is_dark == is_dark
     and if @calls_for_command() {
-      not light.was_reported_off and light.may_be_on == (light.level > 0)
+      light.possible_press is none and light.may_be_on == (light.level > 0)
     } else {
-      light.was_reported_off == @said_off() and light.may_be_on == @may_be_on()
+      light.possible_press == @possible_press() and light.may_be_on == @may_be_on()
     }
 }
 
@@ -175,7 +182,7 @@ pub spec fn Turn.expects_echoes(self) -> Bool {
 }
 
 // Rule 4. An automatic light is off in daylight. In the dark, it's on until the warning, and
-// dimmed during it. One that's already dimmer, or was reported off, is left as it is.
+// dimmed during it. One that's already dimmer, or may have been pressed off, is left as it is.
 pub spec fn Turn.warns_first(self) -> Bool {
   (settings, light) = (@before.settings, @after.light)
   if @after.occupancy.presence is :empty or light.is_manual { return true }
@@ -184,7 +191,7 @@ pub spec fn Turn.warns_first(self) -> Bool {
     return light.level == settings.on_level
   }
 
-  is_left_alone = @before.light.level < settings.warning_level or @said_off()
+  is_left_alone = @before.light.level < settings.warning_level or @possible_press() == 0
   light.level == if is_left_alone { @before.light.level } else { settings.warning_level }
 }
 

@@ -171,3 +171,11 @@ test "someone who flicked the light off and on as they came in can turn it off f
   daemon.report(10m + 5s, :motion(study))
   expect daemon.commands(study) == [(0s, 80)]
 }
+
+test "a switch that repeats its level after its echoes were reordered or lost isn't pressed" {
+  var daemon = put_out_and_waved()
+  if each(true, false) { daemon.report(10m + 2s, switch(study, 80)) }
+  daemon.report(10m + 3s, switch(study, 0))
+  for minute in 11..20 { daemon.report(1m * minute, switch(study, 80)) }
+  expect daemon.commands(study)[4..] == [(24m + 31s, 20), (25m + 1s, 0)]
+}

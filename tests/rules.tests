@@ -25,8 +25,9 @@ type Seen {
   is_dark: Bool = true,
   // The levels that haven't been reported since they were last sent.
   unechoed: List<u8> = [],
-  // The switch's last report said off, and wasn't an echo that was due, so there may be nothing to
-  // dim.
+  // The switch's last report was of another level, and wasn't an echo that was due.
+  has_strayed: Bool = false,
+  // It said off, and wasn't an echo that was due, so there may be nothing to dim.
   said_off: Bool = false,
   // When it last took that back while undimmed. A warning that's already due begins only then.
   said_on_again_at: Int = 0,
@@ -37,6 +38,7 @@ fn Seen.hear(edit self, now: Int, level: u8) {
   says_off = level == 0 and not @unechoed.has(0)
   if @said_off and not says_off and @level != 20 { @said_on_again_at = now }
   @said_off = says_off
+  @has_strayed = level != @level and not @unechoed.has(level)
   @unechoed.retain(sent => sent != level)
   @lamp = level
 }
@@ -123,10 +125,11 @@ fn World.act(edit self) {
 fn World.press(edit self, room: Int, level: u8) {
   (now, echo_window) = (@now, @echo_window)
   edit seen = @seen[room]
+  is_change = level != seen.level or (seen.has_strayed and not seen.unechoed.has(level))
   seen.hear(now, level)
   is_like_echo = seen.commands.any(((at, sent)) => sent == level and now - at <= echo_window)
-  if not is_like_echo and level != seen.level {
-    (seen.manual, seen.level, seen.sign_at) = (level, level, now)
+  if not is_like_echo and is_change {
+    (seen.manual, seen.level, seen.sign_at, seen.has_strayed) = (level, level, now, false)
     if seen.shut_in_at is not none { seen.shut_in_at = now }
   }
 
@@ -171,7 +174,7 @@ fn World.check(edit self, room: Int, command: u8?) {
   }
 
   if command is some(level) {
-    (seen.level, seen.lamp, seen.said_off) = (level, level, false)
+    (seen.level, seen.lamp, seen.said_off, seen.has_strayed) = (level, level, false, false)
     seen.commands.push((now, level))
     seen.unechoed.push_unique(level)
   }
