@@ -1,4 +1,4 @@
-import ./home { Daemon, daylight, hall, study }
+import ./home { Daemon, daylight, hall, study, study_door }
 
 test "a bright room is occupied but not lit" {
   var daemon = Daemon()
@@ -41,5 +41,15 @@ test "motion after daylight put the light out isn't a wave" {
   daemon.report(0s, :motion(study))
   daemon.report(1m, daylight(study, 500))
   daemon.report(each(1m + 5s, 9m + 40s), :motion(study))
+  expect daemon.status(study).learned_ms == 0
+}
+
+test "nor is it when a newcomer lets the daylight in during the warning" {
+  var daemon = Daemon()
+  daemon.report(0s, :motion(study))
+  daemon.report(5s, :door_closed(study_door))
+  daemon.report(9m + 40s, :door_opened(study_door))
+  daemon.report(9m + 41s, daylight(study, 500))
+  daemon.report(9m + 42s, :motion(study))
   expect daemon.status(study).learned_ms == 0
 }
