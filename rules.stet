@@ -264,11 +264,13 @@ pub spec fn Turn.times_out(self) -> Bool {
   after.presence == before.presence and after.empties_at == before.empties_at
 }
 
-// A wave is awaited from when the light is lowered for lack of motion until the next stir.
+// A wave is awaited from when a timeout lowers the light until the next stir. That's a dimming in
+// the warning, or the light going out with the room. Nothing else that lowers it counts.
 pub spec fn Turn.waits_for_wave(self) -> Bool {
   was_lowered = @calls_for_command()
     and @after.light.level < @before.light.level
     and @now >= @after.occupancy.empties_at - @before.settings.warning_ms
+    and (@after.light.level > 0 or @after.occupancy.presence is :empty)
   @after.awaits_wave == (was_lowered or (@before.awaits_wave and not @saw_stir()))
 }
 
