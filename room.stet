@@ -53,7 +53,8 @@ fn Room.direct_light(edit self, now: Time) -> Level? {
   wanted = @wanted_level(now)
   if not @light.needs_command(wanted, must_be_sure: @occupancy.presence is :empty) { return none }
 
-  if wanted < @light.level and now >= @warns_at() { @awaits_wave = true }
+  is_for_daylight = @occupancy.presence is not :empty and not @is_dark
+  if wanted < @light.level and now >= @warns_at() and not is_for_daylight { @awaits_wave = true }
   @light.record_command(now, wanted, @settings.echo_window_ms)
   wanted
 }
