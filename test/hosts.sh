@@ -21,3 +21,21 @@ printf '0:00:00 motion attic\nnonsense\n0:00:01 motion hall\n' | dist/daemon >di
 test "$status" = 1
 printf 'line 1 was refused\nline 2 was refused\n' | diff - dist/bad.err
 test "$(head -n 1 dist/bad.out)" = '00:00:01 hall 80%'
+
+# A line is refused whole, and never read as some other event.
+expect_refused() {
+  status=0
+  printf '%s\n' "$1" | dist/daemon >dist/bad.out 2>dist/bad.err || status=$?
+  if [ "$status" != 1 ] || [ -s dist/bad.out ] || [ "$(cat dist/bad.err)" != 'line 1 was refused' ]; then
+    echo "wasn't refused: $1" >&2
+    exit 1
+  fi
+}
+
+expect_refused '0:00:00 daylight study 1e3'
+expect_refused '0:75:00 motion study'
+expect_refused '1:00:-9 motion study'
+
+# The end of a long comment isn't an event.
+printf '#%254s0:00:00 motion study\n' '' | dist/daemon >dist/comment.out
+diff /dev/null dist/comment.out
