@@ -36,6 +36,13 @@ expect_refused '0:00:00 daylight study 1e3'
 expect_refused '0:75:00 motion study'
 expect_refused '1:00:-9 motion study'
 
+# So is every kind of event with anything after it, however far along the line.
+for event in 'motion study' 'open front' 'close front' 'daylight study 400' 'switch study 45'; do
+  for rest in x .5 0000000000 ' x' ' 1 2' "$(printf '%5000s' x)"; do
+    expect_refused "0:00:00 $event$rest"
+  done
+done
+
 # The end of a long comment isn't an event.
 printf '#%254s0:00:00 motion study\n' '' | dist/daemon >dist/comment.out
 diff /dev/null dist/comment.out
