@@ -2,6 +2,7 @@
 // "18:00:05 motion hall", makes each check that the director asks for, and prints its commands.
 #include <inttypes.h>
 #include <stdio.h>
+#include <stdlib.h>
 #include <string.h>
 #include "home.h"
 
@@ -45,10 +46,12 @@ static int find_name(const char *const *names, int count, const char *name) {
 }
 
 static bool parse_line(const char *line, int64_t *time, presence_Event *event) {
-  int hours, minutes, seconds, value;
+  int hours, minutes, seconds, value, end = 0;
   char verb[16], name[16];
-  int fields = sscanf(line, "%4d:%2d:%2d %15s %15s %9d", &hours, &minutes, &seconds, verb, name, &value);
-  if (fields < 5) return false;
+  int fields = sscanf(line, "%4d:%2d:%2d %15s %15s %n%9d %n", &hours, &minutes, &seconds, verb, name, &end,
+                      &value, &end);
+  if (fields < 5 || line[end] != '\0') return false;
+  if (hours < 0 || minutes < 0 || minutes > 59 || seconds < 0 || seconds > 59) return false;
 
   *time = (int64_t)hours * HOUR + minutes * MINUTE + seconds * SECOND;
   int room = find_name(room_names, ROOM_COUNT, name);
@@ -78,8 +81,9 @@ int main(void) {
 
   Daemon daemon = {.director = made.ok};
   int status = 0;
-  char line[256];
-  for (long number = 1; fgets(line, sizeof line, stdin); number++) {
+  char *line = NULL;
+  size_t capacity = 0;
+  for (long number = 1; getline(&line, &capacity, stdin) != -1; number++) {
     if (line[0] == '#' || line[0] == '\n') continue;
 
     int64_t time;
@@ -92,6 +96,7 @@ int main(void) {
     status = 1;
   }
 
+  free(line);
   sleep_until(&daemon, INT64_MAX);
   presence_drop_Director(&daemon.director);
   return status;
