@@ -69,8 +69,8 @@ the warning, burning lamps and sleeping again over a series of calls, from only 
 - The next check is exactly the earliest time at which a room's warning begins or it empties, and there's
   none when every room is empty. A tick that comes before it sends nothing and changes no status.
 - A plan is refused exactly when it breaks a limit in [plan.stet](plan.stet), and the refusal names a
-  part that does. An event is refused exactly when its time, room, door or level is bad, and then nothing
-  changes.
+  part that does. An event is refused exactly when its time, room, door or level is bad, the reason names
+  one that is, and nothing changes.
 - The library's code never panics, and every call returns.
 
 ### Where the proofs stop
@@ -83,7 +83,7 @@ the warning, burning lamps and sleeping again over a series of calls, from only 
   new director.
 
 ## What's only tested
-Which reason a refused event is given, the C interface and the sample daemon. Besides examples, the tests
+The C interface and the sample daemon. Besides examples, the tests
 live random days over a radio that delays, repeats, reorders and loses echoes.
 
 An event takes about half a microsecond in a home of 30 rooms, and 30 microseconds with 1,000.

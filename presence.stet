@@ -113,9 +113,20 @@ export fn Director.new(rooms: [RoomPlan], doors: [DoorPlan]) -> Director fails B
 // Takes one event. `now_ms` is when it reached the daemon, in milliseconds from 0 to 2^62, on a
 // clock that never goes back. A refused event changes nothing.
 export fn Director.handle(edit self, now_ms: Int, event: Event) -> Decision fails BadEvent {
-  // **Refusals.** Exactly the bad events are refused.
+  // **Refusals.** Exactly the bad events are refused, for a fault that they have.
   claim succeeds == (old @now <= now_ms <= 1 << 62 and (old self).can_take(event))
   claim if fails { identical(self, old self) } else { @now == now_ms }
+  claim if fails :bad_time { not 0 <= now_ms <= 1 << 62 }
+  claim if fails :time_went_back { now_ms < @now }
+  claim if fails :unknown_room {
+    rules.room_of(event) is some(number) and not 0 <= number < @rooms.size
+  }
+
+  claim if fails :unknown_door {
+    rules.door_of(event) is some(number) and not 0 <= number < @doors.size
+  }
+
+  claim if fails :bad_level { event is :switch_level(report) and report.level > 100 }
 
   // **The rules,** which are in rules.stet.
   claim @rooms.size == old @rooms.size

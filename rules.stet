@@ -364,3 +364,19 @@ pub spec fn joins_two_places(door: DoorPlan, room_count: Int) -> Bool {
   0 <= door.room < room_count
     and if door.leads_to is :room(other) { 0 <= other < room_count and other != door.room }
 }
+
+pub spec fn room_of(event: Event) -> Int? {
+  match event {
+    :motion(number) => number
+    :daylight(reading) => reading.room
+    :switch_level(report) => report.room
+    :tick | :door_opened(_) | :door_closed(_) => none
+  }
+}
+
+pub spec fn door_of(event: Event) -> Int? {
+  match event {
+    :door_opened(number) | :door_closed(number) => number
+    :tick | :motion(_) | :daylight(_) | :switch_level(_) => none
+  }
+}
