@@ -25,7 +25,8 @@ if (answer.kind == presence_DecisionOrBadEvent_ok) {
 ```
 `presence_Director_status` describes a room, and `presence_drop_Director` frees the director. The daemon has to:
 - Use a clock that never goes back, and call a director from one thread at a time.
-- Report each door's state at startup. A door counts as open until it's reported closed.
+- Report each door's state and each switch's level at startup. A door counts as open until it's reported
+  closed, and a light as off, so one that was on across a restart burns on until it's reported.
 - Report motion each time that it's detected, and now and then while a sensor stays active.
 - Send the changes in order, and pass on every level that a switch reports, echo or not. Report only
   the level that a fade ends at, in the same percent that was sent.

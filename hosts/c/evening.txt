@@ -1,5 +1,10 @@
 # Someone comes home, shuts the study door, and reads for an hour without moving.
 # The study needs no light until dusk.
+17:55:00 close front
+17:55:00 open study
+17:55:00 switch hall 0
+17:55:00 switch study 0
+17:55:00 switch lounge 0
 17:55:00 daylight study 400
 18:00:00 open front
 18:00:02 motion hall
