@@ -5,16 +5,26 @@
   level. The daemon gives an echo window, and inside it the echo wins, since the spec says "never".
   So a press of exactly a level that was commanded within the window isn't manual. The director still
   turns off a light that was reported on: when the room empties, or at once if it's already empty. So
-  such a press in an empty room is undone, until motion is seen there or the window ends.
+  such a press in an empty room is undone, until motion is seen there or the window ends. After the window,
+  an overtaken command's echo is a press, and can hold the light at its warning level for the whole visit.
 - **Is a second report of off, inside the window, a press or a repeated echo?** The first is taken for the
   echo. If a second is the switch's last word, the light isn't dimmed, since that could turn it on. So a
   repeated echo can cost a warning, and if the echo was lost, a light that was pressed off glows for one.
 - **Is a report of the level that the light is already set to a manual choice?** Only if the switch is
-  coming back to it. Otherwise it may be a very late echo, or a switch that repeats its state.
+  coming back to it. Otherwise it may be a very late echo, or a switch that repeats its state. So
+  pressing off before entering a dark room doesn't keep it dark. If the radios can tell a press from a
+  report, a separate event for presses would settle these first three questions.
+- **Should a lost command be sent again?** Not here, and more motion doesn't send it again either. If
+  the switch then repeats its old level, or does so just as a command is on its way, that's a press. So a
+  lost "on" can leave someone in the dark, until they use the switch or the room empties. Resending would
+  risk undoing a real press.
 - **Is a doorway with no sensor a door?** Here it's a door that's always open, so a room that has
   one is never held for its safety timeout.
 - **Is a manual setting dimmed as a warning?** Not here, since it "stands until the room empties".
-  So a light that was set by hand goes out with no warning.
+  So a light that was set by hand goes out with no warning, and a wave brings it back at the automatic
+  level. A sleeper who pressed off is lit by their first movement after the safety timeout.
+- **Should a `kind` that doesn't exist be refused like any other bad event?** It isn't, since the generated
+  C interface stops before the library sees it. Refusing it would take an interface of plain numbers.
 
 ## Rules that must always hold
 1. If I was seen moving after all the room's doors closed, the room stays occupied until a door
@@ -26,7 +36,8 @@
 5. No light is left burning: an empty room's light is turned off, and a room empties within its
    safety timeout of the last sign of anyone.
 6. A daemon that sleeps until the next check misses nothing.
-7. A bad plan or event is refused and changes nothing. It never crashes the daemon.
+7. A bad plan or event is refused and changes nothing. It never crashes the daemon, provided that each
+   `kind` in it exists.
 
 ## Other rules
 - Events in the same millisecond count in the order that they're handled.
@@ -39,7 +50,7 @@
 - A room forgets some of its learning when it empties while it's waiting for a wave. That includes a
   manual light that goes out with no warning, but not a light that was off all along. Nothing is
   forgotten if the call that finds its time up also brings motion or a press there.
-- Daylight turns an automatic light on or off at once, with no warning.
+- Daylight turns an automatic light on or off at once, with no warning, but never on during one.
 - A report of the level that the light is already set to is a press if the switch is coming back to it:
   its last report was of another level, neither report is a command's first echo, and the window has ended.
 - A press shows that someone is in the room, as motion does, but it doesn't shut anyone in, since a

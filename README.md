@@ -36,14 +36,14 @@ if (answer.kind == presence_DecisionOrBadEvent_ok) {
 |-|-|-|
 | Motion was seen after all its doors closed, and none has opened since | `shut_in` | its safety timeout |
 | Someone was seen, and could have left | `likely` | its quiet timeout |
-| An outside door opened or closed, or someone appeared in an empty room next door, by a door that was open, within a minute of motion or a door opening here | `leaving` | its exit timeout |
+| An outside door opened or closed. Or, within a minute of motion, a press or a door opening here, someone appeared in an empty room next door, by a door that was open | `leaving` | its exit timeout |
 
 - An occupied room is lit while it's dark, and dimmed for the last part of its timeout as a warning.
 - Waving the light back on makes that room's quiet timeout half as long again, up to its safety timeout,
   and adds as much to its exit timeout. Each warning that nobody answers takes away an eighth of what
   was learned. It's kept only in memory.
-- A reported level is an echo if it was commanded within the room's echo window. Any other change of level is
-  a manual setting, and the light is sent nothing until the room empties.
+- A reported level is an echo if it was commanded within the room's echo window. Any other change of level
+  is a manual setting, and the light is sent nothing until the room empties.
 - A light that's reported on in an empty room is sent off again, if the report was taken for an echo.
 
 [NOTES.md](NOTES.md) has the finer rules, and the questions that the spec left open.
@@ -75,8 +75,9 @@ the warning, burning lamps and sleeping again over a series of calls, from only 
 - The library's code never panics, and every call returns.
 
 ### Where the proofs stop
-- They're about reports and commands, and not about people and lamps. A command that's lost isn't made
-  up for until the switch reports, and a press that looks just like an echo is taken for one.
+- They're about reports and commands, and not about people and lamps. A lost command isn't noticed.
+  A press that looks just like an echo is taken for one, and an old level that's reported outside its
+  window is taken for a press. The open questions in NOTES.md say what each of those costs.
 - A warning is only whole if the daemon sends each tick on time, and before any other event of that
   millisecond. A late call finds that a room has emptied, which also ends its manual setting.
 - They don't cover the generated C interface. It checks each `kind` at run time, and aborts the process
@@ -84,7 +85,7 @@ the warning, burning lamps and sleeping again over a series of calls, from only 
   new director.
 
 ## What's only tested
-The C interface and the sample daemon. Besides examples, the tests
-live random days over a radio that delays, repeats, reorders and loses echoes.
+The C interface and the sample daemon. Besides examples, the tests live random days over a radio that
+delays, repeats, reorders and loses echoes, and random evenings at the switch of a modeled lamp.
 
-An event takes about half a microsecond in a home of 30 rooms, and 30 microseconds with 1,000.
+On average, an event takes under a microsecond in a home of 30 rooms, and 30 to 50 with 1,000.
