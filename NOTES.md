@@ -7,9 +7,10 @@
   turns off a light that was reported on: when the room empties, or at once if it's already empty. So
   such a press in an empty room is undone, until motion is seen there or the window ends. After the window,
   an overtaken command's echo is a press, and can hold the light at its warning level for the whole visit.
-- **Is a second report of off, inside the window, a press or a repeated echo?** The first is taken for the
-  echo. If a second is the switch's last word, the light isn't dimmed, since that could turn it on. So a
-  repeated echo can cost a warning, and if the echo was lost, a light that was pressed off glows for one.
+- **Is a second report of off, inside the window, a press or a repeated echo?** The first since off was
+  last sent is taken for the echo. If a second is the switch's last word, the light isn't dimmed, since
+  that could turn it on. So a repeated echo can cost a warning, or make the switch's next report of on a
+  press. And if the echo was lost, a light that was pressed off glows for the warning.
 - **Is a report of the level that the light is already set to a manual choice?** Only if the switch is
   coming back to it. Otherwise it may be a very late echo, or a switch that repeats its state. So
   pressing off before entering a dark room doesn't keep it dark. If the radios can tell a press from a
