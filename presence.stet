@@ -195,6 +195,7 @@ export fn Director.handle(edit self, now_ms: Int, event: Event) -> Decision fail
       0 <= change.room < number and change.level == @rooms[change.room].light.level
     }
 
+    // Rooms take their turns in the plan's order, and each adds at most one change.
     invariant rules.is_one_per_room_in_order(changes)
 
     // The rest are as they were when their signals were worked out.
