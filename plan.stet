@@ -23,6 +23,8 @@ pub data RoomPlan {
   bright_lux: u32,
   // The longest that a command can take to come back as a report from the switch.
   echo_window_ms: u32,
+  // How many times a command is sent again, an echo window apart, if the switch doesn't answer it.
+  resends: u8 = 0,
 }
 
 // Where a door leads. Anywhere that has no motion sensor counts as outside.
