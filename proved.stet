@@ -233,3 +233,50 @@ pub fn misses_nothing_while_asleep(
     and decision.next_check_ms == next_check
     and director.status(room) == before
 }
+
+// Rule 8. A light's latest command is sent again once its window has ended, as often as the plan
+// says and no more, until the switch reports anything but an earlier command's first echo. The next
+// check is in time for that.
+pub fn repeats_unanswered_command(
+  rooms: [RoomPlan],
+  doors: [DoorPlan],
+  room: Int,
+  calls: [Call],
+) -> Bool {
+  require 0 <= room < rooms.size
+  claim if succeeds { result }
+
+  plan = rooms[room]
+  var director = Director(rooms, doors), first_echo_until = [-1; 101]
+  var latest: u8 = 0, resends_left: u8 = 0, resend_at = 0, has_said_on = false
+  for call in calls {
+    before = director.status(room) else return false
+    decision = director.handle(call.now, call.event) catch _ { continue }
+    if report_from(room, call.event) is some(level) {
+      if level == latest or call.now > first_echo_until[level] { resends_left = 0 }
+      first_echo_until[level] = -1
+      if level > 0 { has_said_on = true }
+    }
+
+    is_due = resends_left > 0 and call.now >= resend_at
+    if command_for(room, decision) is some(level) {
+      if level != before.level or (has_said_on and director.status(room)?.presence == :empty) {
+        resends_left = plan.resends
+      } else if is_due and level == latest {
+        resends_left -= 1
+      } else {
+        return false
+      }
+
+      first_echo_until[level] = call.now + plan.echo_window_ms
+      (latest, resend_at, has_said_on) = (level, call.now + plan.echo_window_ms + 1, false)
+    } else if is_due {
+      return false
+    }
+
+    is_checked_in_time = decision.next_check_ms is some(check) and check <= resend_at
+    if resends_left > 0 and not is_checked_in_time { return false }
+  }
+
+  true
+}
