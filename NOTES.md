@@ -15,10 +15,6 @@
   coming back to it. Otherwise it may be a very late echo, or a switch that repeats its state. So
   pressing off before entering a dark room doesn't keep it dark. If the radios can tell a press from a
   report, a separate event for presses would settle these first three questions.
-- **Should a lost command be sent again?** Not here, and more motion doesn't send it again either. If
-  the switch then repeats its old level, or does so just as a command is on its way, that's a press. So a
-  lost "on" can leave someone in the dark, until they use the switch or the room empties. Resending would
-  risk undoing a real press.
 - **Is a doorway with no sensor a door?** Here it's a door that's always open, so a room that has
   one is never held for its safety timeout.
 - **Is a manual setting dimmed as a warning?** Not here, since it "stands until the room empties".
@@ -30,8 +26,9 @@
 ## Rules that must always hold
 1. If I was seen moving after all the room's doors closed, the room stays occupied until a door
    opens or its safety timeout ends.
-2. What I set at the wall switch stands until the room empties.
-3. An echo of the director's own command is never taken for my choice.
+2. What I set at the wall switch stands until the room empties. A resend never overrides what I'm
+   known to have set by hand.
+3. An echo of the director's own command, or of its resend, is never taken for my choice.
 4. An automatic light that's on dims for the whole warning before a timeout puts it out, and a wave
    brings it back.
 5. No light is left burning: an empty room's light is turned off, and a room empties within its
@@ -39,6 +36,7 @@
 6. A daemon that sleeps until the next check misses nothing.
 7. A bad plan or event is refused and changes nothing. It never crashes the daemon, provided that each
    `kind` in it exists.
+8. A command that my switch never answers is repeated as often as the plan says, and no more.
 
 ## Other rules
 - Events in the same millisecond count in the order that they're handled.
@@ -56,3 +54,13 @@
   its last report was of another level, neither report is a command's first echo, and the window has ended.
 - A press shows that someone is in the room, as motion does, but it doesn't shut anyone in, since a
   switch may be outside its room's door.
+- A light's latest command waits for its echo. The wait ends when the switch reports that level, a press,
+  or something that may be one: another level that isn't a command's first echo. A first echo is a level's
+  first report since it was last sent, inside its window. An earlier command's doesn't end the wait.
+- A command that's still waiting 1 ms after its echo window ends is resent. Each resend has a whole window
+  of its own, from when it's really sent.
+- Any other command for the light replaces the waiting one, and has its own full count. That includes the
+  off that answers a report of on in an empty room.
+- A call takes its event first, and then resends what's still due, once, however late it comes.
+- A resend changes no presence, timeout or learning, and doesn't start or end the wait for a wave.
+- A resent off answers an earlier report of on, so that report costs no further off when the room empties.

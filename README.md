@@ -45,13 +45,21 @@ if (answer.kind == presence_DecisionOrBadEvent_ok) {
 - A reported level is an echo if it was commanded within the room's echo window. Any other change of level
   is a manual setting, and the light is sent nothing until the room empties.
 - A light that's reported on in an empty room is sent off again, if the report was taken for an echo.
+- A command that the switch doesn't answer is sent again just after its echo window, up to the room's
+  `resends` times, from 0 to 255. A press stops that, and so does a report that may be one.
+
+A lost command can't be told from a lost echo, so resending has limits:
+- A switch that repeats its old level before a resend gets through still looks like a press.
+- A resend can undo a press whose report hasn't arrived, or that was taken for an earlier command's first echo.
+- The lamp stays wrong if every try is lost, or if a delayed or repeated echo of an earlier command ends the
+  wait, as one of the same level does.
 
 [NOTES.md](NOTES.md) has the finer rules, and the questions that the spec left open.
 
 ## What's proved
 These hold for every plan and every series of events. [rules.stet](rules.stet) has the exact words, as
 what one call may do. [proved.stet](proved.stet) proves the rules on closed rooms, the switch, echoes,
-the warning, burning lamps and sleeping again over a series of calls, from only what a daemon can see.
+the warning, burning lamps, sleeping and resends again over a series of calls, from only what a daemon can see.
 - A room where motion was seen after all its doors closed stays occupied until one of them opens or its
   safety timeout ends.
 - A manual setting stands, and its light is sent nothing, until the room empties. Then it ends.
@@ -65,17 +73,19 @@ the warning, burning lamps and sleeping again over a series of calls, from only 
   that comes a safety timeout or more after its last motion or press.
 - Who could have left a room, each timeout's length, and what's learned and forgotten are as "How it
   decides" and NOTES.md say.
-- A command is sent exactly when an automatic light's level changes, or an empty room's light may still
-  be on. A call returns at most one for each room, in the plan's order.
-- The next check is exactly the earliest time at which a room's warning begins or it empties, and there's
-  none when every room is empty. A tick that comes before it sends nothing and changes no status.
+- A new command is sent exactly when an automatic light's level changes, or an empty room's light may
+  still be on. While it waits for its echo, as NOTES.md says, it's resent at the first call after each window,
+  as often as the plan says and no more. A call returns at most one change for each room, in the plan's order.
+- The next check is exactly the earliest time at which a room's warning begins, it empties or a resend is
+  due, and there's none when every room is empty and nothing is left to resend. A tick that comes before
+  it sends nothing and changes no status.
 - A plan is refused exactly when it breaks a limit in [plan.stet](plan.stet), and the refusal names a
   part that does. An event is refused exactly when its time, room, door or level is bad, the reason names
   one that is, and nothing changes.
 - The library's code never panics, and every call returns.
 
 ### Where the proofs stop
-- They're about reports and commands, and not about people and lamps. A lost command isn't noticed.
+- They're about reports and commands, and not about people and lamps. A resend may be lost too.
   A press that looks just like an echo is taken for one, and an old level that's reported outside its
   window is taken for a press. The open questions in NOTES.md say what each of those costs.
 - A warning is only whole if the daemon sends each tick on time, and before any other event of that
@@ -86,6 +96,7 @@ the warning, burning lamps and sleeping again over a series of calls, from only 
 
 ## What's only tested
 The C interface and the sample daemon. Besides examples, the tests live random days over a radio that
-delays, repeats, reorders and loses echoes, and random evenings at the switch of a modeled lamp.
+delays, repeats, reorders and loses echoes, and random evenings with a modeled lamp: some at its switch,
+and some over a radio that loses commands, where the lamp has to catch up.
 
 On average, an event takes under a microsecond in a home of 30 rooms, and 30 to 50 with 1,000.

@@ -4,9 +4,15 @@
 // reports. So any report of a level that was commanded within the echo window is an echo. The first
 // is the one that was due. Another might really have been a press, so it's remembered just far
 // enough that the director doesn't fight that person. Neither may leave a light burning.
+//
+// Radios lose commands too, and that looks just like a lost echo. So the latest command is resent
+// until it's answered, or someone may have pressed the switch, or its resends run out.
 
-import ./occupancy { Time }
+import ./occupancy { Time, max_time }
 import ./plan { Level }
+
+// A time plus an echo window, or -1 for a level that has never been commanded.
+type EchoDeadline = Int where -1 <= it <= max_time + (1 << 32)
 
 pub type Light {
   // What it was last set to, by a command or by hand.
@@ -16,11 +22,15 @@ pub type Light {
   pub readonly possible_press: Level? = none,
   // It has been set or reported on, since it was last set to off.
   pub readonly may_be_on: Bool = false,
+  // How many more times the latest command may be resent. It's 0 once the wait for its echo ends.
+  pub readonly resends_left: u8 = 0,
   // For each level, the last time at which a report of it is an echo.
-  pub readonly echoes_until: [Int; 101] = [-1; 101],
+  pub readonly echoes_until: [EchoDeadline; 101] = [-1; 101],
   // For each level, whether it has been commanded since it was last reported.
   pub readonly is_echo_due: [Bool; 101] = [false; 101],
 }
+  // Nothing is resent over a press, or over what may have been one.
+  claim if @resends_left > 0 { not @is_manual and @possible_press is none }
 
 pub fn Light.new() -> Light { Light {} }
 
@@ -31,6 +41,9 @@ pub fn Light.hear(edit self, now: Time, reported: Level) -> Bool {
   was_due = @is_echo_due[reported]
   @is_echo_due[reported] = false
   if reported > 0 { @may_be_on = true }
+
+  is_earlier_echo = reported != @level and was_due and @could_echo(reported, now)
+  if not is_earlier_echo { @resends_left = 0 }
 
   // A switch may repeat its level at any time, but coming back to it from another is a change.
   is_change = reported != @level or (@possible_press is not none and not was_due)
@@ -53,10 +66,25 @@ pub fn Light.needs_command(self, wanted: Level, must_be_sure: Bool) -> Bool {
   not @is_manual and (wanted != @level or (must_be_sure and wanted == 0 and @may_be_on))
 }
 
-pub fn Light.record_command(edit self, now: Time, level: Level, echo_window_ms: u32) {
+pub fn Light.record_command(edit self, now: Time, level: Level, echo_window_ms: u32, resends: u8) {
+  proved require not @is_manual
+
   @set(level)
+  @resends_left = resends
   @echoes_until[level] = now + echo_window_ms
   @is_echo_due[level] = true
+}
+
+// When the latest command is to be resent, unless its wait ends first.
+pub fn Light.resend_at(self) -> Int? {
+  if @resends_left > 0 { @echoes_until[@level] + 1 } else { none }
+}
+
+// Returns the latest command again, if it's time to resend it.
+pub fn Light.resend(edit self, now: Time, echo_window_ms: u32) -> Level? {
+  if now < try @resend_at() { return none }
+  @record_command(now, @level, echo_window_ms, resends: @resends_left - 1)
+  @level
 }
 
 fn Light.set(edit self, level: Level) {

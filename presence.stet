@@ -37,7 +37,8 @@ pub data Change { room: Int, level: u8 }
 pub data Decision {
   // At most one for each room, in the plan's order.
   changes: List<Change>,
-  // When to send a `tick`, unless another event comes first. None if every room is empty.
+  // When to send a `tick`, unless another event comes first. None if every room is empty and no
+  // command is still to be resent.
   next_check_ms: Int?,
 }
 
@@ -91,6 +92,7 @@ export fn Director.new(rooms: [RoomPlan], doors: [DoorPlan]) -> Director fails B
         and made.is_dark
         and made.light.possible_press is none
         and not made.light.may_be_on
+        and made.light.resends_left == 0
         and made.light.level == 0
         and not made.light.is_echo_due.has(true)
         and every until in made.light.echoes_until { until < 0 }

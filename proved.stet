@@ -3,6 +3,7 @@
 // verdict rests only on what went in and came out, and on none of the library's own records, which
 // rules.stet shares with the code. Only the invariants look inside.
 
+import ./light { Light }
 import ./plan { DoorPlan, RoomPlan }
 import ./presence { Decision, Director, Event }
 import ./room { Room }
@@ -172,7 +173,9 @@ pub fn warns_before_dark(rooms: [RoomPlan], doors: [DoorPlan], room: Int, calls:
     if level == 0 { is_off_echo_due = true }
     if level == 0 and is_owed_warning and dimmed_at != call.now - plan.warning_ms { return false }
     if level != plan.warning_level { is_owed_warning = level == plan.on_level }
-    dimmed_at = if level == plan.warning_level { call.now } else { none }
+
+    // A resend doesn't start the warning again.
+    dimmed_at = if level == plan.warning_level { dimmed_at else call.now } else { none }
   }
 
   true
@@ -250,6 +253,12 @@ pub fn repeats_unanswered_command(
   var director = Director(rooms, doors), first_echo_until = [-1; 101]
   var latest: u8 = 0, resends_left: u8 = 0, resend_at = 0, has_said_on = false
   for call in calls {
+    invariant director.all_rooms().size == rooms.size
+    invariant director.all_rooms()[room].settings == plan
+    invariant has_first_echoes_due(director.all_rooms()[room].light, first_echo_until)
+    invariant director.all_rooms()[room].light.resends_left == resends_left
+    invariant is_waiting(director.all_rooms()[room].light, latest, resend_at, has_said_on)
+
     before = director.status(room) else return false
     decision = director.handle(call.now, call.event) catch _ { continue }
     if report_from(room, call.event) is some(level) {
@@ -279,4 +288,19 @@ pub fn repeats_unanswered_command(
   }
 
   true
+}
+
+spec fn has_first_echoes_due(light: Light, until: [Int; 101]) -> Bool {
+  every level in 0..=100 {
+    until[level] == if light.is_echo_due[level] { light.echoes_until[level] } else { -1 }
+  }
+}
+
+spec fn is_waiting(light: Light, latest: u8, resend_at: Int, has_said_on: Bool) -> Bool {
+  (if light.level == 0 and light.may_be_on { has_said_on })
+    and if light.resends_left > 0 {
+      light.level == latest
+        and resend_at == light.echoes_until[light.level] + 1
+        and if has_said_on { light.may_be_on }
+    }
 }

@@ -43,7 +43,7 @@ pub fn Room.step(edit self, now: Time, signal: Signal) -> Level? {
   if @occupancy.presence is :empty { @light.release() }
   @apply(now, signal)
 
-  command = @direct_light(now)
+  command = @direct_light(now) else @light.resend(now, @settings.echo_window_ms)
   has_emptied = was_occupied and @occupancy.presence is :empty
   if has_emptied and @awaits_wave { @occupancy.learn_from_silence() }
   command
@@ -55,7 +55,7 @@ fn Room.direct_light(edit self, now: Time) -> Level? {
 
   is_for_daylight = @occupancy.presence is not :empty and not @is_dark
   if wanted < @light.level and now >= @warns_at() and not is_for_daylight { @awaits_wave = true }
-  @light.record_command(now, wanted, @settings.echo_window_ms)
+  @light.record_command(now, wanted, @settings.echo_window_ms, @settings.resends)
   wanted
 }
 
@@ -111,8 +111,9 @@ fn Room.wanted_level(self, now: Time) -> Level {
 
 fn Room.warns_at(self) -> Int { @occupancy.empties_at - @settings.warning_ms }
 
-// When time alone will next change the room.
+// When time alone will next change the room, or call for a resend.
 pub fn Room.next_check(self, now: Time) -> Int? {
-  if @occupancy.presence is :empty { return none }
-  if now < @warns_at() { @warns_at() } else { @occupancy.empties_at }
+  if @occupancy.presence is :empty { return @light.resend_at() }
+  timeout = if now < @warns_at() { @warns_at() } else { @occupancy.empties_at }
+  min(timeout, @light.resend_at() else timeout)
 }

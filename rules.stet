@@ -116,13 +116,30 @@ spec fn Turn.may_be_on(self) -> Bool {
   @before.light.may_be_on
 }
 
-// The only reasons for a command: an automatic light's level has changed, or an empty room's light
-// may be on.
+// The only reasons for a new command: an automatic light's level has changed, or an empty room's
+// light may be on.
 spec fn Turn.calls_for_command(self) -> Bool {
   not @after.light.is_manual
     and (@after.light.level != @before.light.level
       or (@after.occupancy.presence is :empty and @may_be_on()))
 }
+
+// The switch reported the light's level, a press, or another level that isn't a first echo.
+spec fn Turn.ends_wait_for_echo(self) -> Bool {
+  light = @before.light
+  @reported(light.level) or @saw_press() or @possible_press() is not none
+}
+
+// The latest command's window has ended, and this event has neither answered nor replaced it.
+spec fn Turn.calls_for_resend(self) -> Bool {
+  light = @before.light
+  light.resends_left > 0
+    and @now > light.echoes_until[light.level]
+    and not @ends_wait_for_echo()
+    and not @calls_for_command()
+}
+
+spec fn Turn.sends(self) -> Bool { @calls_for_command() or @calls_for_resend() }
 
 // Rule 1.
 pub spec fn Turn.holds_closed_room(self) -> Bool {
@@ -165,7 +182,7 @@ pub spec fn Turn.believes_reports(self) -> Bool {
 
   light = @after.light
   @after.is_dark == is_dark
-    and if @calls_for_command() {
+    and if @sends() {
       light.possible_press is none and light.may_be_on == (light.level > 0)
     } else {
       light.possible_press == @possible_press() and light.may_be_on == @may_be_on()
@@ -176,9 +193,17 @@ pub spec fn Turn.believes_reports(self) -> Bool {
 pub spec fn Turn.expects_echoes(self) -> Bool {
   every level in 0..=100 {
     @after.light.is_echo_due[level]
-      == ((@calls_for_command() and level == @after.light.level)
+      == ((@sends() and level == @after.light.level)
         or (@before.light.is_echo_due[level] and not @reported(level)))
   }
+}
+
+// Rule 8. A new command has the plan's whole count, and each resend uses up one.
+pub spec fn Turn.counts_resends(self) -> Bool {
+  (before, after) = (@before.light.resends_left, @after.light.resends_left)
+  if @calls_for_command() { return after == @before.settings.resends }
+  if @calls_for_resend() { return after == before - 1 }
+  after == if @ends_wait_for_echo() { 0 } else { before }
 }
 
 // Rule 4. An automatic light is off in daylight. In the dark, it's on until the warning, and
@@ -292,6 +317,7 @@ pub spec fn Turn.keeps_the_rules(self) -> Bool {
     and @respects_switch()
     and @believes_reports()
     and @expects_echoes()
+    and @counts_resends()
     and @warns_first()
     and @leaves_time_to_wave()
     and @leaves_nothing_burning()
@@ -301,12 +327,12 @@ pub spec fn Turn.keeps_the_rules(self) -> Bool {
     and @learns()
 }
 
-// The daemon is given each command that's called for, and no other. A level can echo for the window
-// after each time that it's sent, and at no other time.
+// The daemon is given each command and resend that's called for, and no other. A level can echo for
+// the window after each time that it's sent, and at no other time.
 pub spec fn Turn.is_told_by(self, changes: [Change]) -> Bool {
   (before, after) = (@before.light, @after.light)
   if changes.any(change => change.room == @number) {
-    @calls_for_command() and every level in 0..=100 {
+    @sends() and every level in 0..=100 {
       after.echoes_until[level]
         == if level == after.level {
           @now + @before.settings.echo_window_ms
@@ -315,7 +341,7 @@ pub spec fn Turn.is_told_by(self, changes: [Change]) -> Bool {
         }
     }
   } else {
-    not @calls_for_command() and after.echoes_until == before.echoes_until
+    not @sends() and after.echoes_until == before.echoes_until
   }
 }
 
@@ -331,15 +357,20 @@ spec fn due_at(room: Room, now: Int) -> Int {
   if now < warns_at { warns_at } else { room.occupancy.empties_at }
 }
 
-// Rule 6. The check comes no later than the room is due.
+// Just after the echo window of the light's latest command.
+spec fn resend_at(room: Room) -> Int { room.light.echoes_until[room.light.level] + 1 }
+
+// Rule 6. The check comes no later than the room or its resend is due.
 pub spec fn is_checked_in_time(room: Room, now: Int, check: Int?) -> Bool {
-  room.occupancy.presence is :empty or (check is some(time) and time <= due_at(room, now))
+  (room.occupancy.presence is :empty or (check is some(time) and time <= due_at(room, now)))
+    and (room.light.resends_left == 0 or (check is some(time) and time <= resend_at(room)))
 }
 
-// The daemon is only woken when an occupied room is due.
+// The daemon is only woken when an occupied room or a resend is due.
 pub spec fn is_check_needed(rooms: [Room], now: Int, check: Int) -> Bool {
   any room in rooms {
-    room.occupancy.presence is not :empty and check == due_at(room, now)
+    (room.occupancy.presence is not :empty and check == due_at(room, now))
+      or (room.light.resends_left > 0 and check == resend_at(room))
   }
 }
 

@@ -32,6 +32,8 @@ type Seen {
   // When it last took that back while undimmed. A warning that's already due begins only then.
   said_on_again_at: Int = 0,
   commands: List<(Int, u8)> = [],
+  // When it was last sent a level that it wasn't already set to.
+  changed_at: Int = 0,
 }
 
 fn Seen.hear(edit self, now: Int, level: u8) {
@@ -56,8 +58,14 @@ type World {
   echoes: List<Echo> = [],
 }
 
-fn World.new(seed: u64, echo_window: u32) -> World {
-  room = RoomPlan { ..home.usual_room, safety_timeout_ms: safety, echo_window_ms: echo_window }
+fn World.new(seed: u64, echo_window: u32, resends: u8) -> World {
+  room = RoomPlan {
+    ..home.usual_room,
+    safety_timeout_ms: safety,
+    echo_window_ms: echo_window,
+    resends,
+  }
+
   World {
     director: home.new_director(room),
     echo_window,
@@ -170,10 +178,11 @@ fn World.check(edit self, room: Int, command: u8?) {
 
   // Rule 4.
   if command == 0 and seen.level > 0 and seen.is_dark and not was_manual and not seen.said_off {
-    expect seen.commands.last() == (max(now - warning, seen.said_on_again_at), 20)
+    expect (seen.changed_at, seen.level) == (max(now - warning, seen.said_on_again_at), 20)
   }
 
   if command is some(level) {
+    if level != seen.level { seen.changed_at = now }
     (seen.level, seen.lamp, seen.said_off, seen.has_strayed) = (level, level, false, false)
     seen.commands.push((now, level))
     seen.unechoed.push_unique(level)
@@ -195,7 +204,9 @@ fn World.check(edit self, room: Int, command: u8?) {
 
 test "the rules hold through a random day" (seed: u64) {
   // The longer window outlasts the warning, so a dimming can echo after the room has emptied.
-  var world = World(seed, echo_window: each(10_000, 60_000))
+  echo_window: u32 = each(10_000, 60_000)
+  resends: u8 = each(0, 2)
+  var world = World(seed, echo_window, resends)
   for _ in 0..300 {
     longest = [1, 3000, 15_000, 60_000, 700_000, 2_000_000][world.rng.below(6)]
     pause = world.rng.below(longest)
@@ -207,6 +218,7 @@ test "the rules hold through a random day" (seed: u64) {
     world.act()
   }
 
-  world.wait_until(world.now + safety)
+  // The last off may be sent at the safety timeout, and then resent.
+  world.wait_until(world.now + safety + resends * (echo_window + 1))
   expect world.next_check is none
 }
