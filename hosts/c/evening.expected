@@ -2,6 +2,7 @@
 18:01:35 hall 20%
 18:02:05 hall 0%
 18:20:00 study 80%
+18:20:10 study 80%
 19:00:08 hall 80%
 19:00:15 lounge 80%
 19:01:38 study 20%

@@ -21,6 +21,7 @@ enum { FRONT_DOOR, STUDY_DOOR, ARCHWAY, DOOR_COUNT };
   .dark_lux = 100,                \
   .bright_lux = 300,              \
   .echo_window_ms = 10 * SECOND,  \
+  .resends = 2,                   \
 }
 
 static const presence_RoomPlan rooms[ROOM_COUNT] = {

@@ -53,6 +53,7 @@ static void test_closed_door(void) {
   presence_Director director = start();
   EXPECT(study_after(&director, 0, EVENT(door_closed, STUDY_DOOR)) == NO_CHANGE);
   EXPECT(study_after(&director, 0, EVENT(motion, STUDY)) == 80);
+  EXPECT(study_after(&director, SECOND, EVENT(switch_level, {.room = STUDY, .level = 80})) == NO_CHANGE);
   EXPECT(study_after(&director, HOUR, TICK) == NO_CHANGE);
   EXPECT(study_after(&director, HOUR, EVENT(door_opened, STUDY_DOOR)) == NO_CHANGE);
   EXPECT(study_after(&director, HOUR + 10 * MINUTE, TICK) == 0);
@@ -79,6 +80,16 @@ static void test_echo(void) {
 
   presence_RoomStatus status = presence_Director_status(&director, STUDY).value;
   EXPECT(!status.is_manual && status.level == 80 && status.learned_ms == 5 * MINUTE);
+  presence_drop_Director(&director);
+}
+
+static void test_resends(void) {
+  presence_Director director = start();
+  EXPECT(study_after(&director, 0, EVENT(motion, STUDY)) == 80);
+  EXPECT(study_after(&director, 10 * SECOND, TICK) == NO_CHANGE);
+  EXPECT(study_after(&director, 10 * SECOND + 1, TICK) == 80);
+  EXPECT(study_after(&director, 20 * SECOND + 2, TICK) == 80);
+  EXPECT(study_after(&director, MINUTE, TICK) == NO_CHANGE);
   presence_drop_Director(&director);
 }
 
@@ -125,6 +136,7 @@ int main(void) {
   test_closed_door();
   test_switch();
   test_echo();
+  test_resends();
   test_bad_plan();
   test_bad_events();
   test_bad_kinds();
