@@ -29,7 +29,13 @@ pub data Daylight { room: Int, lux: u32 }
 pub data SwitchLevel { room: Int, level: u8 }
 
 // Why an event was refused.
-pub type BadEvent = bad_time | time_went_back | unknown_room | unknown_door | bad_level
+pub type BadEvent =
+  | bad_time
+  | time_went_back
+  | unknown_room
+  | unknown_door
+  | bad_level
+  | unknown_kind
 
 // A command for a room's light, in percent, where 0 is off.
 pub data Change { room: Int, level: u8 }

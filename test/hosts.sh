@@ -7,7 +7,7 @@ stet build --lib c presence.stet -o dist/c
 # The sanitizers catch a leak, or a value that's freed twice.
 for program in tests daemon; do
   cc -g -Wall -Wextra -Werror -fsanitize=address,undefined -fno-sanitize-recover=all -iquote dist/c \
-    "hosts/c/$program.c" dist/c/presence_rt.c dist/c/presence_try.c dist/c/libpresence.a -pthread -o "dist/$program"
+    "hosts/c/$program.c" dist/c/presence_rt.c dist/c/libpresence.a -pthread -o "dist/$program"
 done
 
 dist/tests

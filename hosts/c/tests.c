@@ -1,6 +1,7 @@
 // Tests the library through its C interface.
 #include <stdio.h>
 #include <stdlib.h>
+#include <string.h>
 #include "home.h"
 
 #define EXPECT(condition)                                           \
@@ -113,22 +114,34 @@ static void test_bad_events(void) {
   presence_drop_Director(&director);
 }
 
-// The interface stops at a kind that doesn't exist, before the library can refuse it. Each presence_try_
-// function makes its call inside presence_TRY.
-static void test_bad_kinds(void) {
-  presence_RoomPlanSlice plan = {rooms, ROOM_COUNT};
-  presence_DirectorOrBadPlan made;
-  presence_DecisionOrBadEvent answer;
+static void test_unknown_event_kind(void) {
+  presence_Director director = start();
+  EXPECT(study_after(&director, 0, EVENT(motion, STUDY)) == 80);
+  EXPECT(study_after(&director, 5 * SECOND, EVENT(switch_level, {.room = STUDY, .level = 45})) == NO_CHANGE);
+  EXPECT(is_refused(&director, MINUTE, (presence_Event){.kind = 99}, presence_BadEvent_unknown_kind));
+  EXPECT(study_after(&director, 30 * SECOND, TICK) == NO_CHANGE);
 
-  presence_Heap heap = {0};
-  presence_Event event = {.kind = 99};
-  EXPECT(presence_try_Director_new(&heap, plan, (presence_DoorPlanSlice){doors, DOOR_COUNT}, &made) == presence_RETURNED);
-  EXPECT(presence_try_Director_handle(&heap, &made.ok, 0, &event, &answer) == presence_PANICKED);
-  EXPECT(presence_try_Director_handle(&heap, &made.ok, 0, &TICK, &answer) == presence_HEAP_LOST);
+  presence_RoomStatus status = presence_Director_status(&director, STUDY).value;
+  EXPECT(status.is_manual && status.level == 45);
+  presence_drop_Director(&director);
+}
 
-  presence_Heap other_heap = {0};
-  presence_DoorPlan door = {.room = HALL, .leads_to = {.kind = 99}};
-  EXPECT(presence_try_Director_new(&other_heap, plan, (presence_DoorPlanSlice){&door, 1}, &made) == presence_PANICKED);
+static bool is_bad_door(const presence_DoorPlan plan[DOOR_COUNT], int door) {
+  presence_DirectorOrBadPlan made =
+      presence_Director_new((presence_RoomPlanSlice){rooms, ROOM_COUNT}, (presence_DoorPlanSlice){plan, DOOR_COUNT});
+  return made.kind == presence_DirectorOrBadPlan_failed && made.failed.kind == presence_BadPlan_bad_door &&
+         made.failed.bad_door == door;
+}
+
+static void test_unknown_place_kind(void) {
+  presence_DoorPlan plan[DOOR_COUNT];
+  memcpy(plan, doors, sizeof plan);
+  plan[1].leads_to.kind = 99;
+  EXPECT(is_bad_door(plan, 1));
+
+  presence_Director director = start();
+  EXPECT(study_after(&director, 0, EVENT(motion, STUDY)) == 80);
+  presence_drop_Director(&director);
 }
 
 int main(void) {
@@ -139,5 +152,6 @@ int main(void) {
   test_resends();
   test_bad_plan();
   test_bad_events();
-  test_bad_kinds();
+  test_unknown_event_kind();
+  test_unknown_place_kind();
 }
