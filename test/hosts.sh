@@ -4,6 +4,11 @@ set -eu
 
 stet build --lib c presence.stet -o dist/c
 
+# The C interface aborts on an argument that its Stet type can't hold, such as a variant's unknown
+# kind, and no proof covers that. The header lists why each call may stop, which may only be for memory.
+grep ' may stop: ' dist/c/presence.h >dist/stops.out
+if grep -v ' may stop: uses the heap' dist/stops.out >&2; then exit 1; fi
+
 # The sanitizers catch a leak, or a value that's freed twice.
 for program in tests daemon; do
   cc -g -Wall -Wextra -Werror -fsanitize=address,undefined -fno-sanitize-recover=all -iquote dist/c \

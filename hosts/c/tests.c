@@ -144,6 +144,52 @@ static void test_unknown_place_kind(void) {
   presence_drop_Director(&director);
 }
 
+static bool is_same(presence_Decision a, presence_Decision b) {
+  if (a.changes.size != b.changes.size || a.next_check_ms.is_some != b.next_check_ms.is_some) return false;
+  for (size_t i = 0; i < a.changes.size; i++) {
+    if (a.changes.data[i].room != b.changes.data[i].room) return false;
+    if (a.changes.data[i].level != b.changes.data[i].level) return false;
+  }
+  return !a.next_check_ms.is_some || a.next_check_ms.value == b.next_check_ms.value;
+}
+
+// Overwrites up to three of a value's bytes, often with small numbers, which are likelier to be accepted.
+static void garble(void *value, size_t size) {
+  for (int left = rand() % 4; left > 0; left--) ((uint8_t *)value)[rand() % size] = rand() % (rand() % 2 ? 8 : 256);
+}
+
+// Whatever bytes a plan or an event holds, the call returns. A twin that's spared the refused events
+// shows that they change nothing.
+static void test_garbled_input(void) {
+  srand(1);
+  for (int round = 0; round < 5000; round++) {
+    presence_RoomPlan room_plan[ROOM_COUNT];
+    presence_DoorPlan door_plan[DOOR_COUNT];
+    garble(memcpy(room_plan, rooms, sizeof rooms), sizeof rooms);
+    garble(memcpy(door_plan, doors, sizeof doors), sizeof doors);
+    presence_RoomPlanSlice room_slice = {room_plan, ROOM_COUNT};
+    presence_DoorPlanSlice door_slice = {door_plan, DOOR_COUNT};
+    presence_DirectorOrBadPlan made = presence_Director_new(room_slice, door_slice);
+    if (made.kind != presence_DirectorOrBadPlan_ok) continue;
+
+    presence_Director twin = presence_Director_new(room_slice, door_slice).ok;
+    for (int step = 0; step < 50; step++) {
+      presence_Event event = {.kind = rand() % 8};
+      garble(&event, sizeof event);
+      int64_t now = step * MINUTE + rand() % (2 * MINUTE);
+      presence_DecisionOrBadEvent answer = presence_Director_handle(&made.ok, now, &event);
+      if (answer.kind != presence_DecisionOrBadEvent_ok) continue;
+
+      presence_DecisionOrBadEvent same = presence_Director_handle(&twin, now, &event);
+      EXPECT(same.kind == presence_DecisionOrBadEvent_ok && is_same(same.ok, answer.ok));
+      presence_drop_Decision(&answer.ok);
+      presence_drop_Decision(&same.ok);
+    }
+    presence_drop_Director(&made.ok);
+    presence_drop_Director(&twin);
+  }
+}
+
 int main(void) {
   test_motion();
   test_closed_door();
@@ -154,4 +200,5 @@ int main(void) {
   test_bad_events();
   test_unknown_event_kind();
   test_unknown_place_kind();
+  test_garbled_input();
 }
