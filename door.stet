@@ -6,7 +6,7 @@ pub type Door { pub readonly plan: DoorPlan, pub readonly is_open: Bool = true }
 
 pub fn Door.new(plan: DoorPlan) -> Door { Door { plan } }
 
-pub fn Door.touches(self, room: Int) -> Bool { @plan.room == room or @plan.leads_to == :room(room) }
+pub fn Door.touches(self, room: Int) -> Bool { @plan.room == room or @plan.leads_to.is_room(room) }
 
 pub fn Door.open(edit self) { @is_open = true }
 

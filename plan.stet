@@ -27,8 +27,20 @@ pub data RoomPlan {
   resends: u8 = 0,
 }
 
-// Where a door leads. Anywhere that has no motion sensor counts as outside.
-pub type Place = outside | room(Int)
+// The kinds of place. Anywhere that has no motion sensor counts as outside.
+export const place_outside = 0
+export const place_room = 1
+
+// Where a door leads. The kind is a plain number, so that one that doesn't exist can be refused.
+pub data Place {
+  kind: Int,
+  // Only read if the kind is place_room.
+  room: Int = 0,
+}
+
+pub fn Place.is_outside(self) -> Bool { @kind == place_outside }
+
+pub fn Place.is_room(self, room: Int) -> Bool { @kind == place_room and @room == room }
 
 // A door counts as open until it's reported closed, so an archway is a door that's never reported.
 pub data DoorPlan { room: Int, leads_to: Place }
@@ -60,8 +72,9 @@ pub fn check_room(number: Int, room: RoomPlan) -> Settings fails BadPlan {
 
 // Whether the door joins two different places that a home with this many rooms has.
 pub fn DoorPlan.fits(self, room_count: Int) -> Bool {
-  0 <= @room < room_count and match @leads_to {
-    :outside => true
-    :room(other) => 0 <= other < room_count and other != @room
+  0 <= @room < room_count and match @leads_to.kind {
+    plan.place_outside => true
+    plan.place_room => 0 <= @leads_to.room < room_count and @leads_to.room != @room
+    else => false
   }
 }

@@ -44,8 +44,15 @@ test "a room can't be dark and bright at once" {
 }
 
 test "a door has to join two different places in the home" {
-  expect DoorPlan { room: 0, leads_to: :room(1) }.fits(2)
-  expect DoorPlan { room: 1, leads_to: :outside }.fits(2)
-  expect not DoorPlan { room: each(-1, 2), leads_to: :outside }.fits(2)
-  expect not DoorPlan { room: 0, leads_to: :room(each(-1, 0, 2)) }.fits(2)
+  expect DoorPlan { room: 0, leads_to: Place { kind: place_room, room: 1 } }.fits(2)
+  expect DoorPlan { room: 1, leads_to: Place { kind: place_outside } }.fits(2)
+  expect not DoorPlan { room: each(-1, 2), leads_to: Place { kind: place_outside } }.fits(2)
+  expect not DoorPlan { room: 0, leads_to: Place { kind: place_room, room: each(-1, 0, 2) } }.fits(
+    2
+  )
+}
+
+test "a place of an unknown kind is nowhere, and outside needs no room" {
+  expect not DoorPlan { room: 0, leads_to: Place { kind: each(-1, 2, 99, 256), room: 1 } }.fits(2)
+  expect DoorPlan { room: 0, leads_to: Place { kind: place_outside, room: each(0, 99) } }.fits(2)
 }

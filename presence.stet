@@ -303,15 +303,14 @@ fn Director.could_have_walked(self, from: Int, to: Int, now: Time) -> Bool {
 
 fn signal_of_opening(moved: Door, number: Int) -> Signal {
   if moved.is_open or not moved.touches(number) { return :nothing }
-  if moved.plan.leads_to is :outside { :outside_door_opened } else { :inside_door_opened }
+  if moved.plan.leads_to.is_outside() { :outside_door_opened } else { :inside_door_opened }
 }
 
 fn signal_of_closing(moved: Door, number: Int) -> Signal {
   if not moved.is_open or not moved.touches(number) { return :nothing }
-  match moved.plan.leads_to {
-    :outside => :possible_exit
-    :room(other) => :inside_door_closed(if other == number { moved.plan.room } else { other })
-  }
+  if moved.plan.leads_to.is_outside() { return :possible_exit }
+  other = moved.plan.leads_to.room
+  :inside_door_closed(if other == number { moved.plan.room } else { other })
 }
 
 fn earliest_check(rooms: [Room], now: Time) -> Int? {

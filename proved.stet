@@ -4,7 +4,7 @@
 // rules.stet shares with the code. Only the invariants look inside.
 
 import ./light { Light }
-import ./plan { DoorPlan, RoomPlan }
+import ./plan { DoorPlan, RoomPlan, place_room }
 import ./presence { Decision, Director, Event }
 import ./room { Room }
 
@@ -24,7 +24,9 @@ fn Call.is_punctual(self, next_check: Int?) -> Bool {
   @now < check or (@now == check and @event is :tick)
 }
 
-fn borders(door: DoorPlan, room: Int) -> Bool { door.room == room or door.leads_to == :room(room) }
+fn borders(door: DoorPlan, room: Int) -> Bool {
+  door.room == room or (door.leads_to.kind == place_room and door.leads_to.room == room)
+}
 
 // Rule 1. Motion after all the room's doors were reported closed holds it, until one is reported
 // open or the safety timeout ends.

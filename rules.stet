@@ -2,7 +2,7 @@
 // them for every room. They read only fields, and call none of the code that they judge.
 
 import ./door { Door }
-import ./plan { DoorPlan, RoomPlan }
+import ./plan { DoorPlan, RoomPlan, place_outside, place_room }
 import ./presence { Change, Event }
 import ./room { Room }
 
@@ -19,7 +19,8 @@ pub spec data Turn {
 }
 
 spec fn borders(door: Door, number: Int) -> Bool {
-  door.plan.room == number or (door.plan.leads_to is :room(other) and other == number)
+  place = door.plan.leads_to
+  door.plan.room == number or (place.kind == place_room and place.room == number)
 }
 
 spec fn Turn.saw_motion(self) -> Bool { @event is :motion(seen) and seen == @number }
@@ -79,7 +80,7 @@ spec fn Turn.saw_exit(self) -> Bool {
   before = @before.occupancy
   match @event {
     :door_opened(door) | :door_closed(door) =>
-      @swung(door) and @doors[door].plan.leads_to is :outside
+      @swung(door) and @doors[door].plan.leads_to.kind == place_outside
     :motion(seen) => 0 <= seen < @rooms.size
       and seen != @number
       and not is_occupied(@rooms[seen], @now)
@@ -392,8 +393,10 @@ pub spec fn has_levels_in_order(room: RoomPlan) -> Bool {
 }
 
 pub spec fn joins_two_places(door: DoorPlan, room_count: Int) -> Bool {
+  (kind, other) = (door.leads_to.kind, door.leads_to.room)
   0 <= door.room < room_count
-    and if door.leads_to is :room(other) { 0 <= other < room_count and other != door.room }
+    and (kind == place_outside
+      or (kind == place_room and 0 <= other < room_count and other != door.room))
 }
 
 pub spec fn room_of(event: Event) -> Int? {

@@ -6,7 +6,7 @@
 //                           |
 //                         lounge
 
-import ../plan { DoorPlan, RoomPlan }
+import ../plan { DoorPlan, Place, RoomPlan, place_outside, place_room }
 import ../presence { Daylight, Director, Event, RoomStatus, SwitchLevel }
 
 pub const hall = 0
@@ -31,10 +31,10 @@ pub const usual_room = RoomPlan {
 }
 
 pub const doors: List<DoorPlan> = [
-  DoorPlan { room: hall, leads_to: :outside },
-  DoorPlan { room: hall, leads_to: :room(study) },
-  DoorPlan { room: study, leads_to: :outside },
-  DoorPlan { room: lounge, leads_to: :room(hall) },
+  DoorPlan { room: hall, leads_to: Place { kind: place_outside } },
+  DoorPlan { room: hall, leads_to: Place { kind: place_room, room: study } },
+  DoorPlan { room: study, leads_to: Place { kind: place_outside } },
+  DoorPlan { room: lounge, leads_to: Place { kind: place_room, room: hall } },
 ]
 
 pub fn new_director(room: RoomPlan = usual_room) -> Director { Director([room, room, room], doors) }

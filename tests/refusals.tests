@@ -1,11 +1,21 @@
-import ../plan { DoorPlan, RoomPlan }
+import ../plan { DoorPlan, Place, RoomPlan, place_outside, place_room }
 import ../presence { Change, Director }
 import ./home { daylight, new_director, study, switch, usual_room }
 
 test "a bad plan is refused, with the number of the part at fault" {
   dark = RoomPlan { ..usual_room, on_level: 0 }
   expect Director([usual_room, dark], []) fails :bad_levels(1)
-  expect Director([usual_room], [DoorPlan { room: 0, leads_to: :room(1) }]) fails :bad_door(0)
+  expect Director(
+    [usual_room],
+    [DoorPlan { room: 0, leads_to: Place { kind: place_room, room: 1 } }],
+  ) fails :bad_door(0)
+}
+
+test "a door of an unknown kind is named in its turn" {
+  unknown = DoorPlan { room: 0, leads_to: Place { kind: 99 } }
+  misplaced = DoorPlan { room: 5, leads_to: Place { kind: place_outside } }
+  expect Director([usual_room], [home.doors[0], unknown, misplaced]) fails :bad_door(1)
+  expect Director([usual_room], [misplaced, unknown]) fails :bad_door(0)
 }
 
 test "a home with no rooms needs no checks" {

@@ -31,9 +31,9 @@ static const presence_RoomPlan rooms[ROOM_COUNT] = {
 };
 
 static const presence_DoorPlan doors[DOOR_COUNT] = {
-  [FRONT_DOOR] = {.room = HALL, .leads_to = {.kind = presence_Place_outside}},
-  [STUDY_DOOR] = {.room = HALL, .leads_to = {.kind = presence_Place_room, .room = STUDY}},
-  [ARCHWAY] = {.room = HALL, .leads_to = {.kind = presence_Place_room, .room = LOUNGE}},
+  [FRONT_DOOR] = {.room = HALL, .leads_to = {.kind = presence_place_outside}},
+  [STUDY_DOOR] = {.room = HALL, .leads_to = {.kind = presence_place_room, .room = STUDY}},
+  [ARCHWAY] = {.room = HALL, .leads_to = {.kind = presence_place_room, .room = LOUNGE}},
 };
 
 static inline presence_DirectorOrBadPlan new_director(void) {
