@@ -20,8 +20,6 @@
 - **Is a manual setting dimmed as a warning?** Not here, since it "stands until the room empties".
   So a light that was set by hand goes out with no warning, and a wave brings it back at the automatic
   level. A sleeper who pressed off is lit by their first movement after the safety timeout.
-- **Should a `kind` that doesn't exist be refused like any other bad event?** It isn't, since the generated
-  C interface stops before the library sees it. Refusing it would take an interface of plain numbers.
 
 ## Rules that must always hold
 1. If I was seen moving after all the room's doors closed, the room stays occupied until a door
@@ -34,8 +32,7 @@
 5. No light is left burning: an empty room's light is turned off, and a room empties within its
    safety timeout of the last sign of anyone.
 6. A daemon that sleeps until the next check misses nothing.
-7. A bad plan or event is refused and changes nothing. It never crashes the daemon, provided that each
-   `kind` in it exists.
+7. A bad plan or event is refused and changes nothing. It never crashes the daemon.
 8. A command that my switch never answers is repeated as often as the plan says, and no more.
 
 ## Other rules
@@ -64,3 +61,4 @@
 - A call takes its event first, and then resends what's still due, once, however late it comes.
 - A resend changes no presence, timeout or learning, and doesn't start or end the wait for a wave.
 - A resent off answers an earlier report of on, so that report costs no further off when the room empties.
+- A door that leads to an unknown kind of place is a bad door, like any other.

@@ -15,8 +15,8 @@ each field.
 ## Calling it
 Make a director with `presence_Director_new(rooms, doors)`, and then pass it each event:
 ```c
-presence_Event event = {.kind = presence_Event_motion, .motion = STUDY};
-presence_DecisionOrBadEvent answer = presence_Director_handle(&director, now_ms, &event);
+presence_RawEvent event = {.kind = presence_event_motion, .room = STUDY};
+presence_DecisionOrBadEvent answer = presence_Director_handle_raw(&director, now_ms, &event);
 if (answer.kind == presence_DecisionOrBadEvent_ok) {
   for (size_t i = 0; i < answer.ok.changes.size; i++) send_command(now_ms, answer.ok.changes.data[i]);
   next_check = answer.ok.next_check_ms;  // Send a `tick` then, unless another event comes first.
@@ -80,8 +80,8 @@ the warning, burning lamps, sleeping and resends again over a series of calls, f
   due, and there's none when every room is empty and nothing is left to resend. A tick that comes before
   it sends nothing and changes no status.
 - A plan is refused exactly when it breaks a limit in [plan.stet](plan.stet), and the refusal names a
-  part that does. An event is refused exactly when its time, room, door or level is bad, the reason names
-  one that is, and nothing changes.
+  part that does. An event is refused exactly when its kind, time, room, door or level is bad, the reason
+  names one that is, and nothing changes. An unknown kind is named before any other fault.
 - The library's code never panics, and every call returns.
 
 ### Where the proofs stop
@@ -90,12 +90,13 @@ the warning, burning lamps, sleeping and resends again over a series of calls, f
   window is taken for a press. The open questions in NOTES.md say what each of those costs.
 - A warning is only whole if the daemon sends each tick on time, and before any other event of that
   millisecond. A late call finds that a room has emptied, which also ends its manual setting.
-- They don't cover the generated C interface. It checks each `kind` at run time, and aborts the process
-  if one doesn't exist or memory runs out. Inside `presence_TRY` the daemon survives, but has to make a
-  new director.
+- They don't cover the generated C interface, or C's own duties, such as passing valid pointers. Running
+  out of memory aborts the process. Inside `presence_TRY` the daemon survives that, but has to make a new
+  director.
 
 ## What's only tested
-The C interface and the sample daemon. Besides examples, the tests live random days over a radio that
+The C interface, that it returns whatever bytes a plan or an event holds, which fields each kind of event
+reads, and the sample daemon. Besides examples, the tests live random days over a radio that
 delays, repeats, reorders and loses echoes, and random evenings with a modeled lamp: some at its switch,
 and some over a radio that loses commands, where the lamp has to catch up.
 

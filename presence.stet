@@ -1,6 +1,6 @@
 // Infers which rooms are occupied, and directs their lights. The daemon that owns the radios and
-// the clock passes each event to `handle`, sends the changes that it returns, and calls again by
-// the time that it asks for.
+// the clock passes each event to `handle_raw`, sends the changes that it returns, and calls again
+// by the time that it asks for.
 
 // A panic would take the daemon down with it, and a call that never returned would hang it.
 must not panic
@@ -9,6 +9,7 @@ must terminate
 import ./door { Door }
 import ./occupancy { Presence, Time }
 import ./plan { BadPlan, DoorPlan, RoomPlan }
+import ./raw_event { RawEvent }
 import ./room { Room, Signal }
 import ./rules { Turn }
 
@@ -120,7 +121,17 @@ export fn Director.new(rooms: [RoomPlan], doors: [DoorPlan]) -> Director fails B
 
 // Takes one event. `now_ms` is when it reached the daemon, in milliseconds from 0 to 2^62, on a
 // clock that never goes back. A refused event changes nothing.
-export fn Director.handle(edit self, now_ms: Int, event: Event) -> Decision fails BadEvent {
+export fn Director.handle_raw(edit self, now_ms: Int, raw: RawEvent) -> Decision fails BadEvent {
+  // An unknown kind is named before any other fault.
+  claim (fails :unknown_kind) == not 0 <= raw.kind <= 5
+  claim if fails { identical(self, old self) }
+
+  event = raw.decode() else fail :unknown_kind
+  @handle(now_ms, event)
+}
+
+// The same, for an event whose kind is known. It isn't exported, since C could pass any kind.
+pub fn Director.handle(edit self, now_ms: Int, event: Event) -> Decision fails BadEvent {
   // **Refusals.** Exactly the bad events are refused, for a fault that they have.
   claim succeeds == (old @now <= now_ms <= 1 << 62 and (old self).can_take(event))
   claim if fails { identical(self, old self) } else { @now == now_ms }
@@ -135,6 +146,7 @@ export fn Director.handle(edit self, now_ms: Int, event: Event) -> Decision fail
   }
 
   claim if fails :bad_level { event is :switch_level(report) and report.level > 100 }
+  claim never fails :unknown_kind
 
   // **The rules,** which are in rules.stet.
   claim @rooms.size == old @rooms.size

@@ -6,6 +6,7 @@
 import ./light { Light }
 import ./plan { DoorPlan, RoomPlan, place_room }
 import ./presence { Decision, Director, Event }
+import ./raw_event { RawEvent }
 import ./room { Room }
 
 pub data Call { now: Int, event: Event }
@@ -26,6 +27,25 @@ fn Call.is_punctual(self, next_check: Int?) -> Bool {
 
 fn borders(door: DoorPlan, room: Int) -> Bool {
   door.room == room or (door.leads_to.kind == place_room and door.leads_to.room == room)
+}
+
+// The rules below are about `handle`. The daemon's call is just that, with the decoded event.
+pub fn handles_raw_event_as_decoded(
+  take director: Director,
+  now: Int,
+  raw: RawEvent,
+) -> ProofOnly<Bool> {
+  claim result
+
+  event = raw.decode() else return proof_only(true)
+  var direct = copy director, by_raw = director
+  expected = direct.handle(now, event) catch why {
+    _ = by_raw.handle_raw(now, raw) catch same { return proof_only(same == why) }
+    return proof_only(false)
+  }
+
+  decision = by_raw.handle_raw(now, raw) catch _ { return proof_only(false) }
+  proof_only(decision == expected and identical(by_raw, direct))
 }
 
 // Rule 1. Motion after all the room's doors were reported closed holds it, until one is reported

@@ -1,5 +1,6 @@
 import ../plan { DoorPlan, Place, RoomPlan, place_outside, place_room }
 import ../presence { Change, Director }
+import ../raw_event { RawEvent }
 import ./home { daylight, new_director, study, switch, usual_room }
 
 test "a bad plan is refused, with the number of the part at fault" {
@@ -37,6 +38,16 @@ test "a bad event is refused, and changes nothing" {
   expect director.handle(900_000, :door_closed(each(-1, 4))) fails :unknown_door
   expect director.handle(900_000, switch(each(-1, 3), 0)) fails :unknown_room
   expect director.handle(900_000, switch(study, 101)) fails :bad_level
+  expect director == before
+}
+
+test "an unknown kind is named before any other fault, and changes nothing" {
+  var director = new_director(RoomPlan { ..usual_room, resends: 2 })
+  _ = director.handle(5000, :motion(study))
+  before = copy director
+
+  raw = RawEvent { kind: each(-1, 6, 99, 256), room: each(study, 3), door: 4, level: 101 }
+  expect director.handle_raw(each(-1, 4999, 900_000), raw) fails :unknown_kind
   expect director == before
 }
 

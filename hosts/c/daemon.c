@@ -20,8 +20,8 @@ static void send_command(int64_t now, presence_Change change) {
 }
 
 // Returns false if the director refused the event.
-static bool handle(Daemon *daemon, int64_t now, presence_Event event) {
-  presence_DecisionOrBadEvent answer = presence_Director_handle(&daemon->director, now, &event);
+static bool handle(Daemon *daemon, int64_t now, presence_RawEvent event) {
+  presence_DecisionOrBadEvent answer = presence_Director_handle_raw(&daemon->director, now, &event);
   if (answer.kind != presence_DecisionOrBadEvent_ok) return false;
 
   for (size_t i = 0; i < answer.ok.changes.size; i++) send_command(now, answer.ok.changes.data[i]);
@@ -33,7 +33,7 @@ static bool handle(Daemon *daemon, int64_t now, presence_Event event) {
 // A real daemon would give next_check to poll() or a timer.
 static void sleep_until(Daemon *daemon, int64_t time) {
   while (daemon->next_check.is_some && daemon->next_check.value <= time) {
-    if (!handle(daemon, daemon->next_check.value, (presence_Event){.kind = presence_Event_tick})) return;
+    if (!handle(daemon, daemon->next_check.value, (presence_RawEvent){.kind = presence_event_tick})) return;
   }
 }
 
@@ -45,7 +45,7 @@ static int find_name(const char *const *names, int count, const char *name) {
   return -1;
 }
 
-static bool parse_line(const char *line, int64_t *time, presence_Event *event) {
+static bool parse_line(const char *line, int64_t *time, presence_RawEvent *event) {
   int hours, minutes, seconds, value, end = 0;
   char verb[16], name[16];
   int fields = sscanf(line, "%4d:%2d:%2d %15s %15s %n%9d %n", &hours, &minutes, &seconds, verb, name, &end,
@@ -57,15 +57,15 @@ static bool parse_line(const char *line, int64_t *time, presence_Event *event) {
   int room = find_name(room_names, ROOM_COUNT, name);
   int door = find_name(door_names, DOOR_COUNT, name);
   if (fields == 5 && strcmp(verb, "motion") == 0) {
-    *event = (presence_Event){.kind = presence_Event_motion, .motion = room};
+    *event = (presence_RawEvent){.kind = presence_event_motion, .room = room};
   } else if (fields == 5 && strcmp(verb, "open") == 0) {
-    *event = (presence_Event){.kind = presence_Event_door_opened, .door_opened = door};
+    *event = (presence_RawEvent){.kind = presence_event_door_opened, .door = door};
   } else if (fields == 5 && strcmp(verb, "close") == 0) {
-    *event = (presence_Event){.kind = presence_Event_door_closed, .door_closed = door};
+    *event = (presence_RawEvent){.kind = presence_event_door_closed, .door = door};
   } else if (fields == 6 && strcmp(verb, "daylight") == 0 && value >= 0) {
-    *event = (presence_Event){.kind = presence_Event_daylight, .daylight = {.room = room, .lux = value}};
+    *event = (presence_RawEvent){.kind = presence_event_daylight, .room = room, .lux = value};
   } else if (fields == 6 && strcmp(verb, "switch") == 0 && value >= 0 && value <= UINT8_MAX) {
-    *event = (presence_Event){.kind = presence_Event_switch_level, .switch_level = {.room = room, .level = value}};
+    *event = (presence_RawEvent){.kind = presence_event_switch_level, .room = room, .level = value};
   } else {
     return false;
   }
@@ -87,7 +87,7 @@ int main(void) {
     if (line[0] == '#' || line[0] == '\n') continue;
 
     int64_t time;
-    presence_Event event;
+    presence_RawEvent event;
     if (parse_line(line, &time, &event)) {
       sleep_until(&daemon, time);
       if (handle(&daemon, time, event)) continue;

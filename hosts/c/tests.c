@@ -12,8 +12,8 @@
     }                                                               \
   } while (0)
 
-#define EVENT(name, ...) ((presence_Event){.kind = presence_Event_##name, .name = __VA_ARGS__})
-#define TICK ((presence_Event){.kind = presence_Event_tick})
+#define EVENT(name, ...) ((presence_RawEvent){.kind = presence_event_##name, __VA_ARGS__})
+#define TICK ((presence_RawEvent){.kind = presence_event_tick})
 
 enum { NO_CHANGE = -1 };
 
@@ -24,8 +24,8 @@ static presence_Director start(void) {
 }
 
 // Handles an event, and returns the level that the study's light is sent.
-static int study_after(presence_Director *director, int64_t now, presence_Event event) {
-  presence_DecisionOrBadEvent answer = presence_Director_handle(director, now, &event);
+static int study_after(presence_Director *director, int64_t now, presence_RawEvent event) {
+  presence_DecisionOrBadEvent answer = presence_Director_handle_raw(director, now, &event);
   EXPECT(answer.kind == presence_DecisionOrBadEvent_ok);
 
   int level = NO_CHANGE;
@@ -36,14 +36,14 @@ static int study_after(presence_Director *director, int64_t now, presence_Event 
   return level;
 }
 
-static bool is_refused(presence_Director *director, int64_t now, presence_Event event, presence_BadEvent why) {
-  presence_DecisionOrBadEvent answer = presence_Director_handle(director, now, &event);
+static bool is_refused(presence_Director *director, int64_t now, presence_RawEvent event, presence_BadEvent why) {
+  presence_DecisionOrBadEvent answer = presence_Director_handle_raw(director, now, &event);
   return answer.kind == presence_DecisionOrBadEvent_failed && answer.failed == why;
 }
 
 static void test_motion(void) {
   presence_Director director = start();
-  EXPECT(study_after(&director, 0, EVENT(motion, STUDY)) == 80);
+  EXPECT(study_after(&director, 0, EVENT(motion, .room = STUDY)) == 80);
   EXPECT(presence_Director_status(&director, STUDY).value.level == 80);
   EXPECT(study_after(&director, 10 * MINUTE, TICK) == 0);
   EXPECT(presence_Director_status(&director, STUDY).value.presence == presence_Presence_empty);
@@ -52,20 +52,20 @@ static void test_motion(void) {
 
 static void test_closed_door(void) {
   presence_Director director = start();
-  EXPECT(study_after(&director, 0, EVENT(door_closed, STUDY_DOOR)) == NO_CHANGE);
-  EXPECT(study_after(&director, 0, EVENT(motion, STUDY)) == 80);
-  EXPECT(study_after(&director, SECOND, EVENT(switch_level, {.room = STUDY, .level = 80})) == NO_CHANGE);
+  EXPECT(study_after(&director, 0, EVENT(door_closed, .door = STUDY_DOOR)) == NO_CHANGE);
+  EXPECT(study_after(&director, 0, EVENT(motion, .room = STUDY)) == 80);
+  EXPECT(study_after(&director, SECOND, EVENT(switch_level, .room = STUDY, .level = 80)) == NO_CHANGE);
   EXPECT(study_after(&director, HOUR, TICK) == NO_CHANGE);
-  EXPECT(study_after(&director, HOUR, EVENT(door_opened, STUDY_DOOR)) == NO_CHANGE);
+  EXPECT(study_after(&director, HOUR, EVENT(door_opened, .door = STUDY_DOOR)) == NO_CHANGE);
   EXPECT(study_after(&director, HOUR + 10 * MINUTE, TICK) == 0);
   presence_drop_Director(&director);
 }
 
 static void test_switch(void) {
   presence_Director director = start();
-  EXPECT(study_after(&director, 0, EVENT(motion, STUDY)) == 80);
-  EXPECT(study_after(&director, MINUTE, EVENT(switch_level, {.room = STUDY, .level = 45})) == NO_CHANGE);
-  EXPECT(study_after(&director, 2 * MINUTE, EVENT(daylight, {.room = STUDY, .lux = 900})) == NO_CHANGE);
+  EXPECT(study_after(&director, 0, EVENT(motion, .room = STUDY)) == 80);
+  EXPECT(study_after(&director, MINUTE, EVENT(switch_level, .room = STUDY, .level = 45)) == NO_CHANGE);
+  EXPECT(study_after(&director, 2 * MINUTE, EVENT(daylight, .room = STUDY, .lux = 900)) == NO_CHANGE);
   EXPECT(presence_Director_status(&director, STUDY).value.is_manual);
   EXPECT(study_after(&director, 11 * MINUTE, TICK) == 0);
   EXPECT(!presence_Director_status(&director, STUDY).value.is_manual);
@@ -74,10 +74,10 @@ static void test_switch(void) {
 
 static void test_echo(void) {
   presence_Director director = start();
-  EXPECT(study_after(&director, 0, EVENT(motion, STUDY)) == 80);
+  EXPECT(study_after(&director, 0, EVENT(motion, .room = STUDY)) == 80);
   EXPECT(study_after(&director, 570 * SECOND, TICK) == 20);
-  EXPECT(study_after(&director, 572 * SECOND, EVENT(motion, STUDY)) == 80);
-  EXPECT(study_after(&director, 575 * SECOND, EVENT(switch_level, {.room = STUDY, .level = 20})) == NO_CHANGE);
+  EXPECT(study_after(&director, 572 * SECOND, EVENT(motion, .room = STUDY)) == 80);
+  EXPECT(study_after(&director, 575 * SECOND, EVENT(switch_level, .room = STUDY, .level = 20)) == NO_CHANGE);
 
   presence_RoomStatus status = presence_Director_status(&director, STUDY).value;
   EXPECT(!status.is_manual && status.level == 80 && status.learned_ms == 5 * MINUTE);
@@ -86,7 +86,7 @@ static void test_echo(void) {
 
 static void test_resends(void) {
   presence_Director director = start();
-  EXPECT(study_after(&director, 0, EVENT(motion, STUDY)) == 80);
+  EXPECT(study_after(&director, 0, EVENT(motion, .room = STUDY)) == 80);
   EXPECT(study_after(&director, 10 * SECOND, TICK) == NO_CHANGE);
   EXPECT(study_after(&director, 10 * SECOND + 1, TICK) == 80);
   EXPECT(study_after(&director, 20 * SECOND + 2, TICK) == 80);
@@ -107,18 +107,18 @@ static void test_bad_events(void) {
   EXPECT(study_after(&director, 5, TICK) == NO_CHANGE);
   EXPECT(is_refused(&director, 4, TICK, presence_BadEvent_time_went_back));
   EXPECT(is_refused(&director, INT64_MAX, TICK, presence_BadEvent_bad_time));
-  EXPECT(is_refused(&director, 5, EVENT(motion, INT64_MIN), presence_BadEvent_unknown_room));
-  EXPECT(is_refused(&director, 5, EVENT(switch_level, {.room = HALL, .level = 255}), presence_BadEvent_bad_level));
+  EXPECT(is_refused(&director, 5, EVENT(motion, .room = INT64_MIN), presence_BadEvent_unknown_room));
+  EXPECT(is_refused(&director, 5, EVENT(switch_level, .room = HALL, .level = 255), presence_BadEvent_bad_level));
   EXPECT(!presence_Director_status(&director, ROOM_COUNT).is_some);
-  EXPECT(study_after(&director, 5, EVENT(motion, STUDY)) == 80);
+  EXPECT(study_after(&director, 5, EVENT(motion, .room = STUDY)) == 80);
   presence_drop_Director(&director);
 }
 
 static void test_unknown_event_kind(void) {
   presence_Director director = start();
-  EXPECT(study_after(&director, 0, EVENT(motion, STUDY)) == 80);
-  EXPECT(study_after(&director, 5 * SECOND, EVENT(switch_level, {.room = STUDY, .level = 45})) == NO_CHANGE);
-  EXPECT(is_refused(&director, MINUTE, (presence_Event){.kind = 99}, presence_BadEvent_unknown_kind));
+  EXPECT(study_after(&director, 0, EVENT(motion, .room = STUDY)) == 80);
+  EXPECT(study_after(&director, 5 * SECOND, EVENT(switch_level, .room = STUDY, .level = 45)) == NO_CHANGE);
+  EXPECT(is_refused(&director, MINUTE, (presence_RawEvent){.kind = 99}, presence_BadEvent_unknown_kind));
   EXPECT(study_after(&director, 30 * SECOND, TICK) == NO_CHANGE);
 
   presence_RoomStatus status = presence_Director_status(&director, STUDY).value;
@@ -140,7 +140,7 @@ static void test_unknown_place_kind(void) {
   EXPECT(is_bad_door(plan, 1));
 
   presence_Director director = start();
-  EXPECT(study_after(&director, 0, EVENT(motion, STUDY)) == 80);
+  EXPECT(study_after(&director, 0, EVENT(motion, .room = STUDY)) == 80);
   presence_drop_Director(&director);
 }
 
@@ -174,13 +174,13 @@ static void test_garbled_input(void) {
 
     presence_Director twin = presence_Director_new(room_slice, door_slice).ok;
     for (int step = 0; step < 50; step++) {
-      presence_Event event = {.kind = rand() % 8};
+      presence_RawEvent event = {.kind = rand() % 8};
       garble(&event, sizeof event);
       int64_t now = step * MINUTE + rand() % (2 * MINUTE);
-      presence_DecisionOrBadEvent answer = presence_Director_handle(&made.ok, now, &event);
+      presence_DecisionOrBadEvent answer = presence_Director_handle_raw(&made.ok, now, &event);
       if (answer.kind != presence_DecisionOrBadEvent_ok) continue;
 
-      presence_DecisionOrBadEvent same = presence_Director_handle(&twin, now, &event);
+      presence_DecisionOrBadEvent same = presence_Director_handle_raw(&twin, now, &event);
       EXPECT(same.kind == presence_DecisionOrBadEvent_ok && is_same(same.ok, answer.ok));
       presence_drop_Decision(&answer.ok);
       presence_drop_Decision(&same.ok);
