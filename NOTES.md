@@ -1,25 +1,10 @@
 # Notes
 
 ## Open questions about the spec
-- **How late can an echo be?** A report of a level can't be told from a press that chose the same
-  level. The daemon gives an echo window, and inside it the echo wins, since the spec says "never".
-  So a press of exactly a level that was commanded within the window isn't manual. The director still
-  turns off a light that was reported on: when the room empties, or at once if it's already empty. So
-  such a press in an empty room is undone, until motion is seen there or the window ends. After the window,
-  an overtaken command's echo is a press, and can hold the light at its warning level for the whole visit.
-- **Is a second report of off, inside the window, a press or a repeated echo?** The first since off was
-  last sent is taken for the echo. If a second is the switch's last word, the light isn't dimmed, since
-  that could turn it on. So a repeated echo can cost a warning, or make the switch's next report of on a
-  press. And if the echo was lost, a light that was pressed off glows for the warning.
-- **Is a report of the level that the light is already set to a manual choice?** Only if the switch is
-  coming back to it. Otherwise it may be a very late echo, or a switch that repeats its state. So
-  pressing off before entering a dark room doesn't keep it dark. If the radios can tell a press from a
-  report, a separate event for presses would settle these first three questions.
-- **Is a doorway with no sensor a door?** Here it's a door that's always open, so a room that has
-  one is never held for its safety timeout.
-- **Is a manual setting dimmed as a warning?** Not here, since it "stands until the room empties".
-  So a light that was set by hand goes out with no warning, and a wave brings it back at the automatic
-  level. A sleeper who pressed off is lit by their first movement after the safety timeout.
+- **Should a resend make a second echo due?** Not here, since a second report means what it did before.
+  So if a command's echo comes after its window, the resend's echo is a second report of that level. That
+  only matters once another command has replaced it. The report isn't manual, but it ends the new command's
+  wait, and if it's of off it can cost a warning. An echo window that covers the slowest echo avoids this.
 
 ## Rules that must always hold
 1. If I was seen moving after all the room's doors closed, the room stays occupied until a door
@@ -39,6 +24,8 @@
 - Events in the same millisecond count in the order that they're handled.
 - A door never lights an empty room, and never puts off the time at which a room empties.
 - A room with no doors in the plan counts as one whose doors are all closed.
+- A doorway with no sensor is a door that's always open, so a room that has one is never held for its
+  safety timeout.
 - A door report that repeats the door's state means nothing.
 - The warning is the last part of a timeout, and isn't added to it. A check that comes late shortens it.
 - A wave is the first motion after a timeout dims the light or puts it out, up to 30 seconds after the
@@ -46,9 +33,20 @@
 - A room forgets some of its learning when it empties while it's waiting for a wave. That includes a
   manual light that goes out with no warning, but not a light that was off all along. Nothing is
   forgotten if the call that finds its time up also brings motion or a press there.
+- A manual setting gets no warning. Its light goes out with the room, and a wave brings it back at the
+  automatic level. A sleeper who pressed off is lit by their first movement after the safety timeout.
 - Daylight turns an automatic light on or off at once, with no warning, but never on during one.
-- A report of the level that the light is already set to is a press if the switch is coming back to it:
+- The radios can't tell a press from a report, so there's no separate press event, and the echo wins inside
+  its window. A press of exactly a level that was sent within the window isn't manual, and in an empty room
+  it's undone, until motion is seen there or the window ends. After the window, an overtaken command's echo
+  is a press, and can hold the light at its warning level for the whole visit.
+- The first report of off since off was last sent, inside the window, is the echo. If a second is the switch's
+  last word, the light isn't dimmed, since that could turn it on. So a repeated echo can cost a warning, or
+  make the switch's next report of on a press. If the echo was lost, a light that was pressed off glows for
+  the warning.
+- A report of the level that the light is already set to is a press only if the switch is coming back to it:
   its last report was of another level, neither report is a command's first echo, and the window has ended.
+  So pressing off before entering a dark room doesn't keep it dark.
 - A press shows that someone is in the room, as motion does, but it doesn't shut anyone in, since a
   switch may be outside its room's door.
 - A light's latest command waits for its echo. The wait ends when the switch reports that level, a press,

@@ -54,7 +54,7 @@ A lost command can't be told from a lost echo, so resending has limits:
 - The lamp stays wrong if every try is lost, or if a delayed or repeated echo of an earlier command ends the
   wait, as one of the same level does.
 
-[NOTES.md](NOTES.md) has the finer rules, and the questions that the spec left open.
+[NOTES.md](NOTES.md) has the finer rules, and a question that's still open.
 
 ## What's proved
 These hold for every plan and every series of events. [rules.stet](rules.stet) has the exact words, as
@@ -87,7 +87,7 @@ the warning, burning lamps, sleeping and resends again over a series of calls, f
 ### Where the proofs stop
 - They're about reports and commands, and not about people and lamps. A resend may be lost too.
   A press that looks just like an echo is taken for one, and an old level that's reported outside its
-  window is taken for a press. The open questions in NOTES.md say what each of those costs.
+  window is taken for a press. NOTES.md says what each of those costs.
 - A warning is only whole if the daemon sends each tick on time, and before any other event of that
   millisecond. A late call finds that a room has emptied, which also ends its manual setting.
 - They don't cover the generated C interface, or C's own duties, such as passing valid pointers. Running
