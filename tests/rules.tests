@@ -218,7 +218,8 @@ test "the rules hold through a random day" (seed: u64) {
     world.act()
   }
 
-  // The last off may be sent at the safety timeout, and then resent.
-  world.wait_until(world.now + safety + resends * (echo_window + 1))
+  // The last off may answer an echo that comes up to a window after the safety timeout.
+  resending = if resends == 0 { 0 } else { echo_window + resends * (echo_window + 1) }
+  world.wait_until(world.now + safety + resending)
   expect world.next_check is none
 }
