@@ -1,10 +1,13 @@
 # Notes
 
 ## Open questions about the spec
-- **Should a resend make a second echo due?** Not here, since a second report means what it did before.
-  So if a command's echo comes after its window, the resend's echo is a second report of that level. That
-  only matters once another command has replaced it. The report isn't manual, but it ends the new command's
-  wait, and if it's of off it can cost a warning. An echo window that covers the slowest echo avoids this.
+- **Which level should a wave bring back if night begins just after a manual light went out?** Here it's the
+  on level, since the room can't go over while motion could be a wave, and until then everything is as by day.
+  So if a lamp at 5 goes out in the 30 seconds before night begins, a wave can bring it back at 80. I took
+  "the light that I had" in rule 9 to allow that. If it means the level too, this wave should bring back 5.
+- **Should motion keep a manual light on night levels, if it comes after the room's time is up but before the
+  tick?** Not here. The light hasn't gone out, so that isn't a wave, and it gets only the automatic light. With
+  a night level of 0 it puts the lamp out, and no wave brings it back. A daemon that ticks first avoids this.
 
 ## Rules that must always hold
 1. If I was seen moving after all the room's doors closed, the room stays occupied until a door
@@ -19,6 +22,10 @@
 6. A daemon that sleeps until the next check misses nothing.
 7. A bad plan or event is refused and changes nothing. It never crashes the daemon.
 8. A command that my switch never answers is repeated as often as the plan says, and no more.
+9. At night, a light that's set to off is never sent more than its night level, unless my wave is bringing
+   back the light that I had.
+10. Night beginning or ending never by itself changes a light, a manual setting, or when a room empties.
+11. Where night never begins, the night levels make no difference to any answer.
 
 ## Other rules
 - Events in the same millisecond count in the order that they're handled.
@@ -34,7 +41,7 @@
   manual light that goes out with no warning, but not a light that was off all along. Nothing is
   forgotten if the call that finds its time up also brings motion or a press there.
 - A manual setting gets no warning. Its light goes out with the room, and a wave brings it back at the
-  automatic level. A sleeper who pressed off is lit by their first movement after the safety timeout.
+  automatic level, except on night levels. A light that was pressed off has nothing to wave back.
 - Daylight turns an automatic light on or off at once, with no warning, but never on during one.
 - The radios can't tell a press from a report, so there's no separate press event, and the echo wins inside
   its window. A press of exactly a level that was sent within the window isn't manual, and in an empty room
@@ -58,5 +65,19 @@
   off that answers a report of on in an empty room.
 - A call takes its event first, and then resends what's still due, once, however late it comes.
 - A resend changes no presence, timeout or learning, and doesn't start or end the wait for a wave.
+- A resend doesn't make a second echo due. So if a command's echo comes after its window, the resend's echo is
+  a second report of that level. If another command has replaced it, that report ends the new command's wait,
+  and if it's of off it can cost a warning. It isn't manual.
 - A resent off answers an earlier report of on, so that report costs no further off when the room empties.
 - A door that leads to an unknown kind of place is a bad door, like any other.
+- Night begins and ends for one room at a time, and every room starts in day. Neither event is a sign of
+  anyone, and a repeat means nothing. Like any call, each also does what a tick would.
+- A room goes over to night levels at the first moment of night when its light is manual, or is set to off
+  and no motion could count as a wave. Until then, everything is as by day. Going over needs no check.
+- A room goes back at its first motion or press by day, which is handled wholly as by day, so it may be a wave
+  that teaches the room. If night begins again before that, the room is still on night levels.
+- On night levels, the night level and the night warning level stand in for the day's two, and nothing is
+  learned or forgotten. What's already learned still lengthens the timeouts.
+- On night levels, a wave brings back a manual light that went out with the room, at its level and as a manual
+  setting, whatever the night level or the daylight. That command has its echo window and its resends.
+- A room whose time was up before it went over forgets as by day, however late the call that finds it empty.
