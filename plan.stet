@@ -25,6 +25,11 @@ pub data RoomPlan {
   echo_window_ms: u32,
   // How many times a command is sent again, an echo window apart, if the switch doesn't answer it.
   resends: u8 = 0,
+  // Takes the on level's place at night. From 0, which lights nothing, to the on level.
+  night_level: u8 = 0,
+  // Takes the warning level's place at night. Above 0, and below the night level. It's ignored if
+  // there's no warning, or the night level is 0.
+  night_warning_level: u8 = 0,
 }
 
 // The kinds of place. Anywhere that has no motion sensor counts as outside.
@@ -60,7 +65,10 @@ fn has_usable_timeouts(room: RoomPlan) -> Bool {
 }
 
 fn has_usable_levels(room: RoomPlan) -> Bool {
-  0 < room.on_level <= 100 and (room.warning_ms == 0 or 0 < room.warning_level < room.on_level)
+  if not 0 < room.on_level <= 100 or room.night_level > room.on_level { return false }
+  if room.warning_ms == 0 { return true }
+  0 < room.warning_level < room.on_level
+    and (room.night_level == 0 or 0 < room.night_warning_level < room.night_level)
 }
 
 pub fn check_room(number: Int, room: RoomPlan) -> Settings fails BadPlan {

@@ -38,6 +38,23 @@ test "levels that a light can't show are refused" {
   expect check_room(3, room) fails :bad_levels(3)
 }
 
+test "night levels that are out of order are refused" {
+  (night_level, night_warning_level) = each((u8(81), u8(3)), (u8(10), u8(10)), (u8(10), u8(0)))
+  expect check_room(0, RoomPlan { ..study, night_level, night_warning_level }) fails :bad_levels(0)
+  expect check_room(3, RoomPlan { ..study, warning_ms: 0, night_level: 81 }) fails :bad_levels(3)
+}
+
+test "the night level may be anything from 0 to the on level" {
+  expect check_room(0, RoomPlan { ..study, night_level: 80, night_warning_level: 79 }) succeeds
+  expect check_room(0, RoomPlan { ..study, night_level: 0, night_warning_level: 0 }) succeeds
+}
+
+test "the night warning level is ignored if there's nothing to dim" {
+  ignored = RoomPlan { ..study, night_warning_level: each(0, 255) }
+  expect check_room(0, RoomPlan { ..ignored, night_level: 0 }) succeeds
+  expect check_room(0, RoomPlan { ..ignored, night_level: 1, warning_ms: 0 }) succeeds
+}
+
 test "a room can't be dark and bright at once" {
   expect check_room(3, RoomPlan { ..study, dark_lux: 300 }) succeeds
   expect check_room(3, RoomPlan { ..study, dark_lux: 301 }) fails :bad_lux(3)
