@@ -23,6 +23,8 @@ pub type Event =
   | daylight(Daylight)
   // A wall switch reported its level, which may be a press or the echo of a command.
   | switch_level(SwitchLevel)
+  | night_began(Int)
+  | night_ended(Int)
 
 pub data Daylight { room: Int, lux: u32 }
 
@@ -56,6 +58,8 @@ pub data RoomStatus {
   is_manual: Bool,
   // What waves have added to the room's quiet and exit timeouts.
   learned_ms: u32,
+  // Whether it's night there, as last told. The room may go over to night levels, or back, later.
+  is_night: Bool,
 }
 
 // The state of one home.
@@ -65,7 +69,7 @@ pub type Director { rooms: List<Room>, doors: List<Door>, now: Time = 0 }
     if each_room.occupancy.presence is :shut_in { rules.is_shut(@doors, number) }
   }
 
-// Starts with every room empty and every light taken to be off.
+// Starts in day, with every room empty and every light taken to be off.
 export fn Director.new(rooms: [RoomPlan], doors: [DoorPlan]) -> Director fails BadPlan {
   // Exactly the bad plans are refused, and the part that's named has the fault that's named.
   claim succeeds == rules.is_usable(rooms, doors)
@@ -97,6 +101,7 @@ export fn Director.new(rooms: [RoomPlan], doors: [DoorPlan]) -> Director fails B
         and not made.awaits_wave
         and not made.light.is_manual
         and made.is_dark
+        and not made.is_night
         and made.light.possible_press is none
         and not made.light.may_be_on
         and made.light.resends_left == 0
@@ -123,7 +128,7 @@ export fn Director.new(rooms: [RoomPlan], doors: [DoorPlan]) -> Director fails B
 // clock that never goes back. A refused event changes nothing.
 export fn Director.handle_raw(edit self, now_ms: Int, raw: RawEvent) -> Decision fails BadEvent {
   // An unknown kind is named before any other fault.
-  claim (fails :unknown_kind) == not 0 <= raw.kind <= 5
+  claim (fails :unknown_kind) == not 0 <= raw.kind <= 7
   claim if fails { identical(self, old self) }
 
   event = raw.decode() else fail :unknown_kind
@@ -239,6 +244,7 @@ export fn Director.status(self, number: Int) -> RoomStatus? {
       and shown.level == @rooms[number].light.level
       and shown.is_manual == @rooms[number].light.is_manual
       and shown.learned_ms == @rooms[number].occupancy.learned_ms
+      and shown.is_night == @rooms[number].is_night
   }
 
   found = try @rooms.get(number)
@@ -247,6 +253,7 @@ export fn Director.status(self, number: Int) -> RoomStatus? {
     level: found.light.level,
     is_manual: found.light.is_manual,
     learned_ms: found.occupancy.learned_ms,
+    is_night: found.is_night,
   }
 }
 
@@ -264,7 +271,7 @@ spec fn Director.turn(self, number: Int, after: Room, now: Int, event: Event) ->
 spec fn Director.can_take(self, event: Event) -> Bool {
   match event {
     :tick => true
-    :motion(number) => 0 <= number < @rooms.size
+    :motion(number) | :night_began(number) | :night_ended(number) => 0 <= number < @rooms.size
     :door_opened(number) | :door_closed(number) => 0 <= number < @doors.size
     :daylight(reading) => 0 <= reading.room < @rooms.size
     :switch_level(report) => 0 <= report.room < @rooms.size and report.level <= 100
@@ -278,7 +285,9 @@ fn Director.fault_in(self, event: Event) -> BadEvent? {
     :daylight(reading) if not 0 <= reading.room < @rooms.size => :unknown_room
     :switch_level(report) if not 0 <= report.room < @rooms.size => :unknown_room
     :switch_level(report) if report.level > 100 => :bad_level
+    :night_began(number) | :night_ended(number) if not 0 <= number < @rooms.size => :unknown_room
     :tick | :motion(_) | :door_opened(_) | :door_closed(_) | :daylight(_) | :switch_level(_) => none
+    :night_began(_) | :night_ended(_) => none
   }
 }
 
@@ -298,6 +307,8 @@ fn Director.signal_for(self, number: Int, now: Time, event: Event) -> Signal {
     :door_closed(moved) => signal_of_closing(@doors[moved], number)
     :daylight(reading) => if reading.room == number { :daylight(reading.lux) } else { :nothing }
     :switch_level(report) => if report.room == number { :switch(report.level) } else { :nothing }
+    :night_began(told) => if told == number { :night_began } else { :nothing }
+    :night_ended(told) => if told == number { :night_ended } else { :nothing }
   }
 }
 

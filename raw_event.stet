@@ -13,10 +13,14 @@ export const event_daylight = 4
 // A wall switch reported its level, which may be a press or the echo of a command.
 export const event_switch_level = 5
 
+// The daemon keeps the schedule, and tells each room.
+export const event_night_began = 6
+export const event_night_ended = 7
+
 // Rooms and doors are given by their positions in the plan. A field is only read for its own kinds.
 pub data RawEvent {
   kind: Int,
-  // For event_motion, event_daylight and event_switch_level.
+  // For event_motion, event_daylight, event_switch_level, event_night_began and event_night_ended.
   room: Int = 0,
   // For event_door_opened and event_door_closed.
   door: Int = 0,
@@ -35,6 +39,8 @@ pub fn RawEvent.decode(self) -> Event? {
     raw_event.event_door_closed => :door_closed(@door)
     raw_event.event_daylight => :daylight(Daylight { room: @room, lux: @lux })
     raw_event.event_switch_level => :switch_level(SwitchLevel { room: @room, level: @level })
+    raw_event.event_night_began => :night_began(@room)
+    raw_event.event_night_ended => :night_ended(@room)
     else => none
   }
 }

@@ -20,6 +20,8 @@ pub type Signal =
   | possible_exit
   | daylight(u32)
   | switch(Level)
+  | night_began
+  | night_ended
 
 pub type Room {
   pub readonly settings: Settings,
@@ -28,6 +30,8 @@ pub type Room {
   pub readonly is_dark: Bool = true,
   // The light was dimmed or put out for lack of motion, and nobody has moved or come in since.
   pub readonly awaits_wave: Bool = false,
+  // As the daemon last said.
+  pub readonly is_night: Bool = false,
 }
   claim @settings.quiet_timeout_ms + @occupancy.learned_ms <= @settings.safety_timeout_ms
 
@@ -74,6 +78,8 @@ fn Room.apply(edit self, now: Time, signal: Signal) {
     :possible_exit => @occupancy.see_possible_exit(@settings, now)
     :daylight(lux) => @is_dark = lux <= @darkness_threshold()
     :switch(level) => if @light.hear(now, level) { @see_press(now) }
+    :night_began => @is_night = true
+    :night_ended => @is_night = false
   }
 }
 

@@ -88,7 +88,7 @@ spec fn Turn.saw_exit(self) -> Bool {
       and (before.closed_since_stir.has(seen) or any door in @doors {
         door.is_open and borders(door, @number) and borders(door, seen)
       })
-    :tick | :daylight(_) | :switch_level(_) => false
+    :tick | :daylight(_) | :switch_level(_) | :night_began(_) | :night_ended(_) => false
   }
 }
 
@@ -406,7 +406,7 @@ pub spec fn joins_two_places(door: DoorPlan, room_count: Int) -> Bool {
 
 pub spec fn room_of(event: Event) -> Int? {
   match event {
-    :motion(number) => number
+    :motion(number) | :night_began(number) | :night_ended(number) => number
     :daylight(reading) => reading.room
     :switch_level(report) => report.room
     :tick | :door_opened(_) | :door_closed(_) => none
@@ -416,6 +416,6 @@ pub spec fn room_of(event: Event) -> Int? {
 pub spec fn door_of(event: Event) -> Int? {
   match event {
     :door_opened(number) | :door_closed(number) => number
-    :tick | :motion(_) | :daylight(_) | :switch_level(_) => none
+    :tick | :motion(_) | :daylight(_) | :switch_level(_) | :night_began(_) | :night_ended(_) => none
   }
 }

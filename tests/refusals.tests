@@ -41,12 +41,21 @@ test "a bad event is refused, and changes nothing" {
   expect director == before
 }
 
+test "night in an unknown room is refused, and changes nothing" {
+  var director = Director([usual_room], [])
+  before = copy director
+
+  room = each(-1, 1)
+  expect director.handle(1000, each(:night_began(room), :night_ended(room))) fails :unknown_room
+  expect director == before
+}
+
 test "an unknown kind is named before any other fault, and changes nothing" {
   var director = new_director(RoomPlan { ..usual_room, resends: 2 })
   _ = director.handle(5000, :motion(study))
   before = copy director
 
-  raw = RawEvent { kind: each(-1, 6, 99, 256), room: each(study, 3), door: 4, level: 101 }
+  raw = RawEvent { kind: each(-1, 8, 99, 256), room: each(study, 3), door: 4, level: 101 }
   expect director.handle_raw(each(-1, 4999, 900_000), raw) fails :unknown_kind
   expect director == before
 }

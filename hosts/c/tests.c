@@ -174,7 +174,7 @@ static void test_garbled_input(void) {
 
     presence_Director twin = presence_Director_new(room_slice, door_slice).ok;
     for (int step = 0; step < 50; step++) {
-      presence_RawEvent event = {.kind = rand() % 8};
+      presence_RawEvent event = {.kind = rand() % 10};
       garble(&event, sizeof event);
       int64_t now = step * MINUTE + rand() % (2 * MINUTE);
       presence_DecisionOrBadEvent answer = presence_Director_handle_raw(&made.ok, now, &event);
