@@ -102,6 +102,7 @@ export fn Director.new(rooms: [RoomPlan], doors: [DoorPlan]) -> Director fails B
         and not made.light.is_manual
         and made.is_dark
         and not made.is_night
+        and not made.is_on_night_levels
         and made.light.possible_press is none
         and not made.light.may_be_on
         and made.light.resends_left == 0

@@ -32,6 +32,8 @@ pub type Room {
   pub readonly awaits_wave: Bool = false,
   // As the daemon last said.
   pub readonly is_night: Bool = false,
+  // This follows `is_night` only once that can't leave anyone in the dark, or wake them.
+  pub readonly is_on_night_levels: Bool = false,
 }
   claim @settings.quiet_timeout_ms + @occupancy.learned_ms <= @settings.safety_timeout_ms
 
@@ -49,8 +51,23 @@ pub fn Room.step(edit self, now: Time, signal: Signal) -> Level? {
 
   command = @direct_light(now) else @light.resend(now, @settings.echo_window_ms)
   has_emptied = was_occupied and @occupancy.presence is :empty
-  if has_emptied and @awaits_wave { @occupancy.learn_from_silence() }
+  if has_emptied and @awaits_wave and not @is_on_night_levels { @occupancy.learn_from_silence() }
+  @go_over_if_ready(now)
   command
+}
+
+fn Room.go_over_if_ready(edit self, now: Time) {
+  if @is_night and (@light.is_manual or (@light.level == 0 and not @could_be_waved_at(now))) {
+    @is_on_night_levels = true
+  }
+}
+
+fn Room.go_back_if_day(edit self) {
+  if not @is_night { @is_on_night_levels = false }
+}
+
+fn Room.could_be_waved_at(self, now: Time) -> Bool {
+  @awaits_wave and now - @occupancy.empties_at <= late_wave_ms
 }
 
 fn Room.direct_light(edit self, now: Time) -> Level? {
@@ -84,15 +101,16 @@ fn Room.apply(edit self, now: Time, signal: Signal) {
 }
 
 fn Room.see_motion(edit self, now: Time, is_shut: Bool) {
-  if @awaits_wave and now - @occupancy.empties_at <= late_wave_ms {
-    @occupancy.learn_from_wave(@settings)
-  }
+  @go_over_if_ready(now)  // The time for a wave may have run out since the last call.
+  @go_back_if_day()
+  if @could_be_waved_at(now) and not @is_on_night_levels { @occupancy.learn_from_wave(@settings) }
 
   @awaits_wave = false
   @occupancy.see_motion(@settings, now, is_shut)
 }
 
 fn Room.see_press(edit self, now: Time) {
+  @go_back_if_day()
   @awaits_wave = false
   @occupancy.see_press(@settings, now)
 }
@@ -109,10 +127,18 @@ fn Room.darkness_threshold(self) -> u32 {
 
 fn Room.wanted_level(self, now: Time) -> Level {
   if @occupancy.presence is :empty or not @is_dark { return 0 }
-  if now < @warns_at() { return @settings.on_level }
+  if now < @warns_at() { return @on_level() }
 
   // A warning never turns a light on.
-  if @light.possible_press == 0 { @light.level } else { min(@settings.warning_level, @light.level) }
+  if @light.possible_press == 0 { @light.level } else { min(@warning_level(), @light.level) }
+}
+
+fn Room.on_level(self) -> Level {
+  if @is_on_night_levels { @settings.night_level } else { @settings.on_level }
+}
+
+fn Room.warning_level(self) -> u8 {
+  if @is_on_night_levels { @settings.night_warning_level } else { @settings.warning_level }
 }
 
 fn Room.warns_at(self) -> Int { @occupancy.empties_at - @settings.warning_ms }
