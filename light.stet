@@ -29,8 +29,8 @@ pub type Light {
   // For each level, whether it has been commanded since it was last reported.
   pub readonly is_echo_due: [Bool; 101] = [false; 101],
 }
-  // Nothing is resent over a press, or over what may have been one.
-  claim if @resends_left > 0 { not @is_manual and @possible_press is none }
+  // Nothing is resent over what may have been a press.
+  claim if @resends_left > 0 { @possible_press is none }
 
 pub fn Light.new() -> Light { Light {} }
 
@@ -67,12 +67,19 @@ pub fn Light.needs_command(self, wanted: Level, must_be_sure: Bool) -> Bool {
 }
 
 pub fn Light.record_command(edit self, now: Time, level: Level, echo_window_ms: u32, resends: u8) {
-  proved require not @is_manual
+  // A manual light is only ever sent its own level.
+  proved require not @is_manual or level == @level
 
   @set(level)
   @resends_left = resends
   @echoes_until[level] = now + echo_window_ms
   @is_echo_due[level] = true
+}
+
+// Records a command that brings back a manual setting.
+pub fn Light.restore(edit self, now: Time, level: Level, echo_window_ms: u32, resends: u8) {
+  @record_command(now, level, echo_window_ms, resends)
+  @is_manual = true
 }
 
 // When the latest command is to be resent, unless its wait ends first.

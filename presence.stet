@@ -103,6 +103,7 @@ export fn Director.new(rooms: [RoomPlan], doors: [DoorPlan]) -> Director fails B
         and made.is_dark
         and not made.is_night
         and not made.is_on_night_levels
+        and made.lost_level == 0
         and made.light.possible_press is none
         and not made.light.may_be_on
         and made.light.resends_left == 0

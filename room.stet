@@ -34,6 +34,9 @@ pub type Room {
   pub readonly is_night: Bool = false,
   // This follows `is_night` only once that can't leave anyone in the dark, or wake them.
   pub readonly is_on_night_levels: Bool = false,
+  // The manual level that ended when the room emptied, or 0 if there was none. It outlasts the next
+  // motion or press only if that's a wave on night levels, and then the same call brings it back.
+  pub readonly lost_level: Level = 0,
 }
   claim @settings.quiet_timeout_ms + @occupancy.learned_ms <= @settings.safety_timeout_ms
 
@@ -46,10 +49,15 @@ pub fn Room.new(settings: Settings) -> Room {
 pub fn Room.step(edit self, now: Time, signal: Signal) -> Level? {
   was_occupied = @occupancy.presence is not :empty
   @occupancy.pass_time(now)
-  if @occupancy.presence is :empty { @light.release() }
+  if @occupancy.presence is :empty and @light.is_manual {
+    @lost_level = @light.level
+    @light.release()
+  }
+
   @apply(now, signal)
 
-  command = @direct_light(now) else @light.resend(now, @settings.echo_window_ms)
+  command =
+    @bring_back_light(now) else @direct_light(now) else @light.resend(now, @settings.echo_window_ms)
   has_emptied = was_occupied and @occupancy.presence is :empty
   if has_emptied and @awaits_wave and not @is_on_night_levels { @occupancy.learn_from_silence() }
   @go_over_if_ready(now)
@@ -68,6 +76,13 @@ fn Room.go_back_if_day(edit self) {
 
 fn Room.could_be_waved_at(self, now: Time) -> Bool {
   @awaits_wave and now - @occupancy.empties_at <= late_wave_ms
+}
+
+fn Room.bring_back_light(edit self, now: Time) -> Level? {
+  if @lost_level == 0 or @occupancy.presence is :empty { return none }
+  @light.restore(now, @lost_level, @settings.echo_window_ms, @settings.resends)
+  @lost_level = 0
+  @light.level
 }
 
 fn Room.direct_light(edit self, now: Time) -> Level? {
@@ -103,7 +118,10 @@ fn Room.apply(edit self, now: Time, signal: Signal) {
 fn Room.see_motion(edit self, now: Time, is_shut: Bool) {
   @go_over_if_ready(now)  // The time for a wave may have run out since the last call.
   @go_back_if_day()
-  if @could_be_waved_at(now) and not @is_on_night_levels { @occupancy.learn_from_wave(@settings) }
+
+  is_wave = @could_be_waved_at(now)
+  if is_wave and not @is_on_night_levels { @occupancy.learn_from_wave(@settings) }
+  if not (is_wave and @is_on_night_levels) { @lost_level = 0 }
 
   @awaits_wave = false
   @occupancy.see_motion(@settings, now, is_shut)
@@ -111,6 +129,7 @@ fn Room.see_motion(edit self, now: Time, is_shut: Bool) {
 
 fn Room.see_press(edit self, now: Time) {
   @go_back_if_day()
+  @lost_level = 0
   @awaits_wave = false
   @occupancy.see_press(@settings, now)
 }

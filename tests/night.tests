@@ -230,3 +230,90 @@ test "a night warning level that's ignored is never sent" {
   expect dark.commands() == []
   expect undimmed.commands() == [(0s, 1), (10m, 0)]
 }
+
+// The lamp is set to 60 by hand at night, and goes out with the room at 11m.
+fn reading_in_bed(room: RoomPlan = bedroom) -> Flat {
+  var flat = Flat(room)
+  flat.report(0s, :night_began(0))
+  flat.report(1m, switch(0, 60))
+  flat.wait_until(11m)
+  flat
+}
+
+test "a wave brings back a reader's lamp as a manual setting, and that command is resent" {
+  var flat = reading_in_bed()
+  flat.loses_next_command = true
+  flat.report(11m + 5s, :motion(0))
+  expect flat.status().is_manual and flat.status().level == 60
+  expect flat.commands() == [(11m, 0), (11m + 5s, 60), (11m + 15s + 1ms, 60), (21m + 5s, 0)]
+  expect flat.status().learned_ms == 0
+}
+
+test "it does whatever the night level or the daylight, as often as the lamp goes out" {
+  var flat = reading_in_bed(each(bedroom, hallway))
+  flat.report(11m + 2s, daylight(0, each(0, 900)))
+  flat.report(11m + 30s, :motion(0))
+  flat.report(21m + 30s, :motion(0))
+  expect flat.commands()
+    == [(11m, 0), (11m + 30s, 60), (21m + 30s, 0), (21m + 30s, 60), (31m + 30s, 0)]
+}
+
+test "a press stops that resend" {
+  var flat = reading_in_bed()
+  flat.loses_next_command = true
+  flat.report(11m + 5s, :motion(0))
+  flat.report(11m + 8s, switch(0, 45))
+  expect flat.commands() == [(11m, 0), (11m + 5s, 60), (21m + 8s, 0)]
+}
+
+test "motion that's too late for a wave gets only the automatic light" {
+  var dark = reading_in_bed(), dim = reading_in_bed(hallway)
+  dark.report(11m + 31s, :motion(0))
+  expect dark.commands() == [(11m, 0)]
+
+  // Nor does a later wave bring the lamp back.
+  dim.report(11m + 31s, :motion(0))
+  dim.report(21m + 35s, :motion(0))
+  expect dim.sent == [(11m, 0), (11m + 31s, 10), (21m + 1s, 3), (21m + 31s, 0), (21m + 35s, 10)]
+}
+
+test "so does someone who comes in by the door" {
+  var flat = reading_in_bed(hallway)
+  flat.report(11m + 2s, :door_closed(0))
+  flat.report(11m + 3s, :door_opened(0))
+  flat.report(11m + 5s, :motion(0))
+  expect flat.sent == [(11m, 0), (11m + 5s, 10)]
+}
+
+test "a lamp that was then pressed off isn't brought back" {
+  var flat = reading_in_bed()
+  flat.report(11m + 2s, switch(0, 45))
+  flat.report(12m, switch(0, 0))
+  flat.report(22m + 5s, :motion(0))
+  expect flat.commands() == [(11m, 0)]
+}
+
+test "a wave by day brings the light back at the on level" {
+  var flat = reading_in_bed()
+  flat.report(11m + 2s, :night_ended(0))
+  flat.report(11m + 5s, :motion(0))
+  expect flat.sent == [(11m, 0), (11m + 5s, 80)]
+  expect not flat.status().is_manual and flat.status().learned_ms == 300_000
+}
+
+// NOTES.md asks the owner about the next two.
+test "so does one for a lamp that went out just before night began" {
+  var flat = Flat(bedroom)
+  flat.report(1m, switch(0, 5))
+  flat.report(11m + 2s, :night_began(0))
+  flat.report(11m + 5s, :motion(0))
+  expect flat.sent == [(11m, 0), (11m + 5s, 80)]
+}
+
+test "motion that beats a late tick isn't a wave, since the lamp hasn't gone out" {
+  var flat = Flat(hallway)
+  flat.report(0s, :night_began(0))
+  flat.report(1m, switch(0, 60))
+  flat.handle(11m + 5s, :motion(0))
+  expect flat.sent == [(11m + 5s, 10)]
+}
