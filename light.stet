@@ -78,6 +78,8 @@ pub fn Light.record_command(edit self, now: Time, level: Level, echo_window_ms: 
 
 // Records a command that brings back a manual setting.
 pub fn Light.restore(edit self, now: Time, level: Level, echo_window_ms: u32, resends: u8) {
+  proved require not @is_manual
+
   @record_command(now, level, echo_window_ms, resends)
   @is_manual = true
 }

@@ -65,6 +65,7 @@ pub data RoomStatus {
 // The state of one home.
 pub type Director { rooms: List<Room>, doors: List<Door>, now: Time = 0 }
   claim every each_door in @doors { rules.joins_two_places(each_door.plan, @rooms.size) }
+  claim every each_room in @rooms { rules.is_consistent(each_room) }
   claim every number, each_room in @rooms {
     if each_room.occupancy.presence is :shut_in { rules.is_shut(@doors, number) }
   }
@@ -218,6 +219,7 @@ pub fn Director.handle(edit self, now_ms: Int, event: Event) -> Decision fails B
       before.turn(done, @rooms[done], now, event).is_told_by(changes)
     }
 
+    invariant every each_room in @rooms { rules.is_consistent(each_room) }
     invariant every change in changes {
       0 <= change.room < number and change.level == @rooms[change.room].light.level
     }
@@ -228,9 +230,14 @@ pub fn Director.handle(edit self, now_ms: Int, event: Event) -> Decision fails B
     // The rest are as they were when their signals were worked out.
     invariant every later in number..@rooms.size { identical(@rooms[later], before.rooms[later]) }
 
-    if @rooms[number].step(now, signal) is some(level) {
-      changes.push(Change { room: number, level })
-    }
+    command = @rooms[number].step(now, signal)
+    if command is some(level) { changes.push(Change { room: number, level }) }
+
+    spec turn = before.turn(number, @rooms[number], now, event)
+    prove turn.keeps_the_rules()
+    prove (command is not none) == turn.sends()
+    prove (command is not none) == changes.any(change => change.room == number)
+    prove turn.is_told_by(changes)
   }
 
   if event is :door_opened(number) { @doors[number].open() }
@@ -339,6 +346,9 @@ fn signal_of_closing(moved: Door, number: Int) -> Signal {
 }
 
 fn earliest_check(rooms: [Room], now: Time) -> Int? {
+  claim if result is some(check) { rules.is_check_needed(rooms, now, check) }
+  claim every each_room in rooms { rules.is_checked_in_time(each_room, now, result) }
+
   var earliest: Int? = none
   for each_room in rooms {
     if each_room.next_check(now) is some(check) { earliest = min(check, earliest else check) }

@@ -107,6 +107,7 @@ pub fn never_fights_the_switch(
     invariant director.all_rooms()[room].light.echoes_until[level] <= echoes_until
     invariant if was_chosen {
       director.all_rooms()[room].light.is_manual
+        and director.all_rooms()[room].light.resends_left == 0
         and director.all_rooms()[room].occupancy.presence is not :empty
         and next_check is some(check)
         and check <= director.all_rooms()[room].occupancy.empties_at
@@ -163,8 +164,8 @@ pub fn never_takes_echo_for_choice(
 }
 
 // Rule 4. If the daemon is punctual, a light that the director turned on is turned off only after a
-// whole warning, unless daylight or a person may have had a say. An off command's first echo is no
-// excuse, whenever it comes.
+// whole warning, by day or night, unless daylight or a person may have had a say. An off command's
+// first echo is no excuse, whenever it comes.
 pub fn warns_before_dark(rooms: [RoomPlan], doors: [DoorPlan], room: Int, calls: [Call]) -> Bool {
   require 0 <= room < rooms.size and rooms[room].warning_ms > 0
   claim if succeeds { result }
@@ -181,11 +182,13 @@ pub fn warns_before_dark(rooms: [RoomPlan], doors: [DoorPlan], room: Int, calls:
     }
 
     if not call.is_punctual(next_check) { is_owed_warning = false }
+    before = director.status(room) else return false
     decision = director.handle(call.now, call.event) catch _ { continue }
     next_check = decision.next_check_ms
     is_bright =
       call.event is :daylight(reading) and reading.room == room and reading.lux > plan.bright_lux
-    if is_bright or director.status(room)?.is_manual == true { is_owed_warning = false }
+    is_manual = director.status(room)?.is_manual == true
+    if is_bright or is_manual { is_owed_warning = false }
     if report_from(room, call.event) == 0 {
       if not is_off_echo_due { is_owed_warning = false }
       is_off_echo_due = false
@@ -194,28 +197,36 @@ pub fn warns_before_dark(rooms: [RoomPlan], doors: [DoorPlan], room: Int, calls:
     level = command_for(room, decision) else continue
     if level == 0 { is_off_echo_due = true }
     if level == 0 and is_owed_warning and dimmed_at != call.now - plan.warning_ms { return false }
-    if level != plan.warning_level { is_owed_warning = level == plan.on_level }
-
-    // A resend doesn't start the warning again.
-    dimmed_at = if level == plan.warning_level { dimmed_at else call.now } else { none }
+    if level == 0 or is_manual {
+      is_owed_warning = false
+    } else if level == plan.on_level or level > before.level or call.event == :motion(room) {
+      (is_owed_warning, dimmed_at) = (true, none)
+    } else if level < before.level {
+      // A resend doesn't start the warning again.
+      dimmed_at = dimmed_at else call.now
+    }
   }
 
   true
 }
 
 spec fn awaits_warning_or_has_it(room: Room, now: Int, dimmed_at: Int?, next_check: Int?) -> Bool {
-  warns_at = room.occupancy.empties_at - room.settings.warning_ms
+  plan = room.settings
+  warns_at = room.occupancy.empties_at - plan.warning_ms
+  on_level = if room.is_on_night_levels { plan.night_level } else { plan.on_level }
+  dim_level = if room.is_on_night_levels { plan.night_warning_level } else { plan.warning_level }
   room.occupancy.presence is not :empty
     and room.is_dark
+    and on_level > 0
     and not room.light.is_manual
     and room.light.possible_press != 0
     and next_check is some(check)
     and if dimmed_at is some(time) {
-      room.light.level == room.settings.warning_level
+      room.light.level == dim_level
         and time == warns_at <= now
         and check <= room.occupancy.empties_at
     } else {
-      room.light.level == room.settings.on_level and check <= warns_at
+      room.light.level == on_level and check <= warns_at
     }
 }
 

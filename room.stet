@@ -3,6 +3,7 @@
 import ./light { Light }
 import ./occupancy { Occupancy, Time }
 import ./plan { Level, Settings }
+import ./rules
 
 // Motion this soon after the light goes out is still taken for a wave.
 const late_wave_ms = 30_000
@@ -47,6 +48,8 @@ pub fn Room.new(settings: Settings) -> Room {
 // Brings the room up to `now`, applies the signal, and returns the command for its light, if any.
 // The light is directed only at the end, so a late call can't flick it off and on again.
 pub fn Room.step(edit self, now: Time, signal: Signal) -> Level? {
+  proved require rules.is_consistent(self)
+
   was_occupied = @occupancy.presence is not :empty
   @occupancy.pass_time(now)
   if @occupancy.presence is :empty and @light.is_manual {
@@ -79,6 +82,8 @@ fn Room.could_be_waved_at(self, now: Time) -> Bool {
 }
 
 fn Room.bring_back_light(edit self, now: Time) -> Level? {
+  proved require @lost_level == 0 or not @light.is_manual
+
   if @lost_level == 0 or @occupancy.presence is :empty { return none }
   @light.restore(now, @lost_level, @settings.echo_window_ms, @settings.resends)
   @lost_level = 0

@@ -117,9 +117,34 @@ spec fn Turn.may_be_on(self) -> Bool {
   @before.light.may_be_on
 }
 
-// The only reasons for a new command: an automatic light's level has changed, or an empty room's
-// light may be on.
+spec fn could_be_waved_at(room: Room, now: Int) -> Bool {
+  room.awaits_wave and now <= room.occupancy.empties_at + 30_000
+}
+
+spec fn Turn.saw_wave(self) -> Bool { @saw_motion() and could_be_waved_at(@before, @now) }
+
+// It's night, and the light is manual, or is set to off and no motion could count as a wave.
+spec fn is_ready_for_night(room: Room, now: Int) -> Bool {
+  room.is_night
+    and (room.light.is_manual or (room.light.level == 0 and not could_be_waved_at(room, now)))
+}
+
+// Whether this event is handled on night levels. Motion or a press by day never is. The time for a
+// wave may have run out since the last call, which only matters to motion.
+spec fn Turn.is_on_night_levels(self) -> Bool {
+  if (@saw_motion() or @saw_press()) and not @before.is_night { return false }
+  @before.is_on_night_levels or (@saw_motion() and is_ready_for_night(@before, @now))
+}
+
+// A wave on night levels, for a manual light that went out with the room.
+spec fn Turn.brings_back_light(self) -> Bool {
+  @saw_wave() and @is_on_night_levels() and @before.lost_level > 0
+}
+
+// The only reasons for a new command: a wave brings back a manual light, an automatic light's level
+// has changed, or an empty room's light may be on.
 spec fn Turn.calls_for_command(self) -> Bool {
+  if @brings_back_light() { return true }
   not @after.light.is_manual
     and (@after.light.level != @before.light.level
       or (@after.occupancy.presence is :empty and @may_be_on()))
@@ -140,7 +165,7 @@ spec fn Turn.calls_for_resend(self) -> Bool {
     and not @calls_for_command()
 }
 
-spec fn Turn.sends(self) -> Bool { @calls_for_command() or @calls_for_resend() }
+pub spec fn Turn.sends(self) -> Bool { @calls_for_command() or @calls_for_resend() }
 
 // Rule 1.
 pub spec fn Turn.holds_closed_room(self) -> Bool {
@@ -158,18 +183,35 @@ pub spec fn Turn.holds_closed_room(self) -> Bool {
     and after.empties_at == if @saw_press() { renewed } else { @before.occupancy.empties_at }
 }
 
-// Rules 2 and 3. Only a press begins a manual setting or changes it, and only emptying ends it.
+// Rules 2 and 3. Only a press begins a manual setting or changes it, and only emptying ends it. A
+// wave on night levels may then bring it back.
 pub spec fn Turn.respects_switch(self) -> Bool {
   after = @after.light
   if @saw_press() {
     return after.is_manual and @event is :switch_level(report) and after.level == report.level
   }
 
+  if @brings_back_light() { return after.is_manual and after.level == @before.lost_level }
   if @before.light.is_manual and @was_occupied() {
     return after.is_manual and after.level == @before.light.level
   }
 
   not after.is_manual
+}
+
+// A manual level is remembered from when the room empties until the next motion or press.
+pub spec fn Turn.remembers_lost_level(self) -> Bool {
+  if @saw_motion() or @saw_press() { return @after.lost_level == 0 }
+  has_ended = @before.light.is_manual and not @was_occupied()
+  @after.lost_level == if has_ended { @before.light.level } else { @before.lost_level }
+}
+
+// It's night as last told. The room goes over as soon as it's ready.
+pub spec fn Turn.follows_night(self) -> Bool {
+  is_night =
+    @event == :night_began(@number) or (@before.is_night and @event != :night_ended(@number))
+  @after.is_night == is_night
+    and @after.is_on_night_levels == (@is_on_night_levels() or is_ready_for_night(@after, @now))
 }
 
 // Rules 4 and 5 depend on what's remembered of the daylight and the switch. This says what that is.
@@ -213,12 +255,16 @@ pub spec fn Turn.warns_first(self) -> Bool {
   (settings, light) = (@before.settings, @after.light)
   if @after.occupancy.presence is :empty or light.is_manual { return true }
   if not @after.is_dark { return light.level == 0 }
-  if @now < @after.occupancy.empties_at - settings.warning_ms {
-    return light.level == settings.on_level
+
+  (on_level, warning_level) = if @is_on_night_levels() {
+    (settings.night_level, settings.night_warning_level)
+  } else {
+    (settings.on_level, settings.warning_level)
   }
 
-  is_left_alone = @before.light.level < settings.warning_level or @possible_press() == 0
-  light.level == if is_left_alone { @before.light.level } else { settings.warning_level }
+  if @now < @after.occupancy.empties_at - settings.warning_ms { return light.level == on_level }
+  is_left_alone = @before.light.level < warning_level or @possible_press() == 0
+  light.level == if is_left_alone { @before.light.level } else { warning_level }
 }
 
 // Rule 4. No event takes away any of the warning, and motion always puts it off.
@@ -301,9 +347,11 @@ pub spec fn Turn.waits_for_wave(self) -> Bool {
 }
 
 // A wave makes the quiet timeout half as long again, and emptying without one forgets an eighth.
+// Neither happens on night levels.
 pub spec fn Turn.learns(self) -> Bool {
   (before, after, settings) = (@before.occupancy, @after.occupancy, @before.settings)
-  if @saw_motion() and @before.awaits_wave and @now <= before.empties_at + 30_000 {
+  if @is_on_night_levels() { return after.learned_ms == before.learned_ms }
+  if @saw_wave() {
     longer = ((settings.quiet_timeout_ms + before.learned_ms) * 3 + 1) / 2
     return settings.quiet_timeout_ms + after.learned_ms == min(longer, settings.safety_timeout_ms)
   }
@@ -316,6 +364,8 @@ pub spec fn Turn.keeps_the_rules(self) -> Bool {
   @after.settings == @before.settings
     and @holds_closed_room()
     and @respects_switch()
+    and @remembers_lost_level()
+    and @follows_night()
     and @believes_reports()
     and @expects_echoes()
     and @counts_resends()
@@ -344,6 +394,18 @@ pub spec fn Turn.is_told_by(self, changes: [Change]) -> Bool {
   } else {
     not @sends() and after.echoes_until == before.echoes_until
   }
+}
+
+// A manual light's room is occupied, isn't waiting for a wave, and at night has gone over. A lost
+// level's room is empty and unlit. On night levels, an automatic light is at most the night level.
+pub spec fn is_consistent(room: Room) -> Bool {
+  is_empty = room.occupancy.presence is :empty
+  (if room.light.is_manual { not is_empty and not room.awaits_wave })
+    and (if room.light.is_manual and room.is_night { room.is_on_night_levels })
+    and (if room.lost_level > 0 { is_empty and room.light.level == 0 })
+    and if room.is_on_night_levels and not room.light.is_manual {
+      room.light.level <= room.settings.night_level
+    }
 }
 
 pub spec fn is_one_per_room_in_order(changes: [Change]) -> Bool {
