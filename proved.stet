@@ -5,7 +5,7 @@
 
 import ./light { Light }
 import ./plan { DoorPlan, RoomPlan, place_room }
-import ./presence { Decision, Director, Event }
+import ./presence { Decision, Director, Event, RoomStatus }
 import ./raw_event { RawEvent }
 import ./room { Room }
 
@@ -335,5 +335,127 @@ spec fn is_waiting(light: Light, latest: u8, resend_at: Int, has_said_on: Bool) 
       light.level == latest
         and resend_at == light.echoes_until[light.level] + 1
         and if has_said_on { light.may_be_on }
+    }
+}
+
+// Rule 9. At night, a light that's set to off is sent more than its night level only for motion,
+// within 30 seconds of the room being seen to empty, and only at the level that it had before it
+// was lowered. The on level stands in for a manual level that ended by day, as it always has.
+pub fn lets_sleepers_sleep(rooms: [RoomPlan], doors: [DoorPlan], room: Int, calls: [Call]) -> Bool {
+  require 0 <= room < rooms.size
+  claim if succeeds { result }
+
+  plan = rooms[room]
+  var director = Director(rooms, doors), is_night = false
+  var had: u8 = 0, has_ended_by_day = false, emptied_at = 0
+  for call in calls {
+    invariant director.all_rooms()[room].settings == plan
+    invariant director.all_rooms()[room].is_night == is_night
+    invariant is_lit_only_by_wave(director.all_rooms()[room], director.time(), emptied_at)
+    invariant had_light(director.all_rooms()[room], had, has_ended_by_day)
+
+    before = director.status(room) else return false
+    decision = director.handle(call.now, call.event) catch _ { continue }
+    after = director.status(room) else return false
+    was_night = is_night
+    if call.event == :night_began(room) { is_night = true }
+    if call.event == :night_ended(room) { is_night = false }
+
+    is_motion = call.event == :motion(room)
+    level = command_for(room, decision) else 0
+    if (was_night or is_night) and before.level == 0 and level > plan.night_level {
+      is_in_time = before.presence is not :empty or call.now - emptied_at <= 30_000
+      is_my_light = level == had or (has_ended_by_day and level == plan.on_level)
+      if not (is_motion and is_in_time and is_my_light) { return false }
+    }
+
+    if before.presence is not :empty and after.presence is :empty { emptied_at = call.now }
+    if is_motion or after.is_manual or after.level > before.level {
+      (had, has_ended_by_day) = (after.level, false)
+    } else if before.is_manual and before.level > 0 and not was_night {
+      has_ended_by_day = true
+    }
+  }
+
+  true
+}
+
+spec fn is_lit_only_by_wave(room: Room, now: Int, emptied_at: Int) -> Bool {
+  (light, empties_at) = (room.light, room.occupancy.empties_at)
+  is_empty = room.occupancy.presence is :empty
+  has_warned = now >= empties_at - room.settings.warning_ms
+  is_off_at_day_levels = light.level == 0 and not light.is_manual and not room.is_on_night_levels
+  (if is_off_at_day_levels and room.is_night { room.awaits_wave })
+    and (if is_off_at_day_levels and room.is_dark and not is_empty { has_warned })
+    and (if is_empty { light.level == 0 })
+    and if room.awaits_wave {
+      has_warned and if is_empty { empties_at <= emptied_at }
+    }
+}
+
+spec fn had_light(room: Room, had: u8, has_ended_by_day: Bool) -> Bool {
+  if room.light.is_manual { return had == room.light.level }
+  (if room.lost_level > 0 { had == room.lost_level })
+    and if not room.is_on_night_levels and (room.light.level > 0 or room.awaits_wave) {
+      had == room.settings.on_level or has_ended_by_day
+    }
+}
+
+// Rule 10. Night beginning or ending does to every room just what a tick would, apart from what its
+// status says of night. Rule 6 says that nothing follows later, before a check that's due anyway.
+pub fn changes_nothing_by_itself(
+  take director: Director,
+  room: Int,
+  now: Int,
+  event: Event,
+) -> ProofOnly<Bool> {
+  require event is :night_began(_) | :night_ended(_)
+  claim if succeeds { result }
+
+  var ticked = copy director, told = director
+  by_tick = ticked.handle(now, :tick)
+  by_night = told.handle(now, event)
+  expected = ticked.status(room) else return proof_only(true)
+  status = told.status(room) else return proof_only(false)
+  proof_only(
+    command_for(room, by_night) == command_for(room, by_tick)
+      and RoomStatus { ..status, is_night: expected.is_night } == expected
+      and told.all_rooms()[room].occupancy.empties_at
+        == ticked.all_rooms()[room].occupancy.empties_at
+  )
+}
+
+// Rule 11. Until night first begins in a room, its light is only ever sent the day's levels, and
+// nothing at all while it's manual.
+pub fn keeps_to_day_levels(rooms: [RoomPlan], doors: [DoorPlan], room: Int, calls: [Call]) -> Bool {
+  require 0 <= room < rooms.size
+  claim if succeeds { result }
+
+  plan = rooms[room]
+  var director = Director(rooms, doors)
+  for call in calls {
+    invariant director.all_rooms()[room].settings == plan
+    invariant has_had_no_night(director.all_rooms()[room])
+
+    if call.event == :night_began(room) { return true }
+    decision = director.handle(call.now, call.event) catch _ { continue }
+    level = command_for(room, decision) else continue
+    if not is_day_level(plan, level) or director.status(room)?.is_manual == true { return false }
+  }
+
+  true
+}
+
+fn is_day_level(plan: RoomPlan, level: u8) -> Bool {
+  level == 0 or level == plan.warning_level or level == plan.on_level
+}
+
+spec fn has_had_no_night(room: Room) -> Bool {
+  not room.is_night
+    and not room.is_on_night_levels
+    and if room.light.is_manual {
+      room.light.resends_left == 0
+    } else {
+      is_day_level(room.settings, room.light.level)
     }
 }
