@@ -17,8 +17,10 @@ done
 
 dist/tests
 
-dist/daemon <hosts/c/evening.txt >dist/evening.out
-diff hosts/c/evening.expected dist/evening.out
+for sample in evening night; do
+  dist/daemon <"hosts/c/$sample.txt" >"dist/$sample.out"
+  diff "hosts/c/$sample.expected" "dist/$sample.out"
+done
 
 # Bad lines are reported, and the daemon carries on.
 status=0
@@ -40,9 +42,11 @@ expect_refused() {
 expect_refused '0:00:00 daylight study 1e3'
 expect_refused '0:75:00 motion study'
 expect_refused '1:00:-9 motion study'
+expect_refused '0:00:00 night attic'
 
 # So is every kind of event with anything after it, however far along the line.
-for event in 'motion study' 'open front' 'close front' 'daylight study 400' 'switch study 45'; do
+for event in 'motion study' 'open front' 'close front' 'daylight study 400' 'switch study 45' \
+  'night study' 'day study'; do
   for rest in x .5 0000000000 ' x' ' 1 2' "$(printf '%5000s' x)"; do
     expect_refused "0:00:00 $event$rest"
   done

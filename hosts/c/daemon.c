@@ -6,8 +6,12 @@
 #include <string.h>
 #include "home.h"
 
-static const char *const room_names[ROOM_COUNT] = {[HALL] = "hall", [STUDY] = "study", [LOUNGE] = "lounge"};
-static const char *const door_names[DOOR_COUNT] = {[FRONT_DOOR] = "front", [STUDY_DOOR] = "study", [ARCHWAY] = "archway"};
+static const char *const room_names[ROOM_COUNT] = {
+  [HALL] = "hall", [STUDY] = "study", [LOUNGE] = "lounge", [BEDROOM] = "bedroom",
+};
+static const char *const door_names[DOOR_COUNT] = {
+  [FRONT_DOOR] = "front", [STUDY_DOOR] = "study", [ARCHWAY] = "archway", [BEDROOM_DOOR] = "bedroom",
+};
 
 typedef struct {
   presence_Director director;
@@ -62,6 +66,10 @@ static bool parse_line(const char *line, int64_t *time, presence_RawEvent *event
     *event = (presence_RawEvent){.kind = presence_event_door_opened, .door = door};
   } else if (fields == 5 && strcmp(verb, "close") == 0) {
     *event = (presence_RawEvent){.kind = presence_event_door_closed, .door = door};
+  } else if (fields == 5 && strcmp(verb, "night") == 0) {
+    *event = (presence_RawEvent){.kind = presence_event_night_began, .room = room};
+  } else if (fields == 5 && strcmp(verb, "day") == 0) {
+    *event = (presence_RawEvent){.kind = presence_event_night_ended, .room = room};
   } else if (fields == 6 && strcmp(verb, "daylight") == 0 && value >= 0) {
     *event = (presence_RawEvent){.kind = presence_event_daylight, .room = room, .lux = value};
   } else if (fields == 6 && strcmp(verb, "switch") == 0 && value >= 0 && value <= UINT8_MAX) {

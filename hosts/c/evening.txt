@@ -2,9 +2,11 @@
 # The study needs no light until dusk. The switches echo each command that reaches them.
 17:55:00 close front
 17:55:00 open study
+17:55:00 open bedroom
 17:55:00 switch hall 0
 17:55:00 switch study 0
 17:55:00 switch lounge 0
+17:55:00 switch bedroom 0
 17:55:00 daylight study 400
 18:00:00 open front
 18:00:02 motion hall

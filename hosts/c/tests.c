@@ -94,6 +94,18 @@ static void test_resends(void) {
   presence_drop_Director(&director);
 }
 
+static void test_night(void) {
+  presence_Director director = start();
+  EXPECT(is_refused(&director, 0, EVENT(night_began, .room = ROOM_COUNT), presence_BadEvent_unknown_room));
+  EXPECT(study_after(&director, 0, EVENT(night_began, .room = STUDY)) == NO_CHANGE);
+  EXPECT(presence_Director_status(&director, STUDY).value.is_night);
+  EXPECT(study_after(&director, SECOND, EVENT(motion, .room = STUDY)) == 10);
+  EXPECT(study_after(&director, 2 * SECOND, EVENT(night_ended, .room = STUDY)) == NO_CHANGE);
+  EXPECT(!presence_Director_status(&director, STUDY).value.is_night);
+  EXPECT(study_after(&director, 3 * SECOND, EVENT(motion, .room = STUDY)) == 80);
+  presence_drop_Director(&director);
+}
+
 static void test_bad_plan(void) {
   presence_RoomPlan plan[] = {rooms[HALL], {0}};
   presence_DirectorOrBadPlan made =
@@ -196,6 +208,7 @@ int main(void) {
   test_switch();
   test_echo();
   test_resends();
+  test_night();
   test_bad_plan();
   test_bad_events();
   test_unknown_event_kind();
