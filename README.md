@@ -1,16 +1,16 @@
 # Room Presence Light Director
 A library for a smart home's C daemon. The daemon keeps the radios and the clock, and reports motion,
-doors, daylight and switch levels. The library works out which rooms are still occupied, and returns
-brightness changes and the time of its next check.
+doors, daylight, switch levels and when it's night. The library works out which rooms are still occupied,
+and returns brightness changes and the time of its next check.
 
 ## Try it
     stet release presence.stet --lib c -o out
     cc -O2 -iquote out hosts/c/daemon.c out/presence_rt.c out/libpresence.a -pthread -o out/daemon
     out/daemon < hosts/c/evening.txt
 
-That plays an evening through a small daemon, and prints commands such as `18:00:02 hall 80%`. Start
-from [daemon.c](hosts/c/daemon.c) and its floor plan, [home.h](hosts/c/home.h). out/presence.h describes
-each field.
+That plays an evening through a small daemon, and prints commands such as `18:00:02 hall 80%`.
+hosts/c/night.txt plays a night. Start from [daemon.c](hosts/c/daemon.c) and its floor plan,
+[home.h](hosts/c/home.h). out/presence.h describes each field.
 
 ## Calling it
 Make a director with `presence_Director_new(rooms, doors)`, and then pass it each event:
@@ -54,28 +54,55 @@ A lost command can't be told from a lost echo, so resending has limits:
 - The lamp stays wrong if every try is lost, or if a delayed or repeated echo of an earlier command ends the
   wait, as one of the same level does.
 
-[NOTES.md](NOTES.md) has the finer rules, and a question that's still open.
+## Night
+The daemon keeps the schedule, and sends each room `presence_event_night_began` and
+`presence_event_night_ended`. The sample daemon reads them as `0:06:00 night hall` and `7:00:00 day hall`.
+Every room starts in day, so after a restart at night, tell each again. A status's `is_night` is as last told.
+
+| In a room's plan | Stands in for | Limits |
+|-|-|-|
+| `night_level` | `on_level` | From 0 to the on level. With 0, walking in lights nothing |
+| `night_warning_level` | `warning_level` | Above 0 and below the night level. Ignored with no warning, or a night level of 0 |
+
+- Neither event changes a light. A room goes over to night levels once its light is manual, or is off and
+  it's too late to wave. So a light that's on when night begins carries on as by day.
+- It goes back at its first motion or press by day, so morning lights nobody who's lying still.
+- On night levels, nothing is learned or forgotten. Presence, timeouts, daylight, the switch, echoes and
+  resends work as by day, and any level can still be set by hand.
+- If a manual light goes out with the room, a wave on night levels brings it back at its own level, as a
+  manual setting, whatever the night level or the daylight. Other motion gets only the automatic light.
+
+[NOTES.md](NOTES.md) has the finer rules, and two questions that are still open.
 
 ## What's proved
 These hold for every plan and every series of events. [rules.stet](rules.stet) has the exact words, as
 what one call may do. [proved.stet](proved.stet) proves the rules on closed rooms, the switch, echoes,
-the warning, burning lamps, sleeping and resends again over a series of calls, from only what a daemon can see.
+the warning, burning lamps, the next check, resends and night again over a series of calls, from only what a
+daemon can see.
 - A room where motion was seen after all its doors closed stays occupied until one of them opens or its
   safety timeout ends.
-- A manual setting stands, and its light is sent nothing, until the room empties. Then it ends.
+- A manual setting stands, and its light is sent nothing, until the room empties. Then it ends. A wave on
+  night levels brings it back, and only that command and its resends are ever sent to a manual light.
 - A report of a level that was commanded within the echo window never begins or changes a manual setting.
   Nor does a report of the level that the light is already set to, unless the switch is coming back to it
   as NOTES.md says. Every other report does.
-- An automatic light is off in daylight. In the dark it's fully on until the warning, and then dimmed.
-  It's left as it is if it was already dimmer, or if its switch last reported off and that wasn't the first
-  echo of an off. Motion ends a warning, and no event makes a room empty too soon for a whole one.
+- An automatic light is off in daylight. In the dark it's fully on until the warning, and then dimmed, by the
+  day's levels or the night's. It's left as it is if it was already dimmer, or if its switch last reported off
+  and that wasn't the first echo of an off. Motion ends a warning, and no event makes a room empty too soon
+  for a whole one.
 - In an empty room, the latest level to be sent or reported is off. A room is empty at the first call
   that comes a safety timeout or more after its last motion or press.
 - Who could have left a room, each timeout's length, and what's learned and forgotten are as "How it
-  decides" and NOTES.md say.
-- A new command is sent exactly when an automatic light's level changes, or an empty room's light may
-  still be on. While it waits for its echo, as NOTES.md says, it's resent at the first call after each window,
-  as often as the plan says and no more. A call returns at most one change for each room, in the plan's order.
+  decides", "Night" and NOTES.md say. So is when a room goes over to night levels, and back.
+- At night, a light that's set to off is never sent more than its night level, unless a wave is bringing it
+  back at the level that it had. If it was manual and went out by day, that may be the on level instead.
+- Night beginning or ending sends the commands that a tick would, and leaves every room's presence, light,
+  manual setting, learning and time of emptying as a tick would.
+- Until night first begins in a room, its light is sent only the day's levels, and nothing while it's manual.
+- A new command is sent exactly when an automatic light's level changes, a wave brings back a manual light,
+  or an empty room's light may still be on. While it waits for its echo, as NOTES.md says, it's resent at the
+  first call after each window, as often as the plan says and no more. A call returns at most one change for
+  each room, in the plan's order.
 - The next check is exactly the earliest time at which a room's warning begins, it empties or a resend is
   due, and there's none when every room is empty and nothing is left to resend. A tick that comes before
   it sends nothing and changes no status.
@@ -89,7 +116,8 @@ the warning, burning lamps, sleeping and resends again over a series of calls, f
   A press that looks just like an echo is taken for one, and an old level that's reported outside its
   window is taken for a press. NOTES.md says what each of those costs.
 - A warning is only whole if the daemon sends each tick on time, and before any other event of that
-  millisecond. A late call finds that a room has emptied, which also ends its manual setting.
+  millisecond. A late call finds that a room has emptied, which also ends its manual setting. If that
+  call brings motion, it isn't a wave for the manual light, which hasn't gone out yet.
 - They don't cover the generated C interface, or C's own duties, such as passing valid pointers. Running
   out of memory aborts the process. Inside `presence_TRY` the daemon survives that, but has to make a new
   director.
@@ -98,6 +126,7 @@ the warning, burning lamps, sleeping and resends again over a series of calls, f
 The C interface, that it returns whatever bytes a plan or an event holds, which fields each kind of event
 reads, and the sample daemon. Besides examples, the tests live random days over a radio that
 delays, repeats, reorders and loses echoes, and random evenings with a modeled lamp: some at its switch,
-and some over a radio that loses commands, where the lamp has to catch up.
+and some over a radio that loses commands, where the lamp has to catch up. Random nights are compared with
+a plain model.
 
 On average, an event takes under a microsecond in a home of 30 rooms, and 30 to 50 with 1,000.
