@@ -174,7 +174,6 @@ pub fn warns_before_dark(rooms: [RoomPlan], doors: [DoorPlan], room: Int, calls:
   var director = Director(rooms, doors), next_check: Int? = none
   var is_owed_warning = false, dimmed_at: Int? = none, is_off_echo_due = false
   for call in calls {
-    invariant director.all_rooms().size == rooms.size
     invariant director.all_rooms()[room].settings == plan
     invariant if is_off_echo_due { director.all_rooms()[room].light.is_echo_due[0] }
     invariant if is_owed_warning {
@@ -286,7 +285,6 @@ pub fn repeats_unanswered_command(
   var director = Director(rooms, doors), first_echo_until = [-1; 101]
   var latest: u8 = 0, resends_left: u8 = 0, resend_at = 0, has_said_on = false
   for call in calls {
-    invariant director.all_rooms().size == rooms.size
     invariant director.all_rooms()[room].settings == plan
     invariant has_first_echoes_due(director.all_rooms()[room].light, first_echo_until)
     invariant director.all_rooms()[room].light.resends_left == resends_left
