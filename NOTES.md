@@ -1,20 +1,22 @@
 # Notes
 
 ## Open questions about the spec
-- **Which level should a wave bring back if night begins just after a manual light went out?** Here it's the
-  on level, since the room can't go over while motion could be a wave, and until then everything is as by day.
-  So if a lamp at 5 goes out in the 30 seconds before night begins, a wave can bring it back at 80. I took
-  "the light that I had" in rule 9 to allow that. If it means the level too, this wave should bring back 5.
-- **Should motion keep a manual light on night levels, if it comes after the room's time is up but before the
-  tick?** Not here. The light hasn't gone out, so that isn't a wave, and it gets only the automatic light. With
-  a night level of 0 it puts the lamp out, and no wave brings it back. A daemon that ticks first avoids this.
+- **Should a report of on count wholly as off, if off is the nearest known level?** Not here, since rules 4 and 5
+  outrank that. With a tolerance of 2, a lamp that reports 1 or 2 would burn in an empty room for good, or go
+  out unwarned. So the report counts as off, but the lamp is still taken to be lit, as the last rules below say.
+  That has two costs in an empty room. Turning the dial from off to 2 is undone at once, until motion is seen
+  there. And a dimmer that answered every off with 1 would be sent off for each answer, without end.
+- **Should a rounded echo be a press, if it counts as a manual level that the switch is coming back to?** Not
+  here, by rule 3, though an exact report of that level is one. Say that 80 was just sent, I set 77, and the switch
+  has since reported 80 twice. With a tolerance of 2, a report of 78 counts as 77, but doesn't restart the timeout.
 
 ## Rules that must always hold
 1. If I was seen moving after all the room's doors closed, the room stays occupied until a door
    opens or its safety timeout ends.
 2. What I set at the wall switch stands until the room empties. A resend never overrides what I'm
    known to have set by hand.
-3. An echo of the director's own command, or of its resend, is never taken for my choice.
+3. An echo of the director's own command, or of its resend, is never taken for my choice, even if my
+   dimmer rounded it within the tolerance.
 4. An automatic light that's on dims for the whole warning before a timeout puts it out, and a wave
    brings it back.
 5. No light is left burning: an empty room's light is turned off, and a room empties within its
@@ -26,6 +28,7 @@
    back the light that I had.
 10. Night beginning or ending never by itself changes a light, a manual setting, or when a room empties.
 11. Where night never begins, the night levels make no difference to any answer.
+12. With a tolerance of 0, every report is taken at its own level, and no rule on rounding changes any answer.
 
 ## Other rules
 - Events in the same millisecond count in the order that they're handled.
@@ -82,3 +85,14 @@
   setting, whatever the night level or the daylight. That command has its echo window and its resends.
 - A press of off that was taken for an echo doesn't end a manual level, so a wave can still bring that level back.
 - A room whose time was up before it went over forgets as by day, however late the call that finds it empty.
+- A manual light that went out just before night began is waved back at the on level, since the room can't go
+  over while motion could be a wave. Rule 9 allows that.
+- Motion that comes after a room's time is up, but before the tick, isn't a wave for a manual light, which hasn't
+  gone out. It gets only the automatic light, so with a night level of 0 it puts the lamp out.
+- A report counts as the nearest known level within the room's tolerance, or else as its own. The known levels
+  are the one that the light is set to, and each that it was sent within the echo window. A tie goes to the level
+  that the light is set to, and otherwise to the lower. The rules above mean the level that a report counts as.
+- A press that counts as a known level is treated as a report of that level, so rule 2 doesn't cover a move of
+  the dial that's within the tolerance. That includes pressing off from a level that's so low.
+- A report of on that counts as off is still a report of on, so the light is sent off once its room is empty.
+- Nor does such a report cost a warning, or use up the first echo of off, which only a report of 0 does.

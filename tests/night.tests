@@ -301,7 +301,6 @@ test "a wave by day brings the light back at the on level" {
   expect not flat.status().is_manual and flat.status().learned_ms == 300_000
 }
 
-// NOTES.md asks the owner about the next two.
 test "so does one for a lamp that went out just before night began" {
   var flat = Flat(bedroom)
   flat.report(1m, switch(0, 5))
