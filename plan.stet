@@ -30,7 +30,11 @@ pub data RoomPlan {
   // Takes the warning level's place at night. Above 0, and below the night level. It's ignored if
   // there's no warning, or the night level is 0.
   night_warning_level: u8 = 0,
+  // How far the dimmer may round a level that it reports, in percentage points, from 0 to 5.
+  tolerance: u8 = 0,
 }
+
+const max_tolerance = 5
 
 // The kinds of place. Anywhere that has no motion sensor counts as outside.
 export const place_outside = 0
@@ -66,6 +70,7 @@ fn has_usable_timeouts(room: RoomPlan) -> Bool {
 
 fn has_usable_levels(room: RoomPlan) -> Bool {
   if not 0 < room.on_level <= 100 or room.night_level > room.on_level { return false }
+  if room.tolerance > max_tolerance { return false }
   if room.warning_ms == 0 { return true }
   0 < room.warning_level < room.on_level
     and (room.night_level == 0 or 0 < room.night_warning_level < room.night_level)

@@ -55,6 +55,14 @@ test "the night warning level is ignored if there's nothing to dim" {
   expect check_room(0, RoomPlan { ..ignored, night_level: 1, warning_ms: 0 }) succeeds
 }
 
+test "the tolerance is 0 if it's left out, and may be up to 5" {
+  expect study.tolerance == 0
+  room = RoomPlan { ..study, warning_ms: each(0, 30_000) }
+  expect check_room(0, RoomPlan { ..room, tolerance: 5 }) succeeds
+  expect check_room(0, RoomPlan { ..room, tolerance: 6 }) fails :bad_levels(0)
+  expect check_room(3, RoomPlan { ..room, tolerance: each(6, 255) }) fails :bad_levels(3)
+}
+
 test "a room can't be dark and bright at once" {
   expect check_room(3, RoomPlan { ..study, dark_lux: 300 }) succeeds
   expect check_room(3, RoomPlan { ..study, dark_lux: 301 }) fails :bad_lux(3)

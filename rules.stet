@@ -453,6 +453,7 @@ pub spec fn has_timeouts_in_order(room: RoomPlan) -> Bool {
 pub spec fn has_levels_in_order(room: RoomPlan) -> Bool {
   1 <= room.on_level <= 100
     and room.night_level <= room.on_level
+    and room.tolerance <= 5
     and (if room.warning_ms > 0 { 1 <= room.warning_level < room.on_level })
     and if room.warning_ms > 0 and room.night_level > 0 {
       1 <= room.night_warning_level < room.night_level
