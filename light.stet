@@ -5,6 +5,8 @@
 // is the one that was due. Another might really have been a press, so it's remembered just far
 // enough that the director doesn't fight that person. Neither may leave a light burning.
 //
+// A dimmer may round the level that it reports, so a report counts as the nearest known level.
+//
 // Radios lose commands too, and that looks just like a lost echo. So the latest command is resent
 // until it's answered, or someone may have pressed the switch, or its resends run out.
 
@@ -36,23 +38,43 @@ pub fn Light.new() -> Light { Light {} }
 
 pub fn Light.could_echo(self, level: Level, now: Time) -> Bool { now <= @echoes_until[level] }
 
-// Takes a level that the switch reported, and returns whether a person chose it.
-pub fn Light.hear(edit self, now: Time, reported: Level) -> Bool {
-  was_due = @is_echo_due[reported]
-  @is_echo_due[reported] = false
-  if reported > 0 { @may_be_on = true }
+// The nearest level within the tolerance that could still echo. The lower wins a tie.
+fn Light.nearest_sent(self, now: Time, reported: Level, tolerance: u8) -> Level? {
+  for gap in 0..=Int(tolerance) {
+    if Level.of(reported - gap) is some(lower) and @could_echo(lower, now) { return lower }
+    if Level.of(reported + gap) is some(higher) and @could_echo(higher, now) { return higher }
+  }
 
-  is_earlier_echo = reported != @level and was_due and @could_echo(reported, now)
+  none
+}
+
+// The nearest known level within the tolerance, or else the report's own. The light's wins a tie.
+fn Light.counted_level(self, now: Time, reported: Level, tolerance: u8) -> Level {
+  sent = @nearest_sent(now, reported, tolerance)
+  reach = sent.map(level => distance(level, reported)) else tolerance
+  if distance(@level, reported) <= reach { @level } else { sent else reported }
+}
+
+fn distance(a: Level, b: Level) -> u8 { max(a, b) - min(a, b) }
+
+// Takes a level that the switch reported, and returns whether a person chose it.
+pub fn Light.hear(edit self, now: Time, reported: Level, tolerance: u8) -> Bool {
+  level = @counted_level(now, reported, tolerance)
+  was_due = @is_echo_due[level]
+  @is_echo_due[level] = false
+  if level > 0 { @may_be_on = true }
+
+  is_earlier_echo = level != @level and was_due and @could_echo(level, now)
   if not is_earlier_echo { @resends_left = 0 }
 
   // A switch may repeat its level at any time, but coming back to it from another is a change.
-  is_change = reported != @level or (@possible_press is not none and not was_due)
-  if @could_echo(reported, now) or not is_change {
-    @possible_press = if reported != @level and not was_due { reported } else { none }
+  is_change = level != @level or (@possible_press is not none and not was_due)
+  if @could_echo(level, now) or not is_change {
+    @possible_press = if level != @level and not was_due { level } else { none }
     return false
   }
 
-  @set(reported)
+  @set(level)
   @is_manual = true
   true
 }

@@ -114,7 +114,7 @@ fn Room.apply(edit self, now: Time, signal: Signal) {
     :inside_door_closed(neighbor) => @occupancy.see_door_close(neighbor)
     :possible_exit => @occupancy.see_possible_exit(@settings, now)
     :daylight(lux) => @is_dark = lux <= @darkness_threshold()
-    :switch(level) => if @light.hear(now, level) { @see_press(now) }
+    :switch(level) => if @light.hear(now, level, @settings.tolerance) { @see_press(now) }
     :night_began => @is_night = true
     :night_ended => @is_night = false
   }

@@ -50,6 +50,9 @@ pub type Daemon { director: Director, next_check_ms: Int? = none, sent: List<Com
 
 pub fn Daemon.new(room: RoomPlan = usual_room) -> Daemon { Daemon { director: new_director(room) } }
 
+// A home that's just the hall and its front door.
+pub fn with_one_room(room: RoomPlan) -> Daemon { Daemon { director: Director([room], [doors[0]]) } }
+
 pub fn with_doors_closed(room: RoomPlan = usual_room) -> Daemon {
   var daemon = Daemon(room)
   for door in [front_door, study_door, garden_door] { daemon.report(0s, :door_closed(door)) }
