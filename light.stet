@@ -62,7 +62,7 @@ pub fn Light.hear(edit self, now: Time, reported: Level, tolerance: u8) -> Bool 
   level = @counted_level(now, reported, tolerance)
   was_due = @is_echo_due[level]
   @is_echo_due[level] = false
-  if level > 0 { @may_be_on = true }
+  if reported > 0 { @may_be_on = true }
 
   is_earlier_echo = level != @level and was_due and @could_echo(level, now)
   if not is_earlier_echo { @resends_left = 0 }
@@ -75,6 +75,7 @@ pub fn Light.hear(edit self, now: Time, reported: Level, tolerance: u8) -> Bool 
   }
 
   @set(level)
+  if reported > 0 { @may_be_on = true }  // It may have counted as off.
   @is_manual = true
   true
 }

@@ -121,3 +121,42 @@ test "a report above 100 is refused, however near the light's level" {
   expect daemon.report(1s, switch(hall, 101)) fails :bad_level
   expect daemon.commands(hall)[..2] == [(0s, 100), (10s + 1ms, 100)]
 }
+
+test "a lamp that reports on in an empty room is sent off, though that counts as off" {
+  var daemon = home.with_one_room(RoomPlan { ..rounding, resends: 0 })
+  expect manual_after(edit daemon, 1m, each(1, 2)) is none
+  expect daemon.status(hall).presence == :empty
+  expect daemon.commands(hall) == [(1m, 0)]
+}
+
+test "in an occupied room it's left alone until the room empties" {
+  var daemon = walked_in(RoomPlan { ..rounding, resends: 0 })
+  daemon.report(1m, switch(hall, 0))
+  expect manual_after(edit daemon, 2m, 2) == 0
+  expect daemon.commands(hall) == [(0s, 80), (11m, 0)]
+}
+
+test "so it is if the report counts as a press of off" {
+  var daemon = walked_in(RoomPlan { ..rounding, resends: 0 })
+  daemon.report(1s, daylight(hall, 900))
+  for level in [u8(79), 0, 79] { daemon.report(2s, switch(hall, level)) }
+  expect manual_after(edit daemon, 1m, 2) == 0
+  expect daemon.commands(hall) == [(0s, 80), (1s, 0), (11m, 0)]
+}
+
+test "a lost off is sent again if the switch repeats a low warning level, rounded" {
+  var daemon = walked_in(RoomPlan { ..rounding, warning_level: 3 })
+  for (at, level) in [(1s, 79), (9m + 31s, 2), (10m + 1s, 2), (10m + 2s, 0)] {
+    expect manual_after(edit daemon, at, u8(level)) is none
+  }
+
+  expect daemon.commands(hall) == [(0s, 80), (9m + 30s, 3), (10m, 0), (10m + 1s, 0)]
+}
+
+test "a level that's rounded down to off is still an echo" {
+  var daemon = walked_in(RoomPlan { ..rounding, warning_level: 1 })
+  daemon.report(1s, switch(hall, 79))
+  expect manual_after(edit daemon, 9m + 31s, 0) is none
+  daemon.report(10m + 1s, switch(hall, 0))
+  expect daemon.commands(hall) == [(0s, 80), (9m + 30s, 1), (10m, 0)]
+}
