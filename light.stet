@@ -61,8 +61,11 @@ fn distance(a: Level, b: Level) -> u8 { max(a, b) - min(a, b) }
 pub fn Light.hear(edit self, now: Time, reported: Level, tolerance: u8) -> Bool {
   level = @counted_level(now, reported, tolerance)
   was_due = @is_echo_due[level]
-  @is_echo_due[level] = false
   if reported > 0 { @may_be_on = true }
+
+  // A report of on may count as off, but only a report of 0 shows that the lamp has gone out.
+  shown = if level == 0 { reported } else { level }
+  if shown == level { @is_echo_due[level] = false }
 
   is_earlier_echo = level != @level and was_due and @could_echo(level, now)
   if not is_earlier_echo { @resends_left = 0 }
@@ -70,7 +73,7 @@ pub fn Light.hear(edit self, now: Time, reported: Level, tolerance: u8) -> Bool 
   // A switch may repeat its level at any time, but coming back to it from another is a change.
   is_change = level != @level or (@possible_press is not none and not was_due)
   if @could_echo(level, now) or not is_change {
-    @possible_press = if level != @level and not was_due { level } else { none }
+    @possible_press = if level != @level and not was_due { shown } else { none }
     return false
   }
 

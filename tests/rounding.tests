@@ -160,3 +160,28 @@ test "a level that's rounded down to off is still an echo" {
   daemon.report(10m + 1s, switch(hall, 0))
   expect daemon.commands(hall) == [(0s, 80), (9m + 30s, 1), (10m, 0)]
 }
+
+// The light is sent 2 at 9m 30s, 0 at 10m and 80 a second later. All three can still echo, and a
+// report of 1 counts as off.
+fn put_out_and_waved() -> Daemon {
+  var daemon = walked_in(RoomPlan { ..rounding, warning_level: 2, echo_window_ms: 60_000 })
+  daemon.report(1s, switch(hall, 79))
+  daemon.report(10m + 1s, :motion(hall))
+  daemon.report(10m + 2s, switch(hall, 79))
+  daemon
+}
+
+test "a report of on that counts as off doesn't cost the next warning" {
+  var daemon = put_out_and_waved()
+  for level in each([u8(1), 0], [u8(0), 1], [u8(1), 1]) {
+    expect manual_after(edit daemon, 10m + 3s, level) is none
+  }
+
+  expect daemon.commands(hall)[3..6] == [(10m + 1s, 80), (24m + 31s, 2), (25m + 1s, 0)]
+}
+
+test "a second report of 0 still does, since the lamp may have been pressed off" {
+  var daemon = put_out_and_waved()
+  for level in [u8(1), 0, 0] { daemon.report(10m + 3s, switch(hall, level)) }
+  expect daemon.commands(hall)[3..5] == [(10m + 1s, 80), (25m + 1s, 0)]
+}
