@@ -60,6 +60,7 @@ fn distance(a: Level, b: Level) -> u8 { max(a, b) - min(a, b) }
 // Takes a level that the switch reported, and returns whether a person chose it.
 pub fn Light.hear(edit self, now: Time, reported: Level, tolerance: u8) -> Bool {
   level = @counted_level(now, reported, tolerance)
+  is_echo = @nearest_sent(now, reported, tolerance) is not none
   was_due = @is_echo_due[level]
   if reported > 0 { @may_be_on = true }
 
@@ -67,12 +68,12 @@ pub fn Light.hear(edit self, now: Time, reported: Level, tolerance: u8) -> Bool 
   shown = if level == 0 { reported } else { level }
   if shown == level { @is_echo_due[level] = false }
 
-  is_earlier_echo = level != @level and was_due and @could_echo(level, now)
+  is_earlier_echo = level != @level and was_due and is_echo
   if not is_earlier_echo { @resends_left = 0 }
 
   // A switch may repeat its level at any time, but coming back to it from another is a change.
   is_change = level != @level or (@possible_press is not none and not was_due)
-  if @could_echo(level, now) or not is_change {
+  if is_echo or not is_change {
     @possible_press = if level != @level and not was_due { shown } else { none }
     return false
   }

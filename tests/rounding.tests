@@ -185,3 +185,13 @@ test "a second report of 0 still does, since the lamp may have been pressed off"
   for level in [u8(1), 0, 0] { daemon.report(10m + 3s, switch(hall, level)) }
   expect daemon.commands(hall)[3..5] == [(10m + 1s, 80), (25m + 1s, 0)]
 }
+
+test "an echo isn't a press, even if it counts as a manual level that the switch comes back to" {
+  var daemon = walked_in()
+  for level in [u8(77), 80, 80] { expect manual_after(edit daemon, 1s, level) == 77 }
+
+  // Only 78 could be an echo of 80, and a press restarts the timeout.
+  (level, off_at) = each((u8(78), 10m + 1s), (u8(77), 10m + 5s))
+  expect manual_after(edit daemon, 5s, level) == 77
+  expect daemon.commands(hall)[..2] == [(0s, 80), (off_at, 0)]
+}
