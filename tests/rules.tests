@@ -1,6 +1,6 @@
-// Lives random days in the home, over a radio that delays, repeats, reorders and loses echoes. A
-// witness checks the rules in NOTES.md from what it saw go in and come out, and shares no code with
-// the library.
+// Lives random days in the home, over a radio that delays, repeats, reorders and loses echoes, and
+// with dimmers that may round them. A witness checks the rules in NOTES.md from what it saw go in
+// and come out, and shares no code with the library.
 
 import random
 import ../plan { RoomPlan }
@@ -36,13 +36,14 @@ type Seen {
   changed_at: Int = 0,
 }
 
-fn Seen.hear(edit self, now: Int, level: u8) {
-  says_off = level == 0 and not @unechoed.has(0)
+// `level` is what the report counts as.
+fn Seen.hear(edit self, now: Int, reported: u8, level: u8) {
+  says_off = reported == 0 and level == 0 and not @unechoed.has(0)
   if @said_off and not says_off and @level != 20 { @said_on_again_at = now }
   @said_off = says_off
   @has_strayed = level != @level and not @unechoed.has(level)
-  @unechoed.retain(sent => sent != level)
-  @lamp = level
+  if level > 0 or reported == 0 { @unechoed.retain(sent => sent != level) }
+  @lamp = reported
 }
 
 type Echo { due: Int, room: Int, level: u8 }
@@ -50,6 +51,7 @@ type Echo { due: Int, room: Int, level: u8 }
 type World {
   director: Director,
   echo_window: u32,
+  tolerance: u8,
   rng: random.Rng,
   now: Int = 0,
   next_check: Int? = none,
@@ -58,20 +60,40 @@ type World {
   echoes: List<Echo> = [],
 }
 
-fn World.new(seed: u64, echo_window: u32, resends: u8) -> World {
+fn World.new(seed: u64, echo_window: u32, resends: u8, tolerance: u8) -> World {
   room = RoomPlan {
     ..home.usual_room,
     safety_timeout_ms: safety,
     echo_window_ms: echo_window,
     resends,
+    tolerance,
   }
 
   World {
     director: home.new_director(room),
     echo_window,
+    tolerance,
     rng: random.new(seed),
     seen: List.filled(3, Seen {}),
   }
+}
+
+fn gap(a: u8, b: u8) -> Int { (Int(a) - b).abs() }
+
+fn World.sent_in_window(self, room: Int) -> List<u8> {
+  @seen[room].commands.filter(((at, _)) => @now - at <= @echo_window).map(((_, level)) => level)
+}
+
+// The level that a report counts as, in the ticket's words.
+fn World.counted(self, room: Int, reported: u8) -> u8 {
+  set = @seen[room].level
+  near = (@sent_in_window(room) + [set]).filter(known => gap(known, reported) <= @tolerance)
+  near.min_by(known => (gap(known, reported), known != set, known)) else reported
+}
+
+// A level that's at most this far from the given one.
+fn World.near(edit self, level: u8, most: Int) -> u8 {
+  u8((level - most + @rng.below(2 * most + 1)).clamp(0, 100))
 }
 
 // Delivers each check and echo as it falls due.
@@ -81,7 +103,8 @@ fn World.wait_until(edit self, time: Int) {
     check = @next_check else time + 1
     if @echoes.first() is some(echo) and echo.due < check and echo.due <= time {
       @now = echo.due
-      @seen[echo.room].hear(echo.due, echo.level)
+      counted = @counted(echo.room, echo.level)
+      @seen[echo.room].hear(echo.due, echo.level, counted)
       @handle(switch(echo.room, echo.level))
       _ = @echoes.remove(0)
     } else if check <= time {
@@ -126,22 +149,25 @@ fn World.act(edit self) {
       if lux != 200 { @seen[room].is_dark = lux <= 100 }
       @handle(daylight(room, lux))
     }
-    else => @press(room, [u8(0), 20, 45, 80][@rng.below(4)])
+    else => {
+      level = [u8(0), 20, 45, 80][@rng.below(4)]
+      @press(room, @near(level, 2 * @tolerance))
+    }
   }
 }
 
-fn World.press(edit self, room: Int, level: u8) {
-  (now, echo_window) = (@now, @echo_window)
+fn World.press(edit self, room: Int, reported: u8) {
+  (now, level) = (@now, @counted(room, reported))
+  is_like_echo = @sent_in_window(room).any(sent => gap(sent, reported) <= @tolerance)
   edit seen = @seen[room]
   is_change = level != seen.level or (seen.has_strayed and not seen.unechoed.has(level))
-  seen.hear(now, level)
-  is_like_echo = seen.commands.any(((at, sent)) => sent == level and now - at <= echo_window)
+  seen.hear(now, reported, level)
   if not is_like_echo and is_change {
     (seen.manual, seen.level, seen.sign_at, seen.has_strayed) = (level, level, now, false)
     if seen.shut_in_at is not none { seen.shut_in_at = now }
   }
 
-  @handle(switch(room, level))
+  @handle(switch(room, reported))
 }
 
 fn World.handle(edit self, event: Event) {
@@ -154,7 +180,9 @@ fn World.handle(edit self, event: Event) {
     @check(room, command)
     if command is some(level) {
       for _ in 0..@rng.below(3) {
-        @echoes.push(Echo { due: @now + @rng.below(@echo_window + 1), room, level })
+        // Every dimmer has a step for off, so there's nothing to round.
+        echoed = if level == 0 { level } else { @near(level, @tolerance) }
+        @echoes.push(Echo { due: @now + @rng.below(@echo_window + 1), room, level: echoed })
       }
     }
   }
@@ -206,7 +234,8 @@ test "the rules hold through a random day" (seed: u64) {
   // The longer window outlasts the warning, so a dimming can echo after the room has emptied.
   echo_window: u32 = each(10_000, 60_000)
   resends: u8 = each(0, 2)
-  var world = World(seed, echo_window, resends)
+  tolerance: u8 = each(0, 2)
+  var world = World(seed, echo_window, resends, tolerance)
   for _ in 0..300 {
     longest = [1, 3000, 15_000, 60_000, 700_000, 2_000_000][world.rng.below(6)]
     pause = world.rng.below(longest)
