@@ -12,6 +12,7 @@
 
 import ./occupancy { Time, max_time }
 import ./plan { Level }
+import ./rules
 
 // A time plus an echo window, or -1 for a level that has never been commanded.
 type EchoDeadline = Int where -1 <= it <= max_time + (1 << 32)
@@ -40,7 +41,20 @@ pub fn Light.could_echo(self, level: Level, now: Time) -> Bool { now <= @echoes_
 
 // The nearest level within the tolerance that could still echo. The lower wins a tie.
 fn Light.nearest_sent(self, now: Time, reported: Level, tolerance: u8) -> Level? {
-  for gap in 0..=Int(tolerance) {
+  claim (result is not none) == rules.is_like_echo(self, now, reported, tolerance)
+  claim if result is some(sent) {
+    now <= @echoes_until[sent] and distance(sent, reported) <= tolerance and every other: Level {
+      if now <= @echoes_until[other] {
+        (distance(sent, reported), sent) <= (distance(other, reported), other)
+      }
+    }
+  }
+
+  for gap in 0..Int(tolerance) + 1 {
+    invariant every nearer in 0..=100 {
+      if rules.is_within(gap - 1, nearer, reported) { now > @echoes_until[nearer] }
+    }
+
     if Level.of(reported - gap) is some(lower) and @could_echo(lower, now) { return lower }
     if Level.of(reported + gap) is some(higher) and @could_echo(higher, now) { return higher }
   }
@@ -50,6 +64,8 @@ fn Light.nearest_sent(self, now: Time, reported: Level, tolerance: u8) -> Level?
 
 // The nearest known level within the tolerance, or else the report's own. The light's wins a tie.
 fn Light.counted_level(self, now: Time, reported: Level, tolerance: u8) -> Level {
+  claim result == rules.counted_level(self, now, reported, tolerance)
+
   sent = @nearest_sent(now, reported, tolerance)
   reach = sent.map(level => distance(level, reported)) else tolerance
   if distance(@level, reported) <= reach { @level } else { sent else reported }

@@ -8,6 +8,7 @@ import ./plan { DoorPlan, RoomPlan, place_room }
 import ./presence { Decision, Director, Event, RoomStatus }
 import ./raw_event { RawEvent }
 import ./room { Room }
+import ./rules
 
 pub data Call { now: Int, event: Event }
 
@@ -17,6 +18,10 @@ fn command_for(room: Int, decision: Decision) -> u8? {
 
 fn report_from(room: Int, event: Event) -> u8? {
   if event is :switch_level(report) and report.room == room { report.level } else { none }
+}
+
+fn gap(a: u8, b: u8) -> u8 {
+  if a < b { b - a } else { a - b }
 }
 
 // Whether a daemon that sends each tick on time could make this call.
@@ -87,8 +92,8 @@ pub fn holds_closed_room(rooms: [RoomPlan], doors: [DoorPlan], room: Int, calls:
   true
 }
 
-// Rule 2. Once a level is reported that's new, and wasn't sent within the window, the light is sent
-// nothing until the room is empty.
+// Rule 2. Once a level is reported that's beyond the tolerance of the light's, and of each that was
+// sent within the window, the light is sent nothing until the room is empty.
 pub fn never_fights_the_switch(
   rooms: [RoomPlan],
   doors: [DoorPlan],
@@ -99,12 +104,20 @@ pub fn never_fights_the_switch(
   require 0 <= room < rooms.size and level <= 100
   claim if succeeds { result }
 
+  tolerance = rooms[room].tolerance
   var director = Director(rooms, doors)
   var next_check: Int? = none
   var echoes_until = -1
   var was_chosen = false
   for call in calls {
-    invariant director.all_rooms()[room].light.echoes_until[level] <= echoes_until
+    invariant director.all_rooms()[room].settings == rooms[room]
+    invariant echoes_until <= director.time() + rooms[room].echo_window_ms
+    invariant every sent in 0..=100 {
+      if rules.is_within(tolerance, sent, level) {
+        director.all_rooms()[room].light.echoes_until[sent] <= echoes_until
+      }
+    }
+
     invariant if was_chosen {
       director.all_rooms()[room].light.is_manual
         and director.all_rooms()[room].light.resends_left == 0
@@ -115,7 +128,7 @@ pub fn never_fights_the_switch(
 
     // After a missed check, the room may have emptied and filled again unseen.
     if not call.is_punctual(next_check) { was_chosen = false }
-    is_new = director.status(room)?.level != level
+    is_new = director.status(room) is some(before) and gap(before.level, level) > tolerance
     decision = director.handle(call.now, call.event) catch _ { continue }
     next_check = decision.next_check_ms
     if director.status(room)?.presence == :empty { was_chosen = false }
@@ -125,14 +138,16 @@ pub fn never_fights_the_switch(
 
     command = command_for(room, decision)
     if was_chosen and command is not none { return false }
-    if command == level { echoes_until = call.now + rooms[room].echo_window_ms }
+    if command is some(sent) and gap(sent, level) <= tolerance {
+      echoes_until = call.now + rooms[room].echo_window_ms
+    }
   }
 
   true
 }
 
-// Rule 3. A report of a level that was sent within the window never begins or changes a manual
-// setting, and never fills an empty room.
+// Rule 3. A report that's within the tolerance of a level that was sent within the window never
+// begins or changes a manual setting, and never fills an empty room.
 pub fn never_takes_echo_for_choice(
   rooms: [RoomPlan],
   doors: [DoorPlan],
@@ -152,7 +167,9 @@ pub fn never_takes_echo_for_choice(
     before = director.status(room) else return false
     decision = director.handle(call.now, call.event) catch _ { continue }
     after = director.status(room) else return false
-    if report_from(room, call.event) == level and call.now <= echoes_until {
+    is_near =
+      report_from(room, call.event) is some(echo) and gap(echo, level) <= rooms[room].tolerance
+    if is_near and call.now <= echoes_until {
       if after.is_manual and not (before.is_manual and after.level == before.level) { return false }
       if before.presence is :empty and after.presence is not :empty { return false }
     }
@@ -282,20 +299,23 @@ pub fn repeats_unanswered_command(
   claim if succeeds { result }
 
   plan = rooms[room]
-  var director = Director(rooms, doors), first_echo_until = [-1; 101]
+  var director = Director(rooms, doors), echoes_until = [-1; 101], first_echo_until = [-1; 101]
   var latest: u8 = 0, resends_left: u8 = 0, resend_at = 0, has_said_on = false
   for call in calls {
     invariant director.all_rooms()[room].settings == plan
+    invariant has_windows(director.all_rooms()[room].light, echoes_until)
     invariant has_first_echoes_due(director.all_rooms()[room].light, first_echo_until)
     invariant director.all_rooms()[room].light.resends_left == resends_left
     invariant is_waiting(director.all_rooms()[room].light, latest, resend_at, has_said_on)
 
     before = director.status(room) else return false
     decision = director.handle(call.now, call.event) catch _ { continue }
-    if report_from(room, call.event) is some(level) {
+    if report_from(room, call.event) is some(reported) {
+      nearest = nearest_known(before.level, echoes_until, call.now, reported)
+      level = if gap(nearest, reported) <= plan.tolerance { nearest } else { reported }
       if level == latest or call.now > first_echo_until[level] { resends_left = 0 }
-      first_echo_until[level] = -1
-      if level > 0 { has_said_on = true }
+      if level > 0 or reported == 0 { first_echo_until[level] = -1 }
+      if reported > 0 { has_said_on = true }
     }
 
     is_due = resends_left > 0 and call.now >= resend_at
@@ -308,6 +328,7 @@ pub fn repeats_unanswered_command(
         return false
       }
 
+      echoes_until[level] = call.now + plan.echo_window_ms
       first_echo_until[level] = call.now + plan.echo_window_ms
       (latest, resend_at, has_said_on) = (level, call.now + plan.echo_window_ms + 1, false)
     } else if is_due {
@@ -319,6 +340,34 @@ pub fn repeats_unanswered_command(
   }
 
   true
+}
+
+// Out of the level that the light is set to, and those that can still echo.
+fn nearest_known(set: u8, echoes_until: [Int; 101], now: Int, reported: u8) -> u8 {
+  claim result == set or (result <= 100 and now <= echoes_until[result])
+  claim not rules.beats(set, result, set, reported)
+  claim every other in 0..=100 {
+    if now <= echoes_until[other] { not rules.beats(other, result, set, reported) }
+  }
+
+  var nearest = set
+  for level in 0..101 {
+    invariant nearest == set or (nearest < level and now <= echoes_until[nearest])
+    invariant not rules.beats(set, nearest, set, reported)
+    invariant every other in 0..level {
+      if now <= echoes_until[other] { not rules.beats(other, nearest, set, reported) }
+    }
+
+    if now <= echoes_until[level] and gap(u8(level), reported) < gap(nearest, reported) {
+      nearest = u8(level)
+    }
+  }
+
+  nearest
+}
+
+spec fn has_windows(light: Light, until: [Int; 101]) -> Bool {
+  every level in 0..=100 { until[level] == light.echoes_until[level] }
 }
 
 spec fn has_first_echoes_due(light: Light, until: [Int; 101]) -> Bool {

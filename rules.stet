@@ -2,6 +2,7 @@
 // them for every room. They read only fields, and call none of the code that they judge.
 
 import ./door { Door }
+import ./light { Light }
 import ./plan { DoorPlan, RoomPlan, place_outside, place_room }
 import ./presence { Change, Event }
 import ./room { Room }
@@ -42,19 +43,74 @@ spec fn is_occupied(room: Room, now: Int) -> Bool {
 
 spec fn Turn.was_occupied(self) -> Bool { is_occupied(@before, @now) }
 
-spec fn Turn.reported(self, level: Int) -> Bool {
-  @event is :switch_level(report) and report.room == @number and report.level == level
+pub spec fn is_within(tolerance: Int, a: Int, b: Int) -> Bool { -tolerance <= a - b <= tolerance }
+
+// The light is set to this level, or was sent it within the echo window.
+pub spec fn is_known(light: Light, now: Int, level: Int) -> Bool {
+  0 <= level <= 100 and (level == light.level or now <= light.echoes_until[level])
+}
+
+// Whether the level is nearer to the report than the other is. A tie goes to the level that the
+// light is set to, and otherwise to the lower.
+pub spec fn beats(level: Int, other: Int, set: Int, reported: Int) -> Bool {
+  gap = max(level - reported, reported - level)
+  other_gap = max(other - reported, reported - other)
+  gap < other_gap or (gap == other_gap and other != set and (level == set or level < other))
+}
+
+// The best known level for a report, out of the light's own and those below `end`.
+spec fn nearest_known(light: Light, now: Int, reported: Int, end: Int) -> u8 {
+  claim is_known(light, now, result) and not beats(light.level, result, light.level, reported)
+  claim every other in 0..end {
+    if is_known(light, now, other) { not beats(other, result, light.level, reported) }
+  }
+
+  if end <= 0 { return light.level }
+  (last, best) = (end - 1, nearest_known(light, now, reported, end - 1))
+  if is_known(light, now, last) and beats(last, best, light.level, reported) {
+    u8(last)
+  } else {
+    best
+  }
+}
+
+// The level that a report counts as.
+pub spec fn counted_level(light: Light, now: Int, reported: u8, tolerance: Int) -> u8 {
+  // Rule 12.
+  claim if tolerance == 0 { result == reported }
+
+  nearest = nearest_known(light, now, reported, 101)
+  if is_within(tolerance, nearest, reported) { nearest } else { reported }
+}
+
+// A level within the tolerance of the report was sent within the echo window.
+pub spec fn is_like_echo(light: Light, now: Int, reported: Int, tolerance: Int) -> Bool {
+  any sent in 0..=100 {
+    is_within(tolerance, sent, reported) and now <= light.echoes_until[sent]
+  }
+}
+
+// The level that this room's switch reported, and the level that it counts as.
+spec fn Turn.report(self) -> (u8, u8)? {
+  if @event is :switch_level(report) and report.room == @number and report.level <= 100 {
+    (report.level, counted_level(@before.light, @now, report.level, @before.settings.tolerance))
+  } else {
+    none
+  }
+}
+
+spec fn Turn.counted_as(self, level: Int) -> Bool {
+  @report() is some((_, counted)) and counted == level
 }
 
 // The switch reported a change, which no command within the echo window explains. That's a new
 // level, or the light's own level again after a possible press, unless its echo was still due.
 spec fn Turn.saw_press(self) -> Bool {
-  @event is :switch_level(report)
-    and report.room == @number
-    and report.level <= 100
-    and (report.level != @before.light.level
-      or (@before.light.possible_press is not none and not @before.light.is_echo_due[report.level]))
-    and @now > @before.light.echoes_until[report.level]
+  light = @before.light
+  @report() is some((reported, level))
+    and (level != light.level
+      or (light.possible_press is not none and not light.is_echo_due[level]))
+    and not is_like_echo(light, @now, reported, @before.settings.tolerance)
 }
 
 // Whether this door of the room is one that the event opened or closed. A repeated report does
@@ -93,15 +149,12 @@ spec fn Turn.saw_exit(self) -> Bool {
 }
 
 // The switch's last report since the light was set, if it was of another level and no echo of that
-// was due, counting this event.
+// was due, counting this event. A report of on is never remembered as off.
 spec fn Turn.possible_press(self) -> u8? {
   light = @before.light
-  if @event is :switch_level(report) and report.room == @number and report.level <= 100 {
-    if @saw_press() or report.level == light.level or light.is_echo_due[report.level] {
-      return none
-    }
-
-    return report.level
+  if @report() is some((reported, level)) {
+    if @saw_press() or level == light.level or light.is_echo_due[level] { return none }
+    return if level == 0 { reported } else { level }
   }
 
   light.possible_press
@@ -109,9 +162,9 @@ spec fn Turn.possible_press(self) -> u8? {
 
 // Whether the light has been set or reported on since it was last set to off, counting this event.
 spec fn Turn.may_be_on(self) -> Bool {
-  if @event is :switch_level(report) and report.room == @number {
-    if report.level > 0 { return true }
-    if @saw_press() { return false }
+  if @report() is some((reported, level)) {
+    if reported > 0 { return true }
+    if @saw_press() { return level > 0 }
   }
 
   @before.light.may_be_on
@@ -153,7 +206,7 @@ spec fn Turn.calls_for_command(self) -> Bool {
 // The switch reported the light's level, a press, or another level that isn't a first echo.
 spec fn Turn.ends_wait_for_echo(self) -> Bool {
   light = @before.light
-  @reported(light.level) or @saw_press() or @possible_press() is not none
+  @counted_as(light.level) or @saw_press() or @possible_press() is not none
 }
 
 // The latest command's window has ended, and this event has neither answered nor replaced it.
@@ -187,10 +240,7 @@ pub spec fn Turn.holds_closed_room(self) -> Bool {
 // wave on night levels may then bring it back.
 pub spec fn Turn.respects_switch(self) -> Bool {
   after = @after.light
-  if @saw_press() {
-    return after.is_manual and @event is :switch_level(report) and after.level == report.level
-  }
-
+  if @saw_press() { return after.is_manual and @counted_as(after.level) }
   if @brings_back_light() { return after.is_manual and after.level == @before.lost_level }
   if @before.light.is_manual and @was_occupied() {
     return after.is_manual and after.level == @before.light.level
@@ -230,6 +280,11 @@ pub spec fn Turn.believes_reports(self) -> Bool {
     } else {
       light.possible_press == @possible_press() and light.may_be_on == @may_be_on()
     }
+}
+
+// A report of on doesn't use up the echo of off, though it may count as off.
+spec fn Turn.reported(self, level: Int) -> Bool {
+  @report() is some((reported, counted)) and counted == level and (level > 0 or reported == 0)
 }
 
 // A level's echo is due from when it's sent until it's next reported.
