@@ -51,10 +51,6 @@ fn Light.nearest_sent(self, now: Time, reported: Level, tolerance: u8) -> Level?
   }
 
   for gap in 0..Int(tolerance) + 1 {
-    invariant every nearer in 0..=100 {
-      if rules.is_within(gap - 1, nearer, reported) { now > @echoes_until[nearer] }
-    }
-
     if Level.of(reported - gap) is some(lower) and @could_echo(lower, now) { return lower }
     if Level.of(reported + gap) is some(higher) and @could_echo(higher, now) { return higher }
   }

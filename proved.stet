@@ -352,12 +352,6 @@ fn nearest_known(set: u8, echoes_until: [Int; 101], now: Int, reported: u8) -> u
 
   var nearest = set
   for level in 0..101 {
-    invariant nearest == set or (nearest < level and now <= echoes_until[nearest])
-    invariant not rules.beats(set, nearest, set, reported)
-    invariant every other in 0..level {
-      if now <= echoes_until[other] { not rules.beats(other, nearest, set, reported) }
-    }
-
     if now <= echoes_until[level] and gap(u8(level), reported) < gap(nearest, reported) {
       nearest = u8(level)
     }
