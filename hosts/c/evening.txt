@@ -1,5 +1,6 @@
 # Someone comes home, shuts the study door, and reads for an hour without moving.
 # The study needs no light until dusk. The switches echo each command that reaches them.
+# The lounge's dimmer rounds down, and answers 80 with 79.
 17:55:00 close front
 17:55:00 open study
 17:55:00 open bedroom
@@ -28,14 +29,14 @@
 
 # They sit down in the lounge, and wave when it dims. The dimming echoes only after the wave.
 19:00:15 motion lounge
-19:00:16 switch lounge 80
+19:00:16 switch lounge 79
 19:01:39 switch study 20
 19:01:46 switch hall 20
 19:02:09 switch study 0
 19:02:16 switch hall 0
 19:09:47 motion lounge
-19:09:49 switch lounge 20
-19:09:50 switch lounge 80
+19:09:49 switch lounge 19
+19:09:50 switch lounge 79
 
 # They turn it down by hand for a film, and it stays that way until the lounge empties.
 19:20:00 switch lounge 5

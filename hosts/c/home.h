@@ -28,6 +28,7 @@ enum { FRONT_DOOR, STUDY_DOOR, ARCHWAY, BEDROOM_DOOR, DOOR_COUNT };
   .resends = 2,                      \
   .night_level = (night),            \
   .night_warning_level = 3,          \
+  .tolerance = 2,                    \
 }
 
 static const presence_RoomPlan rooms[ROOM_COUNT] = {

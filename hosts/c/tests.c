@@ -84,6 +84,19 @@ static void test_echo(void) {
   presence_drop_Director(&director);
 }
 
+static void test_rounded_echo(void) {
+  presence_Director director = start();
+  EXPECT(study_after(&director, 0, EVENT(motion, .room = STUDY)) == 80);
+  EXPECT(study_after(&director, SECOND, EVENT(switch_level, .room = STUDY, .level = 78)) == NO_CHANGE);
+  presence_RoomStatus status = presence_Director_status(&director, STUDY).value;
+  EXPECT(!status.is_manual && status.level == 80);
+
+  EXPECT(study_after(&director, MINUTE, EVENT(switch_level, .room = STUDY, .level = 77)) == NO_CHANGE);
+  status = presence_Director_status(&director, STUDY).value;
+  EXPECT(status.is_manual && status.level == 77);
+  presence_drop_Director(&director);
+}
+
 static void test_resends(void) {
   presence_Director director = start();
   EXPECT(study_after(&director, 0, EVENT(motion, .room = STUDY)) == 80);
@@ -207,6 +220,7 @@ int main(void) {
   test_closed_door();
   test_switch();
   test_echo();
+  test_rounded_echo();
   test_resends();
   test_night();
   test_bad_plan();
