@@ -29,7 +29,8 @@ if (answer.kind == presence_DecisionOrBadEvent_ok) {
   closed, and a light as off, so one that was on across a restart burns on until it's reported.
 - Report motion each time that it's detected, and now and then while a sensor stays active.
 - Send the changes in order, and pass on every level that a switch reports, echo or not. Report only
-  the level that a fade ends at, in the same percent that was sent.
+  the level that a fade ends at, in the same percent that was sent, give or take the room's tolerance.
+  Report a lamp that's off as 0.
 
 ## How it decides
 | What's known of a room | Presence | It empties after |
@@ -53,6 +54,22 @@ A lost command can't be told from a lost echo, so resending has limits:
 - A resend can undo a press whose report hasn't arrived, or that was taken for an earlier command's first echo.
 - The lamp stays wrong if every try is lost, or if a delayed or repeated echo of an earlier command ends the
   wait, as one of the same level does.
+
+## Dimmers that round
+A dimmer with 254 steps may answer 80 with 79. A room's `tolerance` says how far off a report may be, from 0 to
+5 percentage points. It's 0 if it's left out, and 2 in the sample home.
+
+- A report counts as the nearest known level within the tolerance. The known levels are the one that the light
+  is set to, and each that it was sent within the echo window. A tie goes to the level that the light is set
+  to, and otherwise to the lower.
+- It's then handled as a report of that level, and the status goes on showing the level that was set.
+- Any other report is taken at its own level, and one above 100 is refused.
+- A report of on that counts as off still shows that the lamp is lit. So it doesn't cost a warning, and the
+  light is sent off once its room is empty. If the room is already empty, that's at once, for each such report.
+
+The limit is that a small move of the dial goes unnoticed, such as from 80 to 79. So does a move between off and
+a level within the tolerance of it. Keep the plan's lowest levels above the tolerance, or pressing off from one
+goes unnoticed too.
 
 ## Night
 The daemon keeps the schedule, and sends each room `presence_event_night_began` and
@@ -83,15 +100,17 @@ daemon can see.
   safety timeout ends.
 - A manual setting stands, and its light is sent nothing, until the room empties. Then it ends. A wave on
   night levels brings it back, and only that command and its resends are ever sent to a manual light.
-- A report of a level that was commanded within the echo window never begins or changes a manual setting.
-  Nor does a report of the level that the light is already set to, unless the switch is coming back to it
-  as NOTES.md says. Every other report does.
+- A report counts as the level that "Dimmers that round" says. With a tolerance of 0, that's always its own.
+- A report within the tolerance of a level that was commanded within the echo window never begins or changes a
+  manual setting, and is no sign of anyone. Nor is one that counts as the level that the light is already set to,
+  unless the switch is coming back to it as NOTES.md says. Every other report sets the light by hand, to the
+  level that it counts as.
 - An automatic light is off in daylight. In the dark it's fully on until the warning, and then dimmed, by the
-  day's levels or the night's. It's left as it is if it was already dimmer, or if its switch last reported off
-  and that wasn't the first echo of an off. Motion ends a warning, and no event makes a room empty too soon
-  for a whole one.
-- In an empty room, the latest level to be sent or reported is off. A room is empty at the first call
-  that comes a safety timeout or more after its last motion or press.
+  day's levels or the night's. It's left as it is if it was already dimmer, or if its switch last reported 0,
+  which counted as off and wasn't the first echo of an off. Motion ends a warning, and no event makes a room
+  empty too soon for a whole one.
+- In an empty room, the latest level to be sent or reported is 0, whatever the tolerance. A room is empty at
+  the first call that comes a safety timeout or more after its last motion or press.
 - Who could have left a room, each timeout's length, and what's learned and forgotten are as "How it
   decides", "Night" and NOTES.md say. So is when a room goes over to night levels, and back.
 - At night, a light that's set to off is never sent more than its night level, unless a wave is bringing it
@@ -126,7 +145,7 @@ daemon can see.
 The C interface, that it returns whatever bytes a plan or an event holds, which fields each kind of event
 reads, and the sample daemon. Besides examples, the tests live random days over a radio that
 delays, repeats, reorders and loses echoes, and random evenings with a modeled lamp: some at its switch,
-and some over a radio that loses commands, where the lamp has to catch up. Random nights are compared with
-a plain model.
+and some over a radio that loses commands, where the lamp has to catch up. Both radios are also tried with
+dimmers that round. Random nights are compared with a plain model.
 
 On average, an event takes under a microsecond in a home of 30 rooms, and 30 to 50 with 1,000.
