@@ -93,47 +93,66 @@ Every room starts in day, so after a restart at night, tell each again. A status
 
 ## What's proved
 These hold for every plan and every series of events. [rules.stet](rules.stet) has the exact words, as
-what one call may do. [proved.stet](proved.stet) proves the rules on closed rooms, the switch, echoes,
-the warning, burning lamps, the next check, resends and night again over a series of calls, from only what a
-daemon can see.
+what one call may do. [proved.stet](proved.stet) proves the main rules again over a series of calls, from
+what a daemon can see.
+
+**Presence**
 - A room where motion was seen after all its doors closed stays occupied until one of them opens or its
   safety timeout ends.
-- A manual setting stands, and its light is sent nothing, until the room empties. Then it ends. A wave on
-  night levels brings it back, and only that command and its resends are ever sent to a manual light.
-- A report counts as the level that "Dimmers that round" says. With a tolerance of 0, that's always its own.
-- A report within the tolerance of a level that was commanded within the echo window never begins or changes a
-  manual setting, and is no sign of anyone. Nor is one that counts as the level that the light is already set to,
-  unless the switch is coming back to it as NOTES.md says. Every other report sets the light by hand, to the
-  level that it counts as.
-- An automatic light is off in daylight. In the dark it's fully on until the warning, and then dimmed, by the
-  day's levels or the night's. It's left as it is if it was already dimmer, or if its switch last reported 0,
-  which counted as off and wasn't the first echo of an off. Motion ends a warning, and no event makes a room
-  empty too soon for a whole one.
-- In an empty room, the latest level to be sent or reported is 0, whatever the tolerance. A room is empty at
-  the first call that comes a safety timeout or more after its last motion or press.
+- A room is empty at the first call that comes a safety timeout or more after its last motion or press.
 - Who could have left a room, each timeout's length, and what's learned and forgotten are as "How it
-  decides", "Night" and NOTES.md say. So is when a room goes over to night levels, and back.
+  decides", "Night" and NOTES.md say.
+
+**The switch**
+- A manual setting stands, and its light is sent nothing, until the room empties. Then it ends. If a wave on
+  night levels brings it back, it's sent just that command and its resends.
+- A report counts as the level that "Dimmers that round" says. With a tolerance of 0, that's always its own.
+- An echo is never a press, so it never begins or changes a manual setting, and is no sign of anyone. An echo
+  is any report within the tolerance of a level that was sent within the echo window.
+- A report that counts as the level that the light is already set to isn't a press either, unless the switch
+  is coming back to that level from another, as NOTES.md says.
+- Every other report is a press, and sets the light by hand to the level that it counts as.
+
+**Lights**
+- An automatic light is off in daylight. In the dark, an occupied room's is at its on level until the warning,
+  and then at its warning level. On night levels, the night's two stand in for those.
+- The warning leaves a light alone if it's already dimmer, or may have been pressed off. That's when its
+  switch last reported 0, and the report counted as off but wasn't the first echo of an off command.
+- Motion ends a warning, and no event makes a room empty too soon for a whole one.
+- In an empty room, the latest level to be sent or reported is 0, whatever the tolerance.
+
+**Night**
+- A room goes over to night levels, and back, when "Night" and NOTES.md say.
 - At night, a light that's set to off is never sent more than its night level, unless a wave is bringing it
-  back at the level that it had. If it was manual and went out by day, that may be the on level instead.
+  back at the level that it had. A manual light that went out by day may come back at the on level instead.
 - Night beginning or ending sends the commands that a tick would, and leaves every room's presence, light,
   manual setting, learning and time of emptying as a tick would.
 - Until night first begins in a room, its light is sent only the day's levels, and nothing while it's manual.
+
+**Commands and checks**
 - A new command is sent exactly when an automatic light's level changes, a wave brings back a manual light,
-  or an empty room's light may still be on. While it waits for its echo, as NOTES.md says, it's resent at the
-  first call after each window, as often as the plan says and no more. A call returns at most one change for
-  each room, in the plan's order.
+  or an empty room's light may still be on. A call returns at most one for each room, in the plan's order.
+- While a command waits for its echo, it's resent at the first call after each window, as often as the plan
+  says and no more. NOTES.md says which reports end the wait.
 - The next check is exactly the earliest time at which a room's warning begins, it empties or a resend is
   due, and there's none when every room is empty and nothing is left to resend. A tick that comes before
   it sends nothing and changes no status.
+
+**Bad input**
 - A plan is refused exactly when it breaks a limit in [plan.stet](plan.stet), and the refusal names a
-  part that does. An event is refused exactly when its kind, time, room, door or level is bad, the reason
-  names one that is, and nothing changes. An unknown kind is named before any other fault.
+  part that does.
+- An event is refused exactly when its kind, time, room, door or level is bad, the reason names one that is,
+  and nothing changes. An unknown kind is named before any other fault.
 - The library's code never panics, and every call returns.
 
 ### Where the proofs stop
-- They're about reports and commands, and not about people and lamps. A resend may be lost too.
-  A press that looks just like an echo is taken for one, and an old level that's reported outside its
-  window is taken for a press. NOTES.md says what each of those costs.
+- They're about reports and commands, and not about people and lamps. A resend may be lost too, and a lamp
+  that reports 0 may still be lit.
+- They protect only what counts as a press. A real press that looks like an echo, or that moves the dial no
+  further than the tolerance, isn't one, so a later command may undo it. And an old level that's reported
+  outside its window does count as one. [REVIEWS.md](REVIEWS.md) shows what those cost.
+- They limit each command's resends, but not the number of commands. In an empty room, each report of on that
+  isn't a press gets a new off, so a dimmer that answers off with 1 can be sent off without end.
 - A warning is only whole if the daemon sends each tick on time, and before any other event of that
   millisecond. A late call finds that a room has emptied, which also ends its manual setting. If that
   call brings motion, it isn't a wave for the manual light, which hasn't gone out yet.
