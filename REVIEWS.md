@@ -48,3 +48,54 @@ Commands are echoed unless it says otherwise.
 8. **Two that the owner has already made rules.** A lamp set to 10 goes out at 11:00, night begins at 11:02, and
    motion at 11:10 sends 80. And at night, with a night level of 0, motion that beats a late tick puts out a
    hand-set lamp.
+
+## 2027-01-09, a second look: doors, several rooms, restarts and the C interface
+**No bug found.** The review above kept mostly to one room and its dimmer, so this one looked elsewhere.
+
+### What I tried
+All of it went through the released C library, from callers that aren't committed.
+- 60 million random steps in 40,000 homes of 1 to 7 rooms and up to 11 doors, on four threads, a third of them with
+  late ticks. Each home had two twins, which always agreed with it. One had its rooms and doors renumbered, each
+  inside door described from its other side, its clock shifted, and junk in the fields that an event doesn't read.
+  The other also got early ticks, repeated door and night reports, and refused events. No shut room emptied early,
+  and no room outlasted its safety timeout. A shorter run under the sanitizers was clean.
+- About 30 stories in the sample home, with two people, lost and crossing reports, daylight, learning and restarts.
+- `presence_TRY` with 2,500 memory limits, which ran out both in making a director and in handling an event. Each
+  call returned or said that it had run out. Ten million events fitted in 20 KB. The header also works from C++.
+- Busy homes laid out as a row and around one hall. An event averaged under 1 µs with 30 rooms, and 30 to 42 with
+  1,000, as README.md says.
+- The sample daemon across midnight, with CRLF, a zero byte, no last newline, and its own output as its input.
+
+### More gaps for the owner to decide
+Worst first. Each was seen in the sample home, and follows from rules in README.md or NOTES.md. Times are minutes
+and seconds, the three doors with sensors start closed, and commands are echoed after a second.
+
+1. **Someone else's movement ends my manual setting in two minutes, and then I get 80.** I press the lounge off for
+   a film at 1:20, and stir at 5:00. Someone comes in by the front door at 5:30, and the hall sees them at 5:32.
+   That's taken for my leaving, so my next stir, at 8:00, sends 80. Nothing is learned, so it can happen each time.
+   - A lamp that I set to 5 goes out with no warning, two minutes after a companion walks into the hall. My wave
+     sends 80.
+   - I nap by day in the dark, shut bedroom, with the light pressed off. Someone opens the door at 30:00, the hall
+     sees them at 30:01, and they close it. Turning over at 33:00 sends 80, for two hours.
+2. **A report that crosses an off leaves me in the dark, and waving doesn't help.** The study, with its door open,
+   is sent off at 11:00. I had just pressed 60, and that report arrives at 11:00.2, ahead of off's echo. The switch's
+   last word is 0, but the status shows a manual 60. Motion at 11:05 and 15:00 sends nothing, and only prolongs it.
+   A switch that repeats its level at that moment does the same. README.md names this race only for resends.
+3. **A sensor that's still active after I've left holds the room for two hours.** README.md asks for motion to be
+   reported while a sensor stays active. I close the study door behind me at 1:10, the hall sees me at 1:11, and the
+   study's sensor repeats at 1:12. Its lamp burns for two hours. If I pressed off as I left, the room stays dark when
+   I walk back in 110 minutes later. A lost report of the door opening also leaves the lamp on for two hours, though
+   the door then reports closed again and the hall sees me.
+4. **A restart changes what the lights do, even if the daemon reports all that README.md lists.**
+   - A lit lamp becomes manual, and nobody is shut in any longer. A still reader's lamp goes out after ten minutes,
+     with no warning. A lamp that was at its warning level stays at 20, however I wave.
+   - A manual off is forgotten, so the next stir sends 80.
+   - The order matters, and README.md gives none. If the hall's switch is reported before the front door, its lamp
+     goes out after two minutes and not three. If a sleeper stirs a second before night is told, the bedroom gets 80
+     and keeps it for two hours after each stir.
+   - Daylight isn't in that list, so motion lights a sunny room until its next reading.
+5. **Passers-by count as waving, and a room that I've left burns for all that it learned.** With someone crossing the
+   hall at random, every three minutes on average, it learned about 9 minutes, and at times its whole 27. After five
+   waves in the study, its lamp burned for 68 minutes after I was seen to leave, where its exit timeout is 2.
+6. **The sample daemon refuses the times after midnight.** After `23:59:00 motion hall`, it refuses
+   `0:01:00 motion hall`, and says only that the line was refused. `24:01:00` works, but nothing says so.
