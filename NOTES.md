@@ -13,8 +13,8 @@
 ## Rules that must always hold
 1. If I was seen moving after all the room's doors closed, the room stays occupied until a door
    opens or its safety timeout ends.
-2. What I set at the wall switch stands until the room empties. A resend never overrides what I'm
-   known to have set by hand.
+2. What I set at the wall switch stands until the room empties. While it stands, my light is sent no
+   level but mine, and a resend never overrides what I'm known to have set by hand.
 3. An echo of the director's own command, or of its resend, is never taken for my choice, even if my
    dimmer rounded it within the tolerance.
 4. An automatic light that's on dims for the whole warning before a timeout puts it out, and a wave
@@ -62,6 +62,10 @@
 - A light's latest command waits for its echo. The wait ends when the switch reports that level, a press,
   or something that may be one: another level that isn't a command's first echo. A first echo is a level's
   first report since it was last sent, inside its window. An earlier command's doesn't end the wait.
+- The command that puts back an undone press changes no presence, timeout or learning. There's at most one
+  for each press, and none for a light that a wave brought back, which has been sent its level already.
+- If a level is sent twice before either echo comes, only one echo is a first. So a press between the two
+  echoes isn't put back.
 - A command that's still waiting 1 ms after its echo window ends is resent. Each resend has a whole window
   of its own, from when it's really sent.
 - Any other command for the light replaces the waiting one, and has its own full count. That includes the

@@ -44,12 +44,16 @@ if (answer.kind == presence_DecisionOrBadEvent_ok) {
   and adds as much to its exit timeout. Each warning that nobody answers takes away an eighth of what
   was learned. It's kept only in memory.
 - A reported level is an echo if it was commanded within the room's echo window. Any other change of level
-  is a manual setting, and the light is sent nothing until the room empties.
+  is a manual setting, and the light is sent no other level until the room empties.
+- A command can land just after a press, and undo it. So if a manual light reports a command's first echo, of
+  another level, and has been sent nothing since its last press, it's sent the manual level at once. That
+  command has its own echo window and resends.
 - A light that's reported on in an empty room is sent off again, if the report was taken for an echo.
 - A command that the switch doesn't answer is sent again just after its echo window, up to the room's
   `resends` times, from 0 to 255. A press stops that, and so does a report that may be one.
 
-A lost command can't be told from a lost echo, so resending has limits:
+A lost command can't be told from a lost echo, nor an echo from a press, so there are limits:
+- If an echo is lost, a later press of its level may be taken for it, and undone.
 - A switch that repeats its old level before a resend gets through still looks like a press.
 - A resend can undo a press whose report hasn't arrived, or that was taken for an earlier command's first echo.
 - The lamp stays wrong if every try is lost, or if a delayed or repeated echo of an earlier command ends the
@@ -104,8 +108,9 @@ what a daemon can see.
   decides", "Night" and NOTES.md say.
 
 **The switch**
-- A manual setting stands, and its light is sent nothing, until the room empties. Then it ends. If a wave on
-  night levels brings it back, it's sent just that command and its resends.
+- A manual setting stands until the room empties, and then it ends. Until then its light is sent no other
+  level. It's sent its own only when a first echo shows that the press was undone, or a wave on night levels
+  brings it back, and for those commands' resends.
 - A report counts as the level that "Dimmers that round" says. With a tolerance of 0, that's always its own.
 - An echo is never a press, so it never begins or changes a manual setting, and is no sign of anyone. An echo
   is any report within the tolerance of a level that was sent within the echo window.
@@ -127,11 +132,12 @@ what a daemon can see.
   back at the level that it had. A manual light that went out by day may come back at the on level instead.
 - Night beginning or ending sends the commands that a tick would, and leaves every room's presence, light,
   manual setting, learning and time of emptying as a tick would.
-- Until night first begins in a room, its light is sent only the day's levels, and nothing while it's manual.
+- Until night first begins in a room, its light is sent only the day's levels, or its own while it's manual.
 
 **Commands and checks**
 - A new command is sent exactly when an automatic light's level changes, a wave brings back a manual light,
-  or an empty room's light may still be on. A call returns at most one for each room, in the plan's order.
+  a first echo shows that a press was undone, or an empty room's light may still be on. A call returns at most
+  one for each room, in the plan's order.
 - While a command waits for its echo, it's resent at the first call after each window, as often as the plan
   says and no more. NOTES.md says which reports end the wait.
 - The next check is exactly the earliest time at which a room's warning begins, it empties or a resend is
@@ -165,6 +171,7 @@ The C interface, that it returns whatever bytes a plan or an event holds, which 
 reads, and the sample daemon. Besides examples, the tests live random days over a radio that
 delays, repeats, reorders and loses echoes, and random evenings with a modeled lamp: some at its switch,
 and some over a radio that loses commands, where the lamp has to catch up. Both radios are also tried with
-dimmers that round. Random nights are compared with a plain model.
+dimmers that round. On other evenings presses cross slow commands, and the lamp has to end up at the level
+that the status shows. Random nights are compared with a plain model.
 
 On average, an event takes under a microsecond in a home of 30 rooms, and 30 to 50 with 1,000.

@@ -5,6 +5,8 @@
 // is the one that was due. Another might really have been a press, so it's remembered just far
 // enough that the director doesn't fight that person. Neither may leave a light burning.
 //
+// A command that's on its way can land after a press, and undo it. Its first echo shows that.
+//
 // A dimmer may round the level that it reports, so a report counts as the nearest known level.
 //
 // Radios lose commands too, and that looks just like a lost echo. So the latest command is resent
@@ -23,6 +25,8 @@ pub type Light {
   pub readonly is_manual: Bool = false,
   // The switch's last report since then, if it was of another level and no echo of that was due.
   pub readonly possible_press: Level? = none,
+  // It has been pressed, and sent nothing since.
+  pub readonly is_as_pressed: Bool = false,
   // It has been set or reported on, since it was last set to off.
   pub readonly may_be_on: Bool = false,
   // How many more times the latest command may be resent. It's 0 once the wait for its echo ends.
@@ -69,19 +73,28 @@ fn Light.counted_level(self, now: Time, reported: Level, tolerance: u8) -> Level
 
 fn distance(a: Level, b: Level) -> u8 { max(a, b) - min(a, b) }
 
+// Whether a report that counts as this level is the first echo of a command that's been overtaken.
+fn Light.is_earlier_echo(self, now: Time, level: Level) -> Bool {
+  level != @level and @is_echo_due[level] and @could_echo(level, now)
+}
+
+// Whether the report shows that a command has landed on top of a manual setting, with no later one
+// on its way to put that right.
+pub fn Light.is_undone_by(self, now: Time, reported: Level, tolerance: u8) -> Bool {
+  @is_manual and @is_as_pressed and @is_earlier_echo(now, @counted_level(now, reported, tolerance))
+}
+
 // Takes a level that the switch reported, and returns whether a person chose it.
 pub fn Light.hear(edit self, now: Time, reported: Level, tolerance: u8) -> Bool {
   level = @counted_level(now, reported, tolerance)
   is_echo = @nearest_sent(now, reported, tolerance) is not none
   was_due = @is_echo_due[level]
   if reported > 0 { @may_be_on = true }
+  if not @is_earlier_echo(now, level) { @resends_left = 0 }
 
   // A report of on may count as off, but only a report of 0 shows that the lamp has gone out.
   shown = if level == 0 { reported } else { level }
   if shown == level { @is_echo_due[level] = false }
-
-  is_earlier_echo = level != @level and was_due and is_echo
-  if not is_earlier_echo { @resends_left = 0 }
 
   // A switch may repeat its level at any time, but coming back to it from another is a change.
   is_change = level != @level or (@possible_press is not none and not was_due)
@@ -93,6 +106,7 @@ pub fn Light.hear(edit self, now: Time, reported: Level, tolerance: u8) -> Bool 
   @set(level)
   if reported > 0 { @may_be_on = true }  // It may have counted as off.
   @is_manual = true
+  @is_as_pressed = true
   true
 }
 
@@ -110,6 +124,7 @@ pub fn Light.record_command(edit self, now: Time, level: Level, echo_window_ms: 
   proved require not @is_manual or level == @level
 
   @set(level)
+  @is_as_pressed = false
   @resends_left = resends
   @echoes_until[level] = now + echo_window_ms
   @is_echo_due[level] = true

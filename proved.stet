@@ -93,7 +93,8 @@ pub fn holds_closed_room(rooms: [RoomPlan], doors: [DoorPlan], room: Int, calls:
 }
 
 // Rule 2. Once a level is reported that's beyond the tolerance of the light's, and of each that was
-// sent within the window, the light is sent nothing until the room is empty.
+// sent within the window, the light is sent no level but mine until the room is empty. Nor is it
+// sent that, unless its switch has since reported a level that could be an echo.
 pub fn never_fights_the_switch(
   rooms: [RoomPlan],
   doors: [DoorPlan],
@@ -107,8 +108,8 @@ pub fn never_fights_the_switch(
   tolerance = rooms[room].tolerance
   var director = Director(rooms, doors)
   var next_check: Int? = none
-  var echoes_until = -1
-  var was_chosen = false
+  var echoes_until = -1, any_echoes_until = -1
+  var was_chosen = false, may_be_undone = false
   for call in calls {
     invariant director.all_rooms()[room].settings == rooms[room]
     invariant echoes_until <= director.time() + rooms[room].echo_window_ms
@@ -118,9 +119,14 @@ pub fn never_fights_the_switch(
       }
     }
 
+    invariant any_echoes_until <= director.time() + rooms[room].echo_window_ms
+    invariant every sent in 0..=100 {
+      director.all_rooms()[room].light.echoes_until[sent] <= any_echoes_until
+    }
+
     invariant if was_chosen {
       director.all_rooms()[room].light.is_manual
-        and director.all_rooms()[room].light.resends_left == 0
+        and (may_be_undone or director.all_rooms()[room].light.resends_left == 0)
         and director.all_rooms()[room].occupancy.presence is not :empty
         and next_check is some(check)
         and check <= director.all_rooms()[room].occupancy.empties_at
@@ -128,19 +134,22 @@ pub fn never_fights_the_switch(
 
     // After a missed check, the room may have emptied and filled again unseen.
     if not call.is_punctual(next_check) { was_chosen = false }
-    is_new = director.status(room) is some(before) and gap(before.level, level) > tolerance
+    before = director.status(room) else return false
     decision = director.handle(call.now, call.event) catch _ { continue }
     next_check = decision.next_check_ms
     if director.status(room)?.presence == :empty { was_chosen = false }
-    if report_from(room, call.event) == level and is_new and call.now > echoes_until {
-      was_chosen = true
+    report = report_from(room, call.event)
+    var mine = before.level
+    if report == level and gap(before.level, level) > tolerance and call.now > echoes_until {
+      (was_chosen, may_be_undone, mine) = (true, false, level)
+    } else if report is not none and call.now <= any_echoes_until {
+      may_be_undone = true
     }
 
-    command = command_for(room, decision)
-    if was_chosen and command is not none { return false }
-    if command is some(sent) and gap(sent, level) <= tolerance {
-      echoes_until = call.now + rooms[room].echo_window_ms
-    }
+    sent = command_for(room, decision) else continue
+    if was_chosen and not (may_be_undone and sent == mine) { return false }
+    any_echoes_until = call.now + rooms[room].echo_window_ms
+    if gap(sent, level) <= tolerance { echoes_until = any_echoes_until }
   }
 
   true
@@ -310,17 +319,22 @@ pub fn repeats_unanswered_command(
 
     before = director.status(room) else return false
     decision = director.handle(call.now, call.event) catch _ { continue }
+    after = director.status(room) else return false
+    var is_earlier_echo = false
     if report_from(room, call.event) is some(reported) {
       nearest = nearest_known(before.level, echoes_until, call.now, reported)
       level = if gap(nearest, reported) <= plan.tolerance { nearest } else { reported }
-      if level == latest or call.now > first_echo_until[level] { resends_left = 0 }
+      is_earlier_echo = level != before.level and call.now <= first_echo_until[level]
+      if not is_earlier_echo { resends_left = 0 }
       if level > 0 or reported == 0 { first_echo_until[level] = -1 }
       if reported > 0 { has_said_on = true }
     }
 
     is_due = resends_left > 0 and call.now >= resend_at
     if command_for(room, decision) is some(level) {
-      if level != before.level or (has_said_on and director.status(room)?.presence == :empty) {
+      is_off_again = has_said_on and after.presence is :empty
+      is_mine_again = is_earlier_echo and after.is_manual and resends_left == 0
+      if level != before.level or is_off_again or is_mine_again {
         resends_left = plan.resends
       } else if is_due and level == latest {
         resends_left -= 1
@@ -374,6 +388,7 @@ spec fn is_waiting(light: Light, latest: u8, resend_at: Int, has_said_on: Bool) 
   (if light.level == 0 and light.may_be_on { has_said_on })
     and if light.resends_left > 0 {
       light.level == latest
+        and not light.is_as_pressed
         and resend_at == light.echoes_until[light.level] + 1
         and if has_said_on { light.may_be_on }
     }
@@ -466,8 +481,8 @@ pub fn changes_nothing_by_itself(
   )
 }
 
-// Rule 11. Until night first begins in a room, its light is only ever sent the day's levels, and
-// nothing at all while it's manual.
+// Rule 11. Until night first begins in a room, its light is only ever sent the day's levels, or
+// while it's manual, the level that it was already set to by hand.
 pub fn keeps_to_day_levels(rooms: [RoomPlan], doors: [DoorPlan], room: Int, calls: [Call]) -> Bool {
   require 0 <= room < rooms.size
   claim if succeeds { result }
@@ -479,9 +494,14 @@ pub fn keeps_to_day_levels(rooms: [RoomPlan], doors: [DoorPlan], room: Int, call
     invariant has_had_no_night(director.all_rooms()[room])
 
     if call.event == :night_began(room) { return true }
+    before = director.status(room) else return false
     decision = director.handle(call.now, call.event) catch _ { continue }
     level = command_for(room, decision) else continue
-    if not is_day_level(plan, level) or director.status(room)?.is_manual == true { return false }
+    if director.status(room)?.is_manual == true {
+      if not (before.is_manual and level == before.level) { return false }
+    } else if not is_day_level(plan, level) {
+      return false
+    }
   }
 
   true
@@ -494,9 +514,5 @@ fn is_day_level(plan: RoomPlan, level: u8) -> Bool {
 spec fn has_had_no_night(room: Room) -> Bool {
   not room.is_night
     and not room.is_on_night_levels
-    and if room.light.is_manual {
-      room.light.resends_left == 0
-    } else {
-      is_day_level(room.settings, room.light.level)
-    }
+    and (room.light.is_manual or is_day_level(room.settings, room.light.level))
 }

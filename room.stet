@@ -57,10 +57,15 @@ pub fn Room.step(edit self, now: Time, signal: Signal) -> Level? {
     @light.release()
   }
 
+  is_undone = signal is :switch(level) and @light.is_undone_by(now, level, @settings.tolerance)
   @apply(now, signal)
 
-  command =
+  command: Level? = if is_undone {
+    @redo_press(now)
+  } else {
     @bring_back_light(now) else @direct_light(now) else @light.resend(now, @settings.echo_window_ms)
+  }
+
   has_emptied = was_occupied and @occupancy.presence is :empty
   if has_emptied and @awaits_wave and not @is_on_night_levels { @occupancy.learn_from_silence() }
   @go_over_if_ready(now)
@@ -79,6 +84,11 @@ fn Room.go_back_if_day(edit self) {
 
 fn Room.could_be_waved_at(self, now: Time) -> Bool {
   @awaits_wave and now - @occupancy.empties_at <= late_wave_ms
+}
+
+fn Room.redo_press(edit self, now: Time) -> Level {
+  @light.record_command(now, @light.level, @settings.echo_window_ms, @settings.resends)
+  @light.level
 }
 
 fn Room.bring_back_light(edit self, now: Time) -> Level? {

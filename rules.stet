@@ -194,10 +194,23 @@ spec fn Turn.brings_back_light(self) -> Bool {
   @saw_wave() and @is_on_night_levels() and @before.lost_level > 0
 }
 
-// The only reasons for a new command: a wave brings back a manual light, an automatic light's level
-// has changed, or an empty room's light may be on.
+// A manual light reported a command's first echo, of another level, and nothing has been sent to it
+// since its last press.
+spec fn Turn.saw_press_undone(self) -> Bool {
+  light = @before.light
+  light.is_manual
+    and @was_occupied()
+    and light.is_as_pressed
+    and @report() is some((_, level))
+    and level != light.level
+    and light.is_echo_due[level]
+    and @now <= light.echoes_until[level]
+}
+
+// The only reasons for a new command: a wave brings back a manual light, a command has undone a
+// press, an automatic light's level has changed, or an empty room's light may be on.
 spec fn Turn.calls_for_command(self) -> Bool {
-  if @brings_back_light() { return true }
+  if @brings_back_light() or @saw_press_undone() { return true }
   not @after.light.is_manual
     and (@after.light.level != @before.light.level
       or (@after.occupancy.presence is :empty and @may_be_on()))
@@ -247,6 +260,11 @@ pub spec fn Turn.respects_switch(self) -> Bool {
   }
 
   not after.is_manual
+}
+
+// A light is as it was pressed until it's next sent anything.
+pub spec fn Turn.remembers_press(self) -> Bool {
+  @after.light.is_as_pressed == (@saw_press() or (@before.light.is_as_pressed and not @sends()))
 }
 
 // A manual level is remembered from when the room empties until the next motion or press.
@@ -419,6 +437,7 @@ pub spec fn Turn.keeps_the_rules(self) -> Bool {
   @after.settings == @before.settings
     and @holds_closed_room()
     and @respects_switch()
+    and @remembers_press()
     and @remembers_lost_level()
     and @follows_night()
     and @believes_reports()

@@ -48,7 +48,7 @@ test "an echo that comes after a press doesn't replace it" {
   daemon.report(1s, switch(study, 45))
   daemon.report(2s, switch(study, 80))
   expect daemon.status(study).is_manual and daemon.status(study).level == 45
-  expect daemon.commands(study) == [(0s, 80), (10m + 1s, 0)]
+  expect daemon.commands(study) == [(0s, 80), (2s, 45), (10m + 1s, 0)]
 }
 
 test "an echo doesn't bring an empty room back to life" {
@@ -60,11 +60,15 @@ test "an echo doesn't bring an empty room back to life" {
 
 test "a press to on that's taken for an echo doesn't leave the light burning" {
   var daemon = Daemon()
+  (has_echoed, event) = (each(false, true), each(switch(study, 0), daylight(study, 900)))
   daemon.report(0s, :motion(study))
-  daemon.report(1s, each(switch(study, 0), daylight(study, 900)))
+  if has_echoed { daemon.report(0s, switch(study, 80)) }
+  daemon.report(1s, event)
   daemon.report(2s, switch(study, 80))
-  (time, level) = daemon.commands(study).last() else panic("it was lit")
-  expect time >= 10m and level == 0
+
+  // If it's taken for the first echo, it seems to have undone the press of off.
+  off_at = if event is :daylight(_) { 10m } else if has_echoed { 10m + 1s } else { 2s }
+  expect daemon.commands(study).last() == (off_at, 0)
 }
 
 // The lounge is sent 80 at 0s, 20 at 9m 30s and 0 at 10m, and 20 can echo until 10m 30s.

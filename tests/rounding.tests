@@ -187,7 +187,9 @@ test "a second report of 0 still does, since the lamp may have been pressed off"
 }
 
 test "an echo isn't a press, even if it counts as a manual level that the switch comes back to" {
+  // The first echo comes ahead of the press, or 77 would be sent, and could then echo too.
   var daemon = walked_in()
+  daemon.report(1s, switch(hall, 80))
   for level in [u8(77), 80, 80] { expect manual_after(edit daemon, 1s, level) == 77 }
 
   // Only 78 could be an echo of 80, and a press restarts the timeout.

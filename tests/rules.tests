@@ -19,6 +19,10 @@ type Seen {
   sign_at: Int? = none,
   shut_in_at: Int? = none,
   manual: u8? = none,
+  // Nothing has been sent since the last press.
+  is_as_pressed: Bool = false,
+  // The report that's being handled is a first echo, of another level than the light's.
+  is_earlier_echo: Bool = false,
   level: u8 = 0,
   // The latest level to be sent or reported, which is the best guess at what the lamp is doing.
   lamp: u8 = 0,
@@ -37,7 +41,8 @@ type Seen {
 }
 
 // `level` is what the report counts as.
-fn Seen.hear(edit self, now: Int, reported: u8, level: u8) {
+fn Seen.hear(edit self, now: Int, reported: u8, level: u8, is_like_echo: Bool) {
+  @is_earlier_echo = is_like_echo and level != @level and @unechoed.has(level)
   says_off = reported == 0 and level == 0 and not @unechoed.has(0)
   if @said_off and not says_off and @level != 20 { @said_on_again_at = now }
   @said_off = says_off
@@ -104,7 +109,7 @@ fn World.wait_until(edit self, time: Int) {
     if @echoes.first() is some(echo) and echo.due < check and echo.due <= time {
       @now = echo.due
       counted = @counted(echo.room, echo.level)
-      @seen[echo.room].hear(echo.due, echo.level, counted)
+      @seen[echo.room].hear(echo.due, echo.level, counted, is_like_echo: true)
       @handle(switch(echo.room, echo.level))
       _ = @echoes.remove(0)
     } else if check <= time {
@@ -161,9 +166,10 @@ fn World.press(edit self, room: Int, reported: u8) {
   is_like_echo = @sent_in_window(room).any(sent => gap(sent, reported) <= @tolerance)
   edit seen = @seen[room]
   is_change = level != seen.level or (seen.has_strayed and not seen.unechoed.has(level))
-  seen.hear(now, reported, level)
+  seen.hear(now, reported, level, is_like_echo)
   if not is_like_echo and is_change {
     (seen.manual, seen.level, seen.sign_at, seen.has_strayed) = (level, level, now, false)
+    seen.is_as_pressed = true
     if seen.shut_in_at is not none { seen.shut_in_at = now }
   }
 
@@ -189,7 +195,7 @@ fn World.handle(edit self, event: Event) {
 }
 
 fn World.check(edit self, room: Int, command: u8?) {
-  now = @now
+  (now, window) = (@now, @echo_window)
   status = @director.status(room) else panic("the home has this room")
   is_empty = status.presence == :empty
   edit seen = @seen[room]
@@ -202,7 +208,15 @@ fn World.check(edit self, room: Int, command: u8?) {
   was_manual = seen.manual is not none
   if is_empty { seen.manual = none }
   expect status.is_manual == (seen.manual is not none)
-  if seen.manual is some(level) { expect command is none and status.level == level }
+  is_earlier_echo = replace(edit seen.is_earlier_echo, false)
+  if seen.manual is some(level) {
+    expect status.level == level
+    if seen.is_as_pressed {
+      expect command == if is_earlier_echo { level } else { none }
+    } else if command is not none {
+      expect command == level and seen.commands.last() == (now - window - 1, level)
+    }
+  }
 
   // Rule 4.
   if command == 0 and seen.level > 0 and seen.is_dark and not was_manual and not seen.said_off {
@@ -212,6 +226,7 @@ fn World.check(edit self, room: Int, command: u8?) {
   if command is some(level) {
     if level != seen.level { seen.changed_at = now }
     (seen.level, seen.lamp, seen.said_off, seen.has_strayed) = (level, level, false, false)
+    seen.is_as_pressed = false
     seen.commands.push((now, level))
     seen.unechoed.push_unique(level)
   }
