@@ -1,6 +1,7 @@
 import ../occupancy { Presence }
 import ../presence { Event }
 import ./home { Daemon, front_door, garden_door, hall, lounge, study, study_door, switch }
+import ./sample { Sample }
 
 test "someone who appears next door has probably left" {
   var daemon = Daemon()
@@ -150,4 +151,52 @@ test "an outside door that only repeats its state lets nobody out" {
   daemon.report(3m, :door_closed(front_door))
   expect daemon.status(hall).presence == :likely
   expect daemon.commands(study).last() == (10m + 1s, 0)
+}
+
+test "someone else's arrival doesn't end my setting" {
+  var house = Sample(lounge)
+  house.report(1m, :motion(lounge))
+  house.report(1m + 20s, switch(lounge, 0))
+  house.report(5m, :motion(lounge))
+  house.report(5m + 30s, :door_opened(front_door))
+  house.report(5m + 32s, :motion(hall))
+  expect house.status_at(5m + 32s).presence == :likely
+  house.report(8m, :motion(lounge))
+  expect house.manual_at(8m) == 0
+  expect house.commands() == [(1m, 80)]
+}
+
+test "but I may be leaving, if I pressed within the last minute" {
+  (pressed_at, presence, off_at) = each(
+    (4m + 32s, Presence.leaving, 7m + 32s),
+    (4m + 32s - 1ms, Presence.likely, 15m),
+    (4m + 31s, Presence.likely, 15m),
+  )
+
+  var house = Sample(lounge)
+  house.report(1m, :motion(lounge))
+  house.report(pressed_at, switch(lounge, 60))
+  house.report(5m, :motion(lounge))
+  house.report(5m + 32s, :motion(hall))
+  expect house.status_at(5m + 32s).presence == presence
+  expect house.commands() == [(1m, 80), (off_at, 0)]
+}
+
+test "an outside door doesn't end my setting either, though it ends being shut in" {
+  var daemon = home.with_doors_closed()
+  daemon.report(1m, :motion(study))
+  daemon.report(2m, switch(study, 45))
+  daemon.report(1h, :door_opened(garden_door))
+  daemon.report(1h + 5s, :door_closed(garden_door))
+  expect daemon.status(study).presence == :likely
+  expect daemon.commands(study) == [(1m, 80), (1h + 10m, 0)]
+}
+
+test "a wave that brings back my lamp isn't a new press" {
+  var house = Sample(lounge)
+  house.report(0s, :night_began(lounge))
+  house.report(1m, switch(lounge, 60))
+  house.report(11m + 5s, :motion(lounge))
+  house.report(11m + 10s, :motion(hall))
+  expect house.commands() == [(11m, 0), (11m + 5s, 60), (21m + 5s, 0)]
 }
