@@ -155,6 +155,42 @@ pub fn never_fights_the_switch(
   true
 }
 
+// Rule 2. If I move in a room whose light I set over a minute ago, my setting lasts for the quiet
+// timeout, whatever anyone does at the doors or in other rooms. Any report may be a new press.
+pub fn keeps_setting_while_others_move(
+  rooms: [RoomPlan],
+  doors: [DoorPlan],
+  room: Int,
+  calls: [Call],
+) -> Bool {
+  require 0 <= room < rooms.size
+  claim if succeeds { result }
+
+  plan = rooms[room]
+  var director = Director(rooms, doors), reported_at = 0, held_until = 0
+  for call in calls {
+    invariant director.all_rooms()[room].settings == plan
+    invariant 0 <= reported_at <= director.time()
+    invariant held_until <= director.time() + plan.quiet_timeout_ms
+    invariant held_until == 0
+      or (director.all_rooms()[room].light.is_manual
+        and director.time() - reported_at > 60_000
+        and held_until <= director.all_rooms()[room].occupancy.empties_at)
+
+    before = director.status(room) else return false
+    _ = director.handle(call.now, call.event) catch _ { continue }
+    after = director.status(room) else return false
+    if report_from(room, call.event) is not none { (reported_at, held_until) = (call.now, 0) }
+    if call.now >= held_until { held_until = 0 }
+    if held_until > 0 and not (after.is_manual and after.level == before.level) { return false }
+    if call.event == :motion(room) and after.is_manual and call.now - reported_at > 60_000 {
+      held_until = call.now + plan.quiet_timeout_ms
+    }
+  }
+
+  true
+}
+
 // Rule 3. A report that's within the tolerance of a level that was sent within the window never
 // begins or changes a manual setting, and never fills an empty room.
 pub fn never_takes_echo_for_choice(
