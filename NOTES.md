@@ -59,6 +59,8 @@
   So pressing off before entering a dark room doesn't keep it dark.
 - A press shows that someone is in the room, as motion does, but it doesn't shut anyone in, since a
   switch may be outside its room's door.
+- A sign of leaving that's ignored for a manual light isn't remembered, and a room that's already leaving stays
+  so when the press turns a minute old. A wave that brings back a manual light isn't a press.
 - A light's latest command waits for its echo. The wait ends when the switch reports that level, a press,
   or something that may be one: another level that isn't a command's first echo. A first echo is a level's
   first report since it was last sent, inside its window. An earlier command's doesn't end the wait.

@@ -39,6 +39,9 @@ if (answer.kind == presence_DecisionOrBadEvent_ok) {
 | Someone was seen, and could have left | `likely` | its quiet timeout |
 | An outside door opened or closed. Or, within a minute of motion, a press or a door opening here, someone appeared in an empty room next door, by a door that was open | `leaving` | its exit timeout |
 
+- Nobody can tell who moved. So while a light is manual, and its last press was more than a minute ago, nothing
+  makes its room `leaving`, though opening a door still ends `shut_in`. The limit is that a lamp that was set
+  earlier burns for the quiet timeout after everyone has left.
 - An occupied room is lit while it's dark, and dimmed for the last part of its timeout as a warning.
 - Waving the light back on makes that room's quiet timeout half as long again, up to its safety timeout,
   and adds as much to its exit timeout. Each warning that nobody answers takes away an eighth of what
@@ -111,6 +114,8 @@ what a daemon can see.
 - A manual setting stands until the room empties, and then it ends. Until then its light is sent no other
   level. It's sent its own only when a first echo shows that the press was undone, or a wave on night levels
   brings it back, and for those commands' resends.
+- After motion in a room whose light was set over a minute ago, the setting lasts for at least the quiet timeout,
+  whatever happens at the doors or in other rooms, unless the switch is pressed again.
 - A report counts as the level that "Dimmers that round" says. With a tolerance of 0, that's always its own.
 - An echo is never a press, so it never begins or changes a manual setting, and is no sign of anyone. An echo
   is any report within the tolerance of a level that was sent within the echo window.

@@ -25,6 +25,8 @@ pub type Light {
   pub readonly is_manual: Bool = false,
   // The switch's last report since then, if it was of another level and no echo of that was due.
   pub readonly possible_press: Level? = none,
+  // When it was last pressed. That only matters while it's manual.
+  pub readonly pressed_at: Time = 0,
   // It has been pressed, and sent nothing since.
   pub readonly is_as_pressed: Bool = false,
   // It has been set or reported on, since it was last set to off.
@@ -106,6 +108,7 @@ pub fn Light.hear(edit self, now: Time, reported: Level, tolerance: u8) -> Bool 
   @set(level)
   if reported > 0 { @may_be_on = true }  // It may have counted as off.
   @is_manual = true
+  @pressed_at = now
   @is_as_pressed = true
   true
 }

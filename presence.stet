@@ -101,6 +101,7 @@ export fn Director.new(rooms: [RoomPlan], doors: [DoorPlan]) -> Director fails B
         and made.occupancy.learned_ms == 0
         and not made.awaits_wave
         and not made.light.is_manual
+        and made.light.pressed_at == 0
         and not made.light.is_as_pressed
         and made.is_dark
         and not made.is_night

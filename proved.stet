@@ -170,7 +170,7 @@ pub fn keeps_setting_while_others_move(
   var director = Director(rooms, doors), reported_at = 0, held_until = 0
   for call in calls {
     invariant director.all_rooms()[room].settings == plan
-    invariant 0 <= reported_at <= director.time()
+    invariant director.all_rooms()[room].light.pressed_at <= reported_at <= director.time()
     invariant held_until <= director.time() + plan.quiet_timeout_ms
     invariant held_until == 0
       or (director.all_rooms()[room].light.is_manual

@@ -8,6 +8,9 @@ import ./rules
 // Motion this soon after the light goes out is still taken for a wave.
 const late_wave_ms = 30_000
 
+// Someone who pressed the switch no longer ago than this may have done so on their way out.
+const parting_press_ms = 60_000
+
 // What an event means for one room.
 pub type Signal =
   | nothing
@@ -119,10 +122,10 @@ fn Room.apply(edit self, now: Time, signal: Signal) {
     :outside_door_opened => {
       // No sensor will see them arrive outside, so the door is the only sign that there will be.
       @see_door_open(now)
-      @occupancy.see_possible_exit(@settings, now)
+      @see_possible_exit(now)
     }
     :inside_door_closed(neighbor) => @occupancy.see_door_close(neighbor)
-    :possible_exit => @occupancy.see_possible_exit(@settings, now)
+    :possible_exit => @see_possible_exit(now)
     :daylight(lux) => @is_dark = lux <= @darkness_threshold()
     :switch(level) => if @light.hear(now, level, @settings.tolerance) { @see_press(now) }
     :night_began => @is_night = true
@@ -152,6 +155,12 @@ fn Room.see_press(edit self, now: Time) {
 fn Room.see_door_open(edit self, now: Time) {
   @awaits_wave = false  // The next motion may be a newcomer's.
   @occupancy.see_door_open(@settings, now)
+}
+
+// Nobody can tell who moved, so whoever set the light a while ago is taken to be staying.
+fn Room.see_possible_exit(edit self, now: Time) {
+  if @light.is_manual and now - @light.pressed_at > parting_press_ms { return }
+  @occupancy.see_possible_exit(@settings, now)
 }
 
 // There are two, so that a reading that wavers around one doesn't make the light flicker.

@@ -262,9 +262,11 @@ pub spec fn Turn.respects_switch(self) -> Bool {
   not after.is_manual
 }
 
-// A light is as it was pressed until it's next sent anything.
+// A light is as it was pressed until it's next sent anything. Only a press changes when that was.
 pub spec fn Turn.remembers_press(self) -> Bool {
-  @after.light.is_as_pressed == (@saw_press() or (@before.light.is_as_pressed and not @sends()))
+  (before, after) = (@before.light, @after.light)
+  after.is_as_pressed == (@saw_press() or (before.is_as_pressed and not @sends()))
+    and after.pressed_at == if @saw_press() { @now } else { before.pressed_at }
 }
 
 // A manual level is remembered from when the room empties until the next motion or press.
@@ -398,7 +400,8 @@ pub spec fn Turn.times_out(self) -> Bool {
     return after.presence is :empty and after.empties_at == before.empties_at
   }
 
-  if @saw_exit() and before.presence is not :leaving {
+  was_set_earlier = @before.light.is_manual and @now > @before.light.pressed_at + 60_000
+  if @saw_exit() and not was_set_earlier and before.presence is not :leaving {
     return after.presence is :leaving and after.empties_at == min(before.empties_at, exit_ends)
   }
 
