@@ -1,0 +1,36 @@
+// Someone who has switched off for the night.
+
+import ./home { switch }
+import ./sample { Sample, bedroom }
+
+// The lamp is set to 60 by hand at night, goes out at 11m, and is waved back 3s later.
+fn waved_back(room: Int = bedroom) -> Sample {
+  var house = Sample(room)
+  house.report(0s, :night_began(room))
+  house.report(1m, switch(room, 60))
+  house.report(11m + 3s, :motion(room))
+  house
+}
+
+test "a lamp that may have been pressed off isn't brought back by turning over" {
+  var house = waved_back()
+  house.report(11m + 7s, switch(bedroom, 0))
+  house.report(21m + 20s, :motion(bedroom))
+  expect house.commands() == [(11m, 0), (11m + 3s, 60), (21m + 3s, 0)]
+}
+
+test "that wave still gets the automatic light" {
+  var house = waved_back(sample.lounge)
+  house.report(11m + 7s, switch(sample.lounge, 0))
+  house.report(21m + 20s, :motion(sample.lounge))
+  expect house.manual_at(21m + 20s) is none
+  expect house.commands()[2..4] == [(21m + 3s, 0), (21m + 20s, 10)]
+}
+
+test "a lamp that wasn't pressed off is brought back, as is one that has been reported on since" {
+  var house = waved_back()
+  for level in each(List<u8>(), [0, 60]) { house.report(11m + 7s, switch(bedroom, level)) }
+  house.report(21m + 20s, :motion(bedroom))
+  expect house.commands()
+    == [(11m, 0), (11m + 3s, 60), (21m + 3s, 0), (21m + 20s, 60), (31m + 20s, 0)]
+}
