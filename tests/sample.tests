@@ -31,11 +31,13 @@ const doors: List<DoorPlan> = [
 pub type Sample {
   director: Director,
   watched: Int,
-  next_check: Duration? = none,
-  echoes: List<(Duration, Event)> = [],
+  pub readonly next_check: Duration? = none,
+  pub readonly echoes: List<(Duration, Event)> = [],
   // The watched room's commands, and whether the radio loses the next one.
-  sent: List<(Duration, u8)> = [],
+  pub readonly sent: List<(Duration, u8)> = [],
   pub loses_next_command: Bool = false,
+  // What its switch last reported.
+  pub readonly lamp: u8 = 0,
 }
 
 // The front and study doors are closed at 0s.
@@ -48,6 +50,7 @@ pub fn Sample.new(watched: Int, room: RoomPlan = sample_room) -> Sample {
 }
 
 fn Sample.handle(edit self, at: Duration, event: Event) {
+  if event is :switch_level(report) and report.room == @watched { @lamp = report.level }
   decision = @director.handle(at.ms(), event)
   @next_check = decision.next_check_ms.map(check => Duration.from_ms(check))
   for change in decision.changes {

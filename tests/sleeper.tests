@@ -1,5 +1,6 @@
 // Someone who has switched off for the night.
 
+import random
 import ./home { switch }
 import ./sample { Sample, bedroom }
 
@@ -33,4 +34,28 @@ test "a lamp that wasn't pressed off is brought back, as is one that has been re
   house.report(21m + 20s, :motion(bedroom))
   expect house.commands()
     == [(11m, 0), (11m + 3s, 60), (21m + 3s, 0), (21m + 20s, 60), (31m + 20s, 0)]
+}
+
+test "once I've switched the lamp off at night, it stays off until I switch it on" (seed: u64) {
+  var house = Sample(bedroom), rng = random.new(seed), now = 0s
+  var is_switched_off = false, sent_before = 0
+  house.report(now, :night_began(bedroom))
+  for _ in 0..300 {
+    // Waiting for the next check brings motion and presses close to the room emptying.
+    start = if rng.below(3) == 0 { house.next_check else now } else { now }
+    now = start + Duration.from_ms(rng.below([3000, 8000, 40_000][rng.below(3)]))
+    house.wait_until(now)
+    if is_switched_off {
+      expect house.sent[sent_before..].all(((_, sent)) => sent == 0)
+    }
+
+    // None of these presses crosses a command.
+    level = [u8(0), 0, 5, 60][rng.below(4)]
+    if rng.below(2) == 0 and level != house.lamp and house.echoes.is_empty() {
+      (is_switched_off, sent_before) = (level == 0, house.sent.size)
+      house.report(now, switch(bedroom, level))
+    } else {
+      house.report(now, :motion(bedroom))
+    }
+  }
 }
