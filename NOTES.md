@@ -89,7 +89,8 @@
   learned or forgotten. What's already learned still lengthens the timeouts.
 - On night levels, a wave brings back a manual light that went out with the room, at its level and as a manual
   setting, whatever the night level or the daylight. That command has its echo window and its resends.
-- A press of off that was taken for an echo doesn't end a manual level, so a wave can still bring that level back.
+- A press of off that was taken for an echo doesn't end a manual level, but if it's the switch's last word when
+  the room empties, a wave gets only the automatic light. One that was taken for off's first echo doesn't count.
 - A room whose time was up before it went over forgets as by day, however late the call that finds it empty.
 - A manual light that went out just before night began is waved back at the on level, since the room can't go
   over while motion could be a wave. Rule 9 allows that.

@@ -95,6 +95,7 @@ Every room starts in day, so after a restart at night, tell each again. A status
   resends work as by day, and any level can still be set by hand.
 - If a manual light goes out with the room, a wave on night levels brings it back at its own level, as a
   manual setting, whatever the night level or the daylight. Other motion gets only the automatic light.
+  So does that wave, if the light may have been pressed off when the room emptied, as the warning judges that.
 
 [NOTES.md](NOTES.md) has the finer rules, and two questions that are still open.
 
@@ -135,6 +136,7 @@ what a daemon can see.
 - A room goes over to night levels, and back, when "Night" and NOTES.md say.
 - At night, a light that's set to off is never sent more than its night level, unless a wave is bringing it
   back at the level that it had. A manual light that went out by day may come back at the on level instead.
+- A wave doesn't bring back a manual light that may have been pressed off when its room emptied.
 - Night beginning or ending sends the commands that a tick would, and leaves every room's presence, light,
   manual setting, learning and time of emptying as a tick would.
 - Until night first begins in a room, its light is sent only the day's levels, or its own while it's manual.
@@ -177,6 +179,7 @@ reads, and the sample daemon. Besides examples, the tests live random days over 
 delays, repeats, reorders and loses echoes, and random evenings with a modeled lamp: some at its switch,
 and some over a radio that loses commands, where the lamp has to catch up. Both radios are also tried with
 dimmers that round. On other evenings presses cross slow commands, and the lamp has to end up at the level
-that the status shows. Random nights are compared with a plain model.
+that the status shows. Random nights are compared with a plain model, and in others a lamp that's switched
+off has to stay off.
 
 On average, an event takes under a microsecond in a home of 30 rooms, and 30 to 50 with 1,000.

@@ -45,6 +45,8 @@ pub fn Light.new() -> Light { Light {} }
 
 pub fn Light.could_echo(self, level: Level, now: Time) -> Bool { now <= @echoes_until[level] }
 
+pub fn Light.may_be_pressed_off(self) -> Bool { @possible_press == 0 }
+
 // The nearest level within the tolerance that could still echo. The lower wins a tie.
 fn Light.nearest_sent(self, now: Time, reported: Level, tolerance: u8) -> Level? {
   claim (result is not none) == rules.is_like_echo(self, now, reported, tolerance)

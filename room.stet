@@ -38,8 +38,9 @@ pub type Room {
   pub readonly is_night: Bool = false,
   // This follows `is_night` only once that can't leave anyone in the dark, or wake them.
   pub readonly is_on_night_levels: Bool = false,
-  // The manual level that ended when the room emptied, or 0 if there was none. It outlasts the next
-  // motion or press only if that's a wave on night levels, and then the same call brings it back.
+  // The manual level that ended when the room emptied, or 0 if there was none or it may have been
+  // pressed off. It outlasts the next motion or press only if that's a wave on night levels, and
+  // then the same call brings it back.
   pub readonly lost_level: Level = 0,
 }
   claim @settings.quiet_timeout_ms + @occupancy.learned_ms <= @settings.safety_timeout_ms
@@ -56,7 +57,7 @@ pub fn Room.step(edit self, now: Time, signal: Signal) -> Level? {
   was_occupied = @occupancy.presence is not :empty
   @occupancy.pass_time(now)
   if @occupancy.presence is :empty and @light.is_manual {
-    @lost_level = @light.level
+    @lost_level = if @light.may_be_pressed_off() { 0 } else { @light.level }
     @light.release()
   }
 
@@ -173,7 +174,7 @@ fn Room.wanted_level(self, now: Time) -> Level {
   if now < @warns_at() { return @on_level() }
 
   // A warning never turns a light on.
-  if @light.possible_press == 0 { @light.level } else { min(@warning_level(), @light.level) }
+  if @light.may_be_pressed_off() { @light.level } else { min(@warning_level(), @light.level) }
 }
 
 fn Room.on_level(self) -> Level {

@@ -269,11 +269,13 @@ pub spec fn Turn.remembers_press(self) -> Bool {
     and after.pressed_at == if @saw_press() { @now } else { before.pressed_at }
 }
 
-// A manual level is remembered from when the room empties until the next motion or press.
+// A manual level is remembered from when the room empties until the next motion or press, unless
+// the light may have been pressed off.
 pub spec fn Turn.remembers_lost_level(self) -> Bool {
   if @saw_motion() or @saw_press() { return @after.lost_level == 0 }
-  has_ended = @before.light.is_manual and not @was_occupied()
-  @after.lost_level == if has_ended { @before.light.level } else { @before.lost_level }
+  light = @before.light
+  if not light.is_manual or @was_occupied() { return @after.lost_level == @before.lost_level }
+  @after.lost_level == if light.possible_press == 0 { 0 } else { light.level }
 }
 
 // It's night as last told. The room goes over as soon as it's ready.
