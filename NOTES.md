@@ -29,6 +29,7 @@
 10. Night beginning or ending never by itself changes a light, a manual setting, or when a room empties.
 11. Where night never begins, the night levels make no difference to any answer.
 12. With a tolerance of 0, every report is taken at its own level, and no rule on rounding changes any answer.
+13. A report of off from a light that's set to on, or the reverse, is my choice unless it could be an echo.
 
 ## Other rules
 - Events in the same millisecond count in the order that they're handled.

@@ -225,6 +225,45 @@ pub fn never_takes_echo_for_choice(
   true
 }
 
+// Rule 13. A report of off from a light that's set to on, or the reverse, sets it by hand to just
+// that level, unless a level within the tolerance of it was sent within the window.
+pub fn tells_off_from_on(
+  rooms: [RoomPlan],
+  doors: [DoorPlan],
+  room: Int,
+  level: u8,
+  calls: [Call],
+) -> Bool {
+  require 0 <= room < rooms.size and level <= 100
+  claim if succeeds { result }
+
+  plan = rooms[room]
+  var director = Director(rooms, doors), echoes_until = -1
+  for call in calls {
+    invariant director.all_rooms()[room].settings == plan
+    invariant echoes_until <= director.time() + plan.echo_window_ms
+    invariant every sent in 0..=100 {
+      if rules.is_within(plan.tolerance, sent, level) {
+        director.all_rooms()[room].light.echoes_until[sent] <= echoes_until
+      }
+    }
+
+    before = director.status(room) else return false
+    decision = director.handle(call.now, call.event) catch _ { continue }
+    after = director.status(room) else return false
+    is_switched = report_from(room, call.event) == level and (level == 0) != (before.level == 0)
+    if is_switched and call.now > echoes_until {
+      if not (after.is_manual and after.level == level) { return false }
+    }
+
+    if command_for(room, decision) is some(sent) and gap(sent, level) <= plan.tolerance {
+      echoes_until = call.now + plan.echo_window_ms
+    }
+  }
+
+  true
+}
+
 // Rule 4. If the daemon is punctual, a light that the director turned on is turned off only after a
 // whole warning, by day or night, unless daylight or a person may have had a say. An off command's
 // first echo is no excuse, whenever it comes.
