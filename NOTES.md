@@ -4,8 +4,7 @@
 - **Should a report of on count wholly as off, if off is the nearest known level?** Not here, since rules 4 and 5
   outrank that. With a tolerance of 2, a lamp that reports 1 or 2 would burn in an empty room for good, or go
   out unwarned. So the report counts as off, but the lamp is still taken to be lit, as the last rules below say.
-  That has two costs in an empty room. Turning the dial from off to 2 is undone at once, until motion is seen
-  there. And a dimmer that answered every off with 1 would be sent off for each answer, without end.
+  So a dimmer that answered every off with 1 would be sent off for each answer, without end.
 - **Should a rounded echo be a press, if it counts as a manual level that the switch is coming back to?** Not
   here, by rule 3, though an exact report of that level is one. Say that 80 was just sent, I set 77, and the switch
   has since reported 80 twice. With a tolerance of 2, a report of 78 counts as 77, but doesn't restart the timeout.
@@ -97,10 +96,10 @@
   over while motion could be a wave. Rule 9 allows that.
 - Motion that comes after a room's time is up, but before the tick, isn't a wave for a manual light, which hasn't
   gone out. It gets only the automatic light, so with a night level of 0 it puts the lamp out.
-- A report counts as the nearest known level within the room's tolerance, or else as its own. The known levels
-  are the one that the light is set to, and each that it was sent within the echo window. A tie goes to the level
-  that the light is set to, and otherwise to the lower. The rules above mean the level that a report counts as.
+- The rules above mean the level that a report counts as, which README.md gives.
 - A press that counts as a known level is treated as a report of that level, so rule 2 doesn't cover a move of
-  the dial that's within the tolerance. That includes pressing off from a level that's so low.
+  the dial that's within the tolerance. That includes pressing off from a level that's so low, within the echo
+  window of that level's command, so a wave on night levels can still bring that lamp back.
+- The off for a lamp that was pressed off from so low a level isn't sent if it has been sent off since.
 - A report of on that counts as off is still a report of on, so the light is sent off once its room is empty.
 - Nor does such a report cost a warning, or use up the first echo of off, which only a report of 0 does.

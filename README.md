@@ -30,7 +30,7 @@ if (answer.kind == presence_DecisionOrBadEvent_ok) {
 - Report motion each time that it's detected, and now and then while a sensor stays active.
 - Send the changes in order, and pass on every level that a switch reports, echo or not. Report only
   the level that a fade ends at, in the same percent that was sent, give or take the room's tolerance.
-  Report a lamp that's off as 0.
+- Report a lit lamp as at least 1, and one that's off as 0, or a repeat may look like a press.
 
 ## How it decides
 | What's known of a room | Presence | It empties after |
@@ -69,14 +69,17 @@ A dimmer with 254 steps may answer 80 with 79. A room's `tolerance` says how far
 - A report counts as the nearest known level within the tolerance. The known levels are the one that the light
   is set to, and each that it was sent within the echo window. A tie goes to the level that the light is set
   to, and otherwise to the lower.
+- But a report of 0 may count as a lit level, or a report of on as off, only if that level was sent within the
+  echo window. Unless it could be an echo, switching off or on is always a press.
 - It's then handled as a report of that level, and the status goes on showing the level that was set.
 - Any other report is taken at its own level, and one above 100 is refused.
 - A report of on that counts as off still shows that the lamp is lit. So it doesn't cost a warning, and the
   light is sent off once its room is empty. If the room is already empty, that's at once, for each such report.
+- A light that's pressed off from a lit level within the tolerance of off is still sent off when its room
+  empties, in case it glows.
 
 The limit is that a small move of the dial goes unnoticed, such as from 80 to 79. So does a move between off and
-a level within the tolerance of it. Keep the plan's lowest levels above the tolerance, or pressing off from one
-goes unnoticed too.
+a level within the tolerance of it, while it could be an echo.
 
 ## Night
 The daemon keeps the schedule, and sends each room `presence_event_night_began` and
@@ -123,6 +126,7 @@ what a daemon can see.
 - A report that counts as the level that the light is already set to isn't a press either, unless the switch
   is coming back to that level from another, as NOTES.md says.
 - Every other report is a press, and sets the light by hand to the level that it counts as.
+- A report of off from a light that's set to on, or the reverse, is a press of just that level, unless it's an echo.
 
 **Lights**
 - An automatic light is off in daylight. In the dark, an occupied room's is at its on level until the warning,

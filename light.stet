@@ -7,7 +7,8 @@
 //
 // A command that's on its way can land after a press, and undo it. Its first echo shows that.
 //
-// A dimmer may round the level that it reports, so a report counts as the nearest known level.
+// A dimmer may round the level that it reports, so a report counts as the nearest known level. But
+// only an echo may be rounded from on to off, or from off to on.
 //
 // Radios lose commands too, and that looks just like a lost echo. So the latest command is resent
 // until it's answered, or someone may have pressed the switch, or its resends run out.
@@ -29,7 +30,8 @@ pub type Light {
   pub readonly pressed_at: Time = 0,
   // It has been pressed, and sent nothing since.
   pub readonly is_as_pressed: Bool = false,
-  // It has been set or reported on, since it was last set to off.
+  // It has been set or reported on since it was last set to off, or was pressed off from a level so
+  // low that it may still glow.
   pub readonly may_be_on: Bool = false,
   // How many more times the latest command may be resent. It's 0 once the wait for its echo ends.
   pub readonly resends_left: u8 = 0,
@@ -71,6 +73,8 @@ fn Light.counted_level(self, now: Time, reported: Level, tolerance: u8) -> Level
   claim result == rules.counted_level(self, now, reported, tolerance)
 
   sent = @nearest_sent(now, reported, tolerance)
+  if (reported == 0) != (@level == 0) and not @could_echo(@level, now) { return sent else reported }
+
   reach = sent.map(level => distance(level, reported)) else tolerance
   if distance(@level, reported) <= reach { @level } else { sent else reported }
 }
@@ -107,8 +111,9 @@ pub fn Light.hear(edit self, now: Time, reported: Level, tolerance: u8) -> Bool 
     return false
   }
 
+  was_low = 0 < @level <= tolerance
   @set(level)
-  if reported > 0 { @may_be_on = true }  // It may have counted as off.
+  if was_low { @may_be_on = true }  // A report of 0 may be that level, rounded.
   @is_manual = true
   @pressed_at = now
   @is_as_pressed = true

@@ -397,12 +397,13 @@ pub fn repeats_unanswered_command(
     after = director.status(room) else return false
     var is_earlier_echo = false
     if report_from(room, call.event) is some(reported) {
-      nearest = nearest_known(before.level, echoes_until, call.now, reported)
+      nearest = nearest_known(before.level, echoes_until, call.now, reported) else reported
       level = if gap(nearest, reported) <= plan.tolerance { nearest } else { reported }
       is_earlier_echo = level != before.level and call.now <= first_echo_until[level]
       if not is_earlier_echo { resends_left = 0 }
       if level > 0 or reported == 0 { first_echo_until[level] = -1 }
-      if reported > 0 { has_said_on = true }
+      may_glow = 0 < before.level <= plan.tolerance and after.is_manual and after.level == 0
+      if reported > 0 or may_glow { has_said_on = true }
     }
 
     is_due = resends_left > 0 and call.now >= resend_at
@@ -431,22 +432,42 @@ pub fn repeats_unanswered_command(
   true
 }
 
-// Out of the level that the light is set to, and those that can still echo.
-fn nearest_known(set: u8, echoes_until: [Int; 101], now: Int, reported: u8) -> u8 {
-  claim result == set or (result <= 100 and now <= echoes_until[result])
-  claim not rules.beats(set, result, set, reported)
-  claim every other in 0..=100 {
-    if now <= echoes_until[other] { not rules.beats(other, result, set, reported) }
+// Out of the levels that can still echo, and the one that the light is set to, unless just one of
+// that and the report is off.
+fn nearest_known(set: u8, echoes_until: [Int; 101], now: Int, reported: u8) -> u8? {
+  require set <= 100
+  claim if result is some(best) {
+    best <= 100 and is_known(set, echoes_until, now, reported, best)
   }
 
-  var nearest = set
-  for level in 0..101 {
-    if now <= echoes_until[level] and gap(u8(level), reported) < gap(nearest, reported) {
-      nearest = u8(level)
+  claim every other in 0..=100 {
+    if is_known(set, echoes_until, now, reported, u8(other)) {
+      result is some(best) and not rules.beats(other, best, set, reported)
     }
   }
 
+  var nearest: u8? = if is_known(set, echoes_until, now, reported, set) { set } else { none }
+  for level in 0..101 {
+    invariant if nearest is some(best) {
+      is_known(set, echoes_until, now, reported, best) and (best == set or best < level)
+    }
+
+    invariant every other in 0..=100 {
+      if is_known(set, echoes_until, now, reported, u8(other)) and (other == set or other < level) {
+        nearest is some(best) and not rules.beats(other, best, set, reported)
+      }
+    }
+
+    if now > echoes_until[level] { continue }
+    if nearest is some(best) and gap(best, reported) <= gap(u8(level), reported) { continue }
+    nearest = u8(level)
+  }
+
   nearest
+}
+
+fn is_known(set: u8, echoes_until: [Int; 101], now: Int, reported: u8, level: u8) -> Bool {
+  level <= 100 and (now <= echoes_until[level] or (level == set and (set == 0) == (reported == 0)))
 }
 
 spec fn has_windows(light: Light, until: [Int; 101]) -> Bool {

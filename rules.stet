@@ -45,9 +45,12 @@ spec fn Turn.was_occupied(self) -> Bool { is_occupied(@before, @now) }
 
 pub spec fn is_within(tolerance: Int, a: Int, b: Int) -> Bool { -tolerance <= a - b <= tolerance }
 
-// The light is set to this level, or was sent it within the echo window.
-pub spec fn is_known(light: Light, now: Int, level: Int) -> Bool {
-  0 <= level <= 100 and (level == light.level or now <= light.echoes_until[level])
+// The light was sent this level within the echo window. Or it's set to it, and the report agrees on
+// whether it's off.
+pub spec fn is_known(light: Light, now: Int, reported: Int, level: Int) -> Bool {
+  0 <= level <= 100
+    and (now <= light.echoes_until[level]
+      or (level == light.level and (level == 0) == (reported == 0)))
 }
 
 // Whether the level is nearer to the report than the other is. A tie goes to the level that the
@@ -58,19 +61,22 @@ pub spec fn beats(level: Int, other: Int, set: Int, reported: Int) -> Bool {
   gap < other_gap or (gap == other_gap and other != set and (level == set or level < other))
 }
 
-// The best known level for a report, out of the light's own and those below `end`.
-spec fn nearest_known(light: Light, now: Int, reported: Int, end: Int) -> u8 {
-  claim is_known(light, now, result) and not beats(light.level, result, light.level, reported)
+// The best known level for a report, out of those below `end`.
+spec fn nearest_known(light: Light, now: Int, reported: Int, end: Int) -> u8? {
+  claim if result is some(best) { is_known(light, now, reported, best) }
   claim every other in 0..end {
-    if is_known(light, now, other) { not beats(other, result, light.level, reported) }
+    if is_known(light, now, reported, other) {
+      result is some(best) and not beats(other, best, light.level, reported)
+    }
   }
 
-  if end <= 0 { return light.level }
+  if end <= 0 { return none }
   (last, best) = (end - 1, nearest_known(light, now, reported, end - 1))
-  if is_known(light, now, last) and beats(last, best, light.level, reported) {
-    u8(last)
-  } else {
+  if not is_known(light, now, reported, last) { return best }
+  if best is some(level) and not beats(last, level, light.level, reported) {
     best
+  } else {
+    u8(last)
   }
 }
 
@@ -79,7 +85,7 @@ pub spec fn counted_level(light: Light, now: Int, reported: u8, tolerance: Int) 
   // Rule 12.
   claim if tolerance == 0 { result == reported }
 
-  nearest = nearest_known(light, now, reported, 101)
+  nearest = nearest_known(light, now, reported, 101) else reported
   if is_within(tolerance, nearest, reported) { nearest } else { reported }
 }
 
@@ -160,11 +166,12 @@ spec fn Turn.possible_press(self) -> u8? {
   light.possible_press
 }
 
-// Whether the light has been set or reported on since it was last set to off, counting this event.
+// Whether the light has been set or reported on since it was last set to off, or was pressed off
+// from a lit level within the tolerance, counting this event.
 spec fn Turn.may_be_on(self) -> Bool {
-  if @report() is some((reported, level)) {
+  if @report() is some((reported, _)) {
     if reported > 0 { return true }
-    if @saw_press() { return level > 0 }
+    if @saw_press() { return 0 < @before.light.level <= @before.settings.tolerance }
   }
 
   @before.light.may_be_on

@@ -123,24 +123,25 @@ test "a report above 100 is refused, however near the light's level" {
 }
 
 test "a lamp that reports on in an empty room is sent off, though that counts as off" {
-  var daemon = home.with_one_room(RoomPlan { ..rounding, resends: 0 })
-  expect manual_after(edit daemon, 1m, each(1, 2)) is none
+  var daemon = walked_in(RoomPlan { ..rounding, resends: 0 })
+  expect manual_after(edit daemon, 10m + 5s, each(1, 2)) is none
   expect daemon.status(hall).presence == :empty
-  expect daemon.commands(hall) == [(1m, 0)]
+  expect daemon.commands(hall)[2..] == [(10m, 0), (10m + 5s, 0)]
 }
 
 test "in an occupied room it's left alone until the room empties" {
   var daemon = walked_in(RoomPlan { ..rounding, resends: 0 })
-  daemon.report(1m, switch(hall, 0))
-  expect manual_after(edit daemon, 2m, 2) == 0
-  expect daemon.commands(hall) == [(0s, 80), (11m, 0)]
+  daemon.report(1m, daylight(hall, 900))
+  expect manual_after(edit daemon, 1m + 1s, 2) is none
+  expect daemon.commands(hall) == [(0s, 80), (1m, 0), (10m, 0)]
 }
 
-test "so it is if the report counts as a press of off" {
+test "after off's window it's a press of its own level, however the light came to be off" {
   var daemon = walked_in(RoomPlan { ..rounding, resends: 0 })
   daemon.report(1s, daylight(hall, 900))
   for level in [u8(79), 0, 79] { daemon.report(2s, switch(hall, level)) }
-  expect manual_after(edit daemon, 1m, 2) == 0
+  if each(false, true) { expect manual_after(edit daemon, 30s, 0) == 0 }
+  expect manual_after(edit daemon, 1m, 2) == 2
   expect daemon.commands(hall) == [(0s, 80), (1s, 0), (11m, 0)]
 }
 

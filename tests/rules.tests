@@ -92,7 +92,9 @@ fn World.sent_in_window(self, room: Int) -> List<u8> {
 // The level that a report counts as, in the ticket's words.
 fn World.counted(self, room: Int, reported: u8) -> u8 {
   set = @seen[room].level
-  near = (@sent_in_window(room) + [set]).filter(known => gap(known, reported) <= @tolerance)
+  var near = @sent_in_window(room)
+  if (set == 0) == (reported == 0) { near.push(set) }
+  near.retain(known => gap(known, reported) <= @tolerance)
   near.min_by(known => (gap(known, reported), known != set, known)) else reported
 }
 

@@ -36,6 +36,16 @@ test "a lamp that wasn't pressed off is brought back, as is one that has been re
     == [(11m, 0), (11m + 3s, 60), (21m + 3s, 0), (21m + 20s, 60), (31m + 20s, 0)]
 }
 
+test "a press of off goes unnoticed while it could be the echo of a low level" {
+  var house = Sample(bedroom)
+  house.report(0s, :night_began(bedroom))
+  house.report(1m, switch(bedroom, 2))
+  house.report(11m + 7s, :motion(bedroom))
+  house.report(11m + 12s, switch(bedroom, 0))
+  house.report(21m + 20s, :motion(bedroom))
+  expect house.commands()[..4] == [(11m, 0), (11m + 7s, 2), (21m + 7s, 0), (21m + 20s, 2)]
+}
+
 test "once I've switched the lamp off at night, it stays off until I switch it on" (seed: u64) {
   var house = Sample(bedroom), rng = random.new(seed), now = 0s
   var is_switched_off = false, sent_before = 0
@@ -49,9 +59,10 @@ test "once I've switched the lamp off at night, it stays off until I switch it o
       expect house.sent[sent_before..].all(((_, sent)) => sent == 0)
     }
 
-    // None of these presses crosses a command.
-    level = [u8(0), 0, 5, 60][rng.below(4)]
-    if rng.below(2) == 0 and level != house.lamp and house.echoes.is_empty() {
+    // None of these presses crosses a command, or could be a rounded echo of 2.
+    level = [u8(0), 0, 2, 5, 60][rng.below(5)]
+    is_like_echo = level == 0 and house.sent.any(((at, sent)) => sent == 2 and now - at <= 10s)
+    if rng.below(2) == 0 and level != house.lamp and house.echoes.is_empty() and not is_like_echo {
       (is_switched_off, sent_before) = (level == 0, house.sent.size)
       house.report(now, switch(bedroom, level))
     } else {
