@@ -36,7 +36,9 @@ pub type Sample {
   // The watched room's commands, and whether the radio loses the next one.
   pub readonly sent: List<(Duration, u8)> = [],
   pub loses_next_command: Bool = false,
-  // What its switch last reported.
+  // What the switches answer off with.
+  pub echo_of_off: u8 = 0,
+  // What the watched room's switch last reported.
   pub readonly lamp: u8 = 0,
 }
 
@@ -59,7 +61,8 @@ fn Sample.handle(edit self, at: Duration, event: Event) {
       if replace(edit @loses_next_command, false) { continue }
     }
 
-    @echoes.push((at + 1s, switch(change.room, change.level)))
+    echoed = if change.level == 0 { @echo_of_off } else { change.level }
+    @echoes.push((at + 1s, switch(change.room, echoed)))
   }
 }
 
