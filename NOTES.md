@@ -29,6 +29,8 @@
 11. Where night never begins, the night levels make no difference to any answer.
 12. With a tolerance of 0, every report is taken at its own level, and no rule on rounding changes any answer.
 13. A report of off from a light that's set to on, or the reverse, is my choice unless it could be an echo.
+14. If nothing happens but ticks, and each command gets one timely echo within the tolerance, the commands
+    come to an end.
 
 ## Other rules
 - Events in the same millisecond count in the order that they're handled.

@@ -490,6 +490,46 @@ spec fn is_waiting(light: Light, latest: u8, resend_at: Int, has_said_on: Bool) 
     }
 }
 
+// Rule 14. While a room stays empty, and no lit level can still echo, a switch that doesn't report
+// 0 is sent no more than two commands and their resends, whatever else it reports.
+pub fn gives_up_on_glowing_lamp(
+  rooms: [RoomPlan],
+  doors: [DoorPlan],
+  room: Int,
+  calls: [Call],
+) -> Bool {
+  require 0 <= room < rooms.size
+  claim if succeeds { result }
+
+  plan = rooms[room]
+  most = 2 * (1 + Int(plan.resends))
+  var director = Director(rooms, doors), lit_until = -1, allowed = most
+  for call in calls {
+    invariant director.all_rooms()[room].settings == plan
+    invariant lit_until <= director.time() + plan.echo_window_ms
+    invariant every sent in 1..=100 {
+      director.all_rooms()[room].light.echoes_until[sent] <= lit_until
+    }
+
+    invariant 0 <= allowed <= most
+
+    before = director.status(room) else return false
+    decision = director.handle(call.now, call.event) catch _ { continue }
+    stays_empty = before.presence is :empty and director.status(room)?.presence == :empty
+    report = report_from(room, call.event)
+    if not stays_empty or report == 0 or (report is not none and call.now <= lit_until) {
+      allowed = most
+    }
+
+    level = command_for(room, decision) else continue
+    if allowed == 0 { return false }
+    allowed -= 1
+    if level > 0 { lit_until = call.now + plan.echo_window_ms }
+  }
+
+  true
+}
+
 // Rule 9. At night, a light that's set to off is sent more than its night level only for motion,
 // within 30 seconds of the room being seen to empty, and only at the level that it had before it
 // was lowered. The on level stands in for a manual level that ended by day, as it always has.
