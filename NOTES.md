@@ -1,13 +1,12 @@
 # Notes
 
 ## Open questions about the spec
-- **Should a report of on count wholly as off, if off is the nearest known level?** Not here, since rules 4 and 5
-  outrank that. With a tolerance of 2, a lamp that reports 1 or 2 would burn in an empty room for good, or go
-  out unwarned. So the report counts as off, but the lamp is still taken to be lit, as the last rules below say.
-  So a dimmer that answered every off with 1 would be sent off for each answer, without end.
-- **Should a rounded echo be a press, if it counts as a manual level that the switch is coming back to?** Not
-  here, by rule 3, though an exact report of that level is one. Say that 80 was just sent, I set 77, and the switch
-  has since reported 80 twice. With a tolerance of 2, a report of 78 counts as 77, but doesn't restart the timeout.
+- **Should a press of off be noticed while it could be the echo of a very low level?** Not here, since a report of 0
+  may count as a lit level that was just sent. At night a hand-set 2 goes out at 11:00, I wave it back at 11:07, and
+  press off at 11:12. That counts as 2, so turning over at 21:20 sends 2.
+- **Should an answer to off that counts as a low lit level call for off each time?** It does here, since only reports
+  that count as off make a row. Say that a warning level of 3 can still echo when the room empties, and the dimmer
+  answers off with 2. Each answer gets a new off until the window of 3 ends, so rule 14 holds, but it may take many.
 
 ## Rules that must always hold
 1. If I was seen moving after all the room's doors closed, the room stays occupied until a door
@@ -19,7 +18,8 @@
 4. An automatic light that's on dims for the whole warning before a timeout puts it out, and a wave
    brings it back.
 5. No light is left burning: an empty room's light is turned off, and a room empties within its
-   safety timeout of the last sign of anyone.
+   safety timeout of the last sign of anyone. A lamp that keeps answering off with a glow is left
+   alone after one more off and its resends.
 6. A daemon that sleeps until the next check misses nothing.
 7. A bad plan or event is refused and changes nothing. It never crashes the daemon.
 8. A command that my switch never answers is repeated as often as the plan says, and no more.
@@ -103,5 +103,8 @@
   the dial that's within the tolerance. That includes pressing off from a level that's so low, within the echo
   window of that level's command, so a wave on night levels can still bring that lamp back.
 - The off for a lamp that was pressed off from so low a level isn't sent if it has been sent off since.
-- A report of on that counts as off is still a report of on, so the light is sent off once its room is empty.
-- Nor does such a report cost a warning, or use up the first echo of off, which only a report of 0 does.
+- A rounded echo is never a press, even if it counts as a manual level that the switch is coming back to. So it
+  doesn't restart the timeout, as an exact report of that level would.
+- A row of reports of on that count as off ends only with another report from that switch, and not with a command.
+- Such a report doesn't use up the first echo of off, which only a report of 0 does. Until then, each can show
+  that off has undone a press.

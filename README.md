@@ -73,8 +73,9 @@ A dimmer with 254 steps may answer 80 with 79. A room's `tolerance` says how far
   echo window. Unless it could be an echo, switching off or on is always a press.
 - It's then handled as a report of that level, and the status goes on showing the level that was set.
 - Any other report is taken at its own level, and one above 100 is refused.
-- A report of on that counts as off still shows that the lamp is lit. So it doesn't cost a warning, and the
-  light is sent off once its room is empty. If the room is already empty, that's at once, for each such report.
+- A report of on that counts as off still shows that the lamp glows. So it doesn't cost a warning, and doesn't
+  answer an off, which is resent as the plan says. The first of a row also calls for another off once the room
+  is empty, unless one has been sent since. After that the lamp is left alone, even if it glows.
 - A light that's pressed off from a lit level within the tolerance of off is still sent off when its room
   empties, in case it glows.
 
@@ -134,7 +135,8 @@ what a daemon can see.
 - The warning leaves a light alone if it's already dimmer, or may have been pressed off. That's when its
   switch last reported 0, and the report counted as off but wasn't the first echo of an off command.
 - Motion ends a warning, and no event makes a room empty too soon for a whole one.
-- In an empty room, the latest level to be sent or reported is 0, whatever the tolerance.
+- In an empty room, the latest level to be sent or reported is 0. That leaves out reports of on that count as
+  off, after the first of a row.
 
 **Night**
 - A room goes over to night levels, and back, when "Night" and NOTES.md say.
@@ -151,6 +153,8 @@ what a daemon can see.
   one for each room, in the plan's order.
 - While a command waits for its echo, it's resent at the first call after each window, as often as the plan
   says and no more. NOTES.md says which reports end the wait.
+- While a room stays empty and no lit level can still echo, a switch that doesn't report 0 is sent at most two
+  commands and their resends.
 - The next check is exactly the earliest time at which a room's warning begins, it empties or a resend is
   due, and there's none when every room is empty and nothing is left to resend. A tick that comes before
   it sends nothing and changes no status.
@@ -168,8 +172,8 @@ what a daemon can see.
 - They protect only what counts as a press. A real press that looks like an echo, or that moves the dial no
   further than the tolerance, isn't one, so a later command may undo it. And an old level that's reported
   outside its window does count as one. [REVIEWS.md](REVIEWS.md) shows what those cost.
-- They limit each command's resends, but not the number of commands. In an empty room, each report of on that
-  isn't a press gets a new off, so a dimmer that answers off with 1 can be sent off without end.
+- That the commands always come to an end, given only ticks and one timely echo of each, is only tested. While a
+  lit level can still echo in an empty room, each report that counts as that level gets a new off.
 - A warning is only whole if the daemon sends each tick on time, and before any other event of that
   millisecond. A late call finds that a room has emptied, which also ends its manual setting. If that
   call brings motion, it isn't a wave for the manual light, which hasn't gone out yet.
@@ -184,6 +188,6 @@ delays, repeats, reorders and loses echoes, and random evenings with a modeled l
 and some over a radio that loses commands, where the lamp has to catch up. Both radios are also tried with
 dimmers that round. On other evenings presses cross slow commands, and the lamp has to end up at the level
 that the status shows. Random nights are compared with a plain model, and in others a lamp that's switched
-off has to stay off.
+off has to stay off. From random states, with dimmers that round even off, the commands have to end.
 
 On average, an event takes under a microsecond in a home of 30 rooms, and 30 to 50 with 1,000.

@@ -31,8 +31,10 @@ pub type Light {
   // It has been pressed, and sent nothing since.
   pub readonly is_as_pressed: Bool = false,
   // It has been set or reported on since it was last set to off, or was pressed off from a level so
-  // low that it may still glow.
+  // low that it may still glow. A report that only repeats a glow doesn't count.
   pub readonly may_be_on: Bool = false,
+  // The switch's last report was of on, and counted as off.
+  pub readonly is_glowing: Bool = false,
   // How many more times the latest command may be resent. It's 0 once the wait for its echo ends.
   pub readonly resends_left: u8 = 0,
   // For each level, the last time at which a report of it is an echo.
@@ -97,16 +99,21 @@ pub fn Light.hear(edit self, now: Time, reported: Level, tolerance: u8) -> Bool 
   level = @counted_level(now, reported, tolerance)
   is_echo = @nearest_sent(now, reported, tolerance) is not none
   was_due = @is_echo_due[level]
-  if reported > 0 { @may_be_on = true }
-  if not @is_earlier_echo(now, level) { @resends_left = 0 }
 
-  // A report of on may count as off, but only a report of 0 shows that the lamp has gone out.
-  shown = if level == 0 { reported } else { level }
-  if shown == level { @is_echo_due[level] = false }
+  // A report of on may count as off, but only a report of 0 shows that the lamp has gone out. Some
+  // dimmers never get there, so only the first glow in a row calls for another off.
+  is_glow = level == 0 and reported > 0
+  if reported > 0 and not (is_glow and @is_glowing) { @may_be_on = true }
+  @is_glowing = is_glow
+
+  keeps_waiting = @is_earlier_echo(now, level) or (is_glow and @level == 0)
+  if not keeps_waiting { @resends_left = 0 }
+  if not is_glow { @is_echo_due[level] = false }
 
   // A switch may repeat its level at any time, but coming back to it from another is a change.
   is_change = level != @level or (@possible_press is not none and not was_due)
   if is_echo or not is_change {
+    shown = if is_glow { reported } else { level }
     @possible_press = if level != @level and not was_due { shown } else { none }
     return false
   }

@@ -109,6 +109,7 @@ export fn Director.new(rooms: [RoomPlan], doors: [DoorPlan]) -> Director fails B
         and made.lost_level == 0
         and made.light.possible_press is none
         and not made.light.may_be_on
+        and not made.light.is_glowing
         and made.light.resends_left == 0
         and made.light.level == 0
         and not made.light.is_echo_due.has(true)

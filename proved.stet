@@ -330,7 +330,8 @@ spec fn awaits_warning_or_has_it(room: Room, now: Int, dimmed_at: Int?, next_che
     }
 }
 
-// Rule 5. In an empty room, the latest level to be reported or sent is off.
+// Rule 5. In an empty room, the latest level to be reported or sent is off. That leaves out a
+// report of on that could be a rounded echo of off, if the switch's report before it was one too.
 pub fn leaves_no_lamp_burning(
   rooms: [RoomPlan],
   doors: [DoorPlan],
@@ -340,12 +341,24 @@ pub fn leaves_no_lamp_burning(
   require 0 <= room < rooms.size
   claim if succeeds { result }
 
-  var director = Director(rooms, doors), lamp: u8 = 0
+  plan = rooms[room]
+  var director = Director(rooms, doors), lamp: u8 = 0, off_echoes_until = -1, was_glow = false
   for call in calls {
+    invariant director.all_rooms()[room].settings == plan
+    invariant director.all_rooms()[room].light.echoes_until[0] <= off_echoes_until
+    invariant was_glow or not director.all_rooms()[room].light.is_glowing
     invariant lamp == 0 or director.all_rooms()[room].light.may_be_on
 
     decision = director.handle(call.now, call.event) catch _ { continue }
-    lamp = command_for(room, decision) else report_from(room, call.event) else lamp
+    if report_from(room, call.event) is some(reported) {
+      is_glow = 0 < reported <= plan.tolerance and call.now <= off_echoes_until
+      if not (is_glow and was_glow) { lamp = reported }
+      was_glow = is_glow
+    }
+
+    command = command_for(room, decision)
+    if command == 0 { off_echoes_until = call.now + plan.echo_window_ms }
+    lamp = command else lamp
     if director.status(room)?.presence == :empty and lamp > 0 { return false }
   }
 
@@ -371,8 +384,8 @@ pub fn misses_nothing_while_asleep(
 }
 
 // Rule 8. A light's latest command is sent again once its window has ended, as often as the plan
-// says and no more, until the switch reports anything but an earlier command's first echo. The next
-// check is in time for that.
+// says and no more, until the switch reports anything but an earlier command's first echo, or a
+// glow in answer to off. The next check is in time for that.
 pub fn repeats_unanswered_command(
   rooms: [RoomPlan],
   doors: [DoorPlan],
@@ -384,14 +397,16 @@ pub fn repeats_unanswered_command(
 
   plan = rooms[room]
   var director = Director(rooms, doors), echoes_until = [-1; 101], first_echo_until = [-1; 101]
-  var latest: u8 = 0, resends_left: u8 = 0, resend_at = 0, has_said_on = false
+  var latest: u8 = 0, resends_left: u8 = 0, resend_at = 0, has_said_on = false, was_glow = false
   for call in calls {
     invariant director.all_rooms()[room].settings == plan
     invariant has_windows(director.all_rooms()[room].light, echoes_until)
     invariant has_first_echoes_due(director.all_rooms()[room].light, first_echo_until)
     invariant director.all_rooms()[room].light.resends_left == resends_left
+    invariant director.all_rooms()[room].light.is_glowing == was_glow
     invariant is_waiting(director.all_rooms()[room].light, latest, resend_at, has_said_on)
 
+    spec light = director.all_rooms()[room].light
     before = director.status(room) else return false
     decision = director.handle(call.now, call.event) catch _ { continue }
     after = director.status(room) else return false
@@ -399,11 +414,20 @@ pub fn repeats_unanswered_command(
     if report_from(room, call.event) is some(reported) {
       nearest = nearest_known(before.level, echoes_until, call.now, reported) else reported
       level = if gap(nearest, reported) <= plan.tolerance { nearest } else { reported }
+      prove level == rules.counted_level(light, call.now, reported, plan.tolerance) by {
+        prove every other in 0..=100 {
+          is_known(before.level, echoes_until, call.now, reported, u8(other))
+            == rules.is_known(light, call.now, reported, other)
+        }
+      }
+
       is_earlier_echo = level != before.level and call.now <= first_echo_until[level]
-      if not is_earlier_echo { resends_left = 0 }
-      if level > 0 or reported == 0 { first_echo_until[level] = -1 }
+      is_glow = level == 0 and reported > 0
+      if not (is_earlier_echo or (is_glow and latest == 0)) { resends_left = 0 }
+      if not is_glow { first_echo_until[level] = -1 }
       may_glow = 0 < before.level <= plan.tolerance and after.is_manual and after.level == 0
-      if reported > 0 or may_glow { has_said_on = true }
+      if (reported > 0 and not (is_glow and was_glow)) or may_glow { has_said_on = true }
+      was_glow = is_glow
     }
 
     is_due = resends_left > 0 and call.now >= resend_at
@@ -512,11 +536,19 @@ pub fn gives_up_on_glowing_lamp(
     }
 
     invariant 0 <= allowed <= most
+    invariant director.all_rooms()[room].light.resends_left <= plan.resends
+    invariant is_within_allowance(director.all_rooms()[room], allowed)
 
     before = director.status(room) else return false
     decision = director.handle(call.now, call.event) catch _ { continue }
     stays_empty = before.presence is :empty and director.status(room)?.presence == :empty
     report = report_from(room, call.event)
+
+    // Any other report of on would be a press, which fills the room.
+    prove if stays_empty and report is some(on) and on > 0 and call.now > lit_until {
+      director.all_rooms()[room].light.is_glowing
+    }
+
     if not stays_empty or report == 0 or (report is not none and call.now <= lit_until) {
       allowed = most
     }
@@ -528,6 +560,15 @@ pub fn gives_up_on_glowing_lamp(
   }
 
   true
+}
+
+// An empty room may yet be sent its resends, and unless it's glowing, one more off with its own.
+spec fn is_within_allowance(room: Room, allowed: Int) -> Bool {
+  light = room.light
+  further = if light.is_glowing { 0 } else { 1 + room.settings.resends }
+  if room.occupancy.presence is :empty {
+    light.level == 0 and not light.may_be_on and allowed >= light.resends_left + further
+  }
 }
 
 // Rule 9. At night, a light that's set to off is sent more than its night level only for motion,

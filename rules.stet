@@ -109,6 +109,9 @@ spec fn Turn.counted_as(self, level: Int) -> Bool {
   @report() is some((_, counted)) and counted == level
 }
 
+// The switch reported on, and that counts as off.
+spec fn Turn.saw_glow(self) -> Bool { @report() is some((reported, 0)) and reported > 0 }
+
 // The switch reported a change, which no command within the echo window explains. That's a new
 // level, or the light's own level again after a possible press, unless its echo was still due.
 spec fn Turn.saw_press(self) -> Bool {
@@ -167,8 +170,9 @@ spec fn Turn.possible_press(self) -> u8? {
 }
 
 // Whether the light has been set or reported on since it was last set to off, or was pressed off
-// from a lit level within the tolerance, counting this event.
+// from a lit level within the tolerance, counting this event. Only the first glow in a row counts.
 spec fn Turn.may_be_on(self) -> Bool {
+  if @saw_glow() and @before.light.is_glowing { return @before.light.may_be_on }
   if @report() is some((reported, _)) {
     if reported > 0 { return true }
     if @saw_press() { return 0 < @before.light.level <= @before.settings.tolerance }
@@ -223,10 +227,10 @@ spec fn Turn.calls_for_command(self) -> Bool {
       or (@after.occupancy.presence is :empty and @may_be_on()))
 }
 
-// The switch reported the light's level, a press, or another level that isn't a first echo.
+// The switch reported the light's level, a press, or another level that isn't a first echo. A glow
+// doesn't answer off.
 spec fn Turn.ends_wait_for_echo(self) -> Bool {
-  light = @before.light
-  @counted_as(light.level) or @saw_press() or @possible_press() is not none
+  @reported(@before.light.level) or @saw_press() or @possible_press() is not none
 }
 
 // The latest command's window has ended, and this event has neither answered nor replaced it.
@@ -304,6 +308,7 @@ pub spec fn Turn.believes_reports(self) -> Bool {
 
   light = @after.light
   @after.is_dark == is_dark
+    and light.is_glowing == (if @report() is none { @before.light.is_glowing } else { @saw_glow() })
     and if @sends() {
       light.possible_press is none and light.may_be_on == (light.level > 0)
     } else {

@@ -26,6 +26,8 @@ type Seen {
   level: u8 = 0,
   // The latest level to be sent or reported, which is the best guess at what the lamp is doing.
   lamp: u8 = 0,
+  // The last report was of on, and counted as off. Another such report leaves `lamp` as it is.
+  is_glowing: Bool = false,
   is_dark: Bool = true,
   // The levels that haven't been reported since they were last sent.
   unechoed: List<u8> = [],
@@ -48,7 +50,9 @@ fn Seen.hear(edit self, now: Int, reported: u8, level: u8, is_like_echo: Bool) {
   @said_off = says_off
   @has_strayed = level != @level and not @unechoed.has(level)
   if level > 0 or reported == 0 { @unechoed.retain(sent => sent != level) }
-  @lamp = reported
+  is_glow = reported > 0 and level == 0
+  if not (is_glow and @is_glowing) { @lamp = reported }
+  @is_glowing = is_glow
 }
 
 type Echo { due: Int, room: Int, level: u8 }
@@ -57,6 +61,7 @@ type World {
   director: Director,
   echo_window: u32,
   tolerance: u8,
+  rounds_off: Bool,
   rng: random.Rng,
   now: Int = 0,
   next_check: Int? = none,
@@ -65,7 +70,7 @@ type World {
   echoes: List<Echo> = [],
 }
 
-fn World.new(seed: u64, echo_window: u32, resends: u8, tolerance: u8) -> World {
+fn World.new(seed: u64, echo_window: u32, resends: u8, tolerance: u8, rounds_off: Bool) -> World {
   room = RoomPlan {
     ..home.usual_room,
     safety_timeout_ms: safety,
@@ -78,6 +83,7 @@ fn World.new(seed: u64, echo_window: u32, resends: u8, tolerance: u8) -> World {
     director: home.new_director(room),
     echo_window,
     tolerance,
+    rounds_off,
     rng: random.new(seed),
     seen: List.filled(3, Seen {}),
   }
@@ -188,8 +194,7 @@ fn World.handle(edit self, event: Event) {
     @check(room, command)
     if command is some(level) {
       for _ in 0..@rng.below(3) {
-        // Every dimmer has a step for off, so there's nothing to round.
-        echoed = if level == 0 { level } else { @near(level, @tolerance) }
+        echoed = if level == 0 and not @rounds_off { level } else { @near(level, @tolerance) }
         @echoes.push(Echo { due: @now + @rng.below(@echo_window + 1), room, level: echoed })
       }
     }
@@ -251,8 +256,8 @@ test "the rules hold through a random day" (seed: u64) {
   // The longer window outlasts the warning, so a dimming can echo after the room has emptied.
   echo_window: u32 = each(10_000, 60_000)
   resends: u8 = each(0, 2)
-  tolerance: u8 = each(0, 2)
-  var world = World(seed, echo_window, resends, tolerance)
+  (tolerance, rounds_off) = each((u8(0), false), (u8(2), false), (u8(2), true))
+  var world = World(seed, echo_window, resends, tolerance, rounds_off)
   for _ in 0..300 {
     longest = [1, 3000, 15_000, 60_000, 700_000, 2_000_000][world.rng.below(6)]
     pause = world.rng.below(longest)
@@ -266,6 +271,8 @@ test "the rules hold through a random day" (seed: u64) {
 
   // The last off may answer an echo that comes up to a window after the safety timeout.
   resending = if resends == 0 { 0 } else { echo_window + resends * (echo_window + 1) }
-  world.wait_until(world.now + safety + resending)
+
+  // Repeated echoes of off that come as 0 and then 1 call for further offs.
+  world.wait_until(world.now + safety + resending + if rounds_off { 3_600_000 } else { 0 })
   expect world.next_check is none
 }
