@@ -112,7 +112,6 @@ pub fn never_fights_the_switch(
   var was_chosen = false, may_be_undone = false
   for call in calls {
     invariant director.all_rooms()[room].settings == rooms[room]
-    invariant echoes_until <= director.time() + rooms[room].echo_window_ms
     invariant every sent in 0..=100 {
       if rules.is_within(tolerance, sent, level) {
         director.all_rooms()[room].light.echoes_until[sent] <= echoes_until
@@ -169,7 +168,6 @@ pub fn keeps_setting_while_others_move(
   plan = rooms[room]
   var director = Director(rooms, doors), reported_at = 0, held_until = 0
   for call in calls {
-    invariant director.all_rooms()[room].settings == plan
     invariant director.all_rooms()[room].light.pressed_at <= reported_at <= director.time()
     invariant held_until <= director.time() + plan.quiet_timeout_ms
     invariant held_until == 0
@@ -474,12 +472,6 @@ fn nearest_known(set: u8, echoes_until: [Int; 101], now: Int, reported: u8) -> u
   for level in 0..101 {
     invariant if nearest is some(best) {
       is_known(set, echoes_until, now, reported, best) and (best == set or best < level)
-    }
-
-    invariant every other in 0..=100 {
-      if is_known(set, echoes_until, now, reported, u8(other)) and (other == set or other < level) {
-        nearest is some(best) and not rules.beats(other, best, set, reported)
-      }
     }
 
     if now > echoes_until[level] { continue }
