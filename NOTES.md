@@ -66,6 +66,7 @@
 - A light's latest command waits for its echo. The wait ends when the switch reports that level, a press,
   or something that may be one: another level that isn't a command's first echo. A first echo is a level's
   first report since it was last sent, inside its window. An earlier command's doesn't end the wait.
+  Nor does a report of on end the wait for off, if it counts as off.
 - The command that puts back an undone press changes no presence, timeout or learning. There's at most one
   for each press, and none for a light that a wave brought back, which has been sent its level already.
 - If a level is sent twice before either echo comes, only one echo is a first. So a press between the two
@@ -73,7 +74,7 @@
 - A command that's still waiting 1 ms after its echo window ends is resent. Each resend has a whole window
   of its own, from when it's really sent.
 - Any other command for the light replaces the waiting one, and has its own full count. That includes the
-  off that answers a report of on in an empty room.
+  off that answers a report of on in an empty room, and the command that puts back an undone press.
 - A call takes its event first, and then resends what's still due, once, however late it comes.
 - A resend changes no presence, timeout or learning, and doesn't start or end the wait for a wave.
 - A resend doesn't make a second echo due. So if a command's echo comes after its window, the resend's echo is

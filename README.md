@@ -51,7 +51,8 @@ if (answer.kind == presence_DecisionOrBadEvent_ok) {
 - A command can land just after a press, and undo it. So if a manual light reports a command's first echo, of
   another level, and has been sent nothing since its last press, it's sent the manual level at once. That
   command has its own echo window and resends.
-- A light that's reported on in an empty room is sent off again, if the report was taken for an echo.
+- A light that's reported on in an empty room is sent off again, if the report was taken for an echo, and
+  doesn't just repeat a glow, as "Dimmers that round" says.
 - A command that the switch doesn't answer is sent again just after its echo window, up to the room's
   `resends` times, from 0 to 255. A press stops that, and so does a report that may be one.
 
@@ -142,7 +143,7 @@ what a daemon can see.
 - A room goes over to night levels, and back, when "Night" and NOTES.md say.
 - At night, a light that's set to off is never sent more than its night level, unless a wave is bringing it
   back at the level that it had. A manual light that went out by day may come back at the on level instead.
-- A wave doesn't bring back a manual light that may have been pressed off when its room emptied.
+- If a manual light may have been pressed off when its room emptied, a wave gets only the automatic light.
 - Night beginning or ending sends the commands that a tick would, and leaves every room's presence, light,
   manual setting, learning and time of emptying as a tick would.
 - Until night first begins in a room, its light is sent only the day's levels, or its own while it's manual.
@@ -169,9 +170,9 @@ what a daemon can see.
 ### Where the proofs stop
 - They're about reports and commands, and not about people and lamps. A resend may be lost too, and a lamp
   that reports 0 may still be lit.
-- They protect only what counts as a press. A real press that looks like an echo, or that moves the dial no
-  further than the tolerance, isn't one, so a later command may undo it. And an old level that's reported
-  outside its window does count as one. [REVIEWS.md](REVIEWS.md) shows what those cost.
+- They protect only what counts as a press. A real press that looks like an echo, or that moves between lit
+  levels no further than the tolerance, isn't one, so a later command may undo it. And an old level that's
+  reported outside its window does count as one. [REVIEWS.md](REVIEWS.md) shows what those cost, as of its dates.
 - That the commands always come to an end, given only ticks and one timely echo of each, is only tested. While a
   lit level can still echo in an empty room, each report that counts as that level gets a new off.
 - A warning is only whole if the daemon sends each tick on time, and before any other event of that

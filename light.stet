@@ -83,7 +83,7 @@ fn Light.counted_level(self, now: Time, reported: Level, tolerance: u8) -> Level
 
 fn distance(a: Level, b: Level) -> u8 { max(a, b) - min(a, b) }
 
-// Whether a report that counts as this level is the first echo of a command that's been overtaken.
+// Whether a report that counts as this level is the first echo of a command for another level.
 fn Light.is_earlier_echo(self, now: Time, level: Level) -> Bool {
   level != @level and @is_echo_due[level] and @could_echo(level, now)
 }
