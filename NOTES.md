@@ -1,13 +1,5 @@
 # Notes
 
-## Open questions about the spec
-- **Should a press of off be noticed while it could be the echo of a very low level?** Not here, since a report of 0
-  may count as a lit level that was just sent. At night a hand-set 2 goes out at 11:00, I wave it back at 11:07, and
-  press off at 11:12. That counts as 2, so turning over at 21:20 sends 2.
-- **Should an answer to off that counts as a low lit level call for off each time?** It does here, since only reports
-  that count as off make a row. Say that a warning level of 3 can still echo when the room empties, and the dimmer
-  answers off with 2. Each answer gets a new off until the window of 3 ends, so rule 14 holds, but it may take many.
-
 ## Rules that must always hold
 1. If I was seen moving after all the room's doors closed, the room stays occupied until a door
    opens or its safety timeout ends.

@@ -81,7 +81,11 @@ A dimmer with 254 steps may answer 80 with 79. A room's `tolerance` says how far
   empties, in case it glows.
 
 The limit is that a small move of the dial goes unnoticed, such as from 80 to 79. So does a move between off and
-a level within the tolerance of it, while it could be an echo.
+a level within the tolerance of it, while it could be an echo. Very low levels have two more limits:
+- If a lamp that was set to 2 is waved back at night, and pressed off within that command's echo window, the
+  press counts as an echo of 2. So a later wave brings the lamp back again.
+- If a warning level of 3 can still echo when the room empties, and the dimmer answers off with 2, each answer
+  counts as 3 and gets a new off. That goes on until the echo window of 3 ends.
 
 ## Night
 The daemon keeps the schedule, and sends each room `presence_event_night_began` and
@@ -102,7 +106,7 @@ Every room starts in day, so after a restart at night, tell each again. A status
   manual setting, whatever the night level or the daylight. Other motion gets only the automatic light.
   So does that wave, if the light may have been pressed off when the room emptied, as the warning judges that.
 
-[NOTES.md](NOTES.md) has the finer rules, and two questions that are still open.
+[NOTES.md](NOTES.md) has the finer rules.
 
 ## What's proved
 These hold for every plan and every series of events. [rules.stet](rules.stet) has the exact words, as
