@@ -9,8 +9,9 @@ and returns brightness changes and the time of its next check.
     out/daemon < hosts/c/evening.txt
 
 That plays an evening through a small daemon, and prints commands such as `18:00:02 hall 80%`.
-hosts/c/night.txt plays a night. Start from [daemon.c](hosts/c/daemon.c) and its floor plan,
-[home.h](hosts/c/home.h). out/presence.h describes each field.
+hosts/c/night.txt plays a night. The sample daemon's hours run on past 24, so a minute after midnight is
+`24:01:00`. Start from [daemon.c](hosts/c/daemon.c) and its floor plan, [home.h](hosts/c/home.h).
+out/presence.h describes each field.
 
 ## Calling it
 Make a director with `presence_Director_new(rooms, doors)`, and then pass it each event:
@@ -27,7 +28,10 @@ if (answer.kind == presence_DecisionOrBadEvent_ok) {
 - Use a clock that never goes back, and call a director from one thread at a time.
 - Report each door's state and each switch's level at startup. A door counts as open until it's reported
   closed, and a light as off, so one that was on across a restart burns on until it's reported.
-- Report motion each time that it's detected, and now and then while a sensor stays active.
+- After a restart, report doors, night and daylight before switches and motion. A restart loses manual
+  settings, who's shut in, night and learning, and a lamp that's reported lit becomes manual.
+- Report motion each time that it's detected, and now and then while a sensor stays active. A sensor that
+  repeats its motion after the door has shut behind someone holds the room for its safety timeout.
 - Send the changes in order, and pass on every level that a switch reports, echo or not. Report only
   the level that a fade ends at, in the same percent that was sent, give or take the room's tolerance.
 - Report a lit lamp as at least 1, and one that's off as 0, or a repeat may look like a press.
@@ -176,7 +180,7 @@ what a daemon can see.
   that reports 0 may still be lit.
 - They protect only what counts as a press. A real press that looks like an echo, or that moves between lit
   levels no further than the tolerance, isn't one, so a later command may undo it. And an old level that's
-  reported outside its window does count as one. [REVIEWS.md](REVIEWS.md) shows what those cost, as of its dates.
+  reported outside its window does count as one.
 - That the commands always come to an end, given only ticks and one timely echo of each, is only tested. While a
   lit level can still echo in an empty room, each report that counts as that level gets a new off.
 - A warning is only whole if the daemon sends each tick on time, and before any other event of that
