@@ -2,8 +2,9 @@
 
 import random
 import ../presence { Director, Event }
-import ./home { daylight, switch }
-import ./sample { Sample, lounge, sample_room }
+import ./support/daemon { daylight, switch }
+import ./support/home
+import ./support/sample { Sample, lounge, sample_room }
 
 // The lounge is sent off at 11m, and a press of 60 is reported ahead of the echo.
 fn pressed_across_off() -> Sample {

@@ -1,7 +1,8 @@
-import ./home { Daemon, daylight, hall, study, study_door }
+import ./support/daemon { daylight }
+import ./support/home { hall, study, study_door }
 
 test "a bright room is occupied but not lit" {
-  var daemon = Daemon()
+  var daemon = home.new_daemon()
   daemon.report(0s, daylight(study, 301))
   daemon.report(1m, :motion(study))
   expect daemon.status(study).presence == :likely
@@ -9,7 +10,7 @@ test "a bright room is occupied but not lit" {
 }
 
 test "dusk lights only the rooms that are occupied" {
-  var daemon = Daemon()
+  var daemon = home.new_daemon()
   for room in [hall, study] { daemon.report(0s, daylight(room, 500)) }
   daemon.report(0s, :motion(study))
   daemon.report(1m, daylight(study, 101))
@@ -19,7 +20,7 @@ test "dusk lights only the rooms that are occupied" {
 }
 
 test "readings between the two thresholds don't make the light flicker" {
-  var daemon = Daemon()
+  var daemon = home.new_daemon()
   daemon.report(0s, :motion(study))
   for minute, lux in [90, 300, 99, 250, 301, 101, 299] {
     daemon.report(1m * minute, daylight(study, u32(lux)))
@@ -29,7 +30,7 @@ test "readings between the two thresholds don't make the light flicker" {
 }
 
 test "a light isn't turned on just to give a warning" {
-  var daemon = Daemon()
+  var daemon = home.new_daemon()
   daemon.report(0s, daylight(study, 500))
   daemon.report(0s, :motion(study))
   daemon.report(9m + 40s, daylight(study, 0))
@@ -37,7 +38,7 @@ test "a light isn't turned on just to give a warning" {
 }
 
 test "motion after daylight put the light out isn't a wave" {
-  var daemon = Daemon()
+  var daemon = home.new_daemon()
   daemon.report(0s, :motion(study))
   daemon.report(1m, daylight(study, 500))
   daemon.report(each(1m + 5s, 9m + 40s), :motion(study))
@@ -45,7 +46,7 @@ test "motion after daylight put the light out isn't a wave" {
 }
 
 test "nor is it when a newcomer lets the daylight in during the warning" {
-  var daemon = Daemon()
+  var daemon = home.new_daemon()
   daemon.report(0s, :motion(study))
   daemon.report(5s, :door_closed(study_door))
   daemon.report(9m + 40s, :door_opened(study_door))

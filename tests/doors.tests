@@ -1,5 +1,5 @@
 import ../presence { Director }
-import ./home { Daemon, front_door, garden_door, hall, study, study_door, usual_room }
+import ./support/home { front_door, garden_door, hall, study, study_door, usual_room }
 
 test "motion after all the doors closed holds the room for its safety timeout" {
   var daemon = home.with_doors_closed()
@@ -16,7 +16,7 @@ test "more motion restarts the safety timeout" {
 }
 
 test "motion before the last door closed doesn't, even in the same millisecond" {
-  var daemon = Daemon()
+  var daemon = home.new_daemon()
   daemon.report(0s, :door_closed(garden_door))
   daemon.report(1m, :motion(study))
   daemon.report(1m, :door_closed(study_door))
@@ -24,7 +24,7 @@ test "motion before the last door closed doesn't, even in the same millisecond" 
 }
 
 test "a door that was never reported counts as open" {
-  var daemon = Daemon()
+  var daemon = home.new_daemon()
   daemon.report(0s, :door_closed(each(study_door, garden_door)))
   daemon.report(1m, :motion(study))
   expect daemon.commands(study).last() == (11m, 0)

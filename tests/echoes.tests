@@ -1,9 +1,10 @@
 import ../plan { RoomPlan }
-import ./home { Daemon, daylight, hall, lounge, study, switch, usual_room }
+import ./support/daemon { Daemon, daylight, switch }
+import ./support/home { hall, lounge, study, usual_room }
 
 // The light is sent 80 at 0s, 20 at 9m 30s, and 80 again a second later.
 fn dimmed_and_waved() -> Daemon {
-  var daemon = Daemon()
+  var daemon = home.new_daemon()
   daemon.report(0s, :motion(study))
   daemon.report(9m + 31s, :motion(study))
   daemon
@@ -36,14 +37,14 @@ test "a press of another level is manual while echoes are due" {
 }
 
 test "one room's command doesn't explain another room's report" {
-  var daemon = Daemon()
+  var daemon = home.new_daemon()
   daemon.report(0s, :motion(study))
   daemon.report(1s, switch(hall, 80))
   expect daemon.status(hall).is_manual
 }
 
 test "an echo that comes after a press doesn't replace it" {
-  var daemon = Daemon()
+  var daemon = home.new_daemon()
   daemon.report(0s, :motion(study))
   daemon.report(1s, switch(study, 45))
   daemon.report(2s, switch(study, 80))
@@ -52,14 +53,14 @@ test "an echo that comes after a press doesn't replace it" {
 }
 
 test "an echo doesn't bring an empty room back to life" {
-  var daemon = Daemon()
+  var daemon = home.new_daemon()
   daemon.report(0s, :motion(study))
   daemon.report(10m + 1s, switch(study, 0))
   expect daemon.status(study).presence == :empty
 }
 
 test "a press to on that's taken for an echo doesn't leave the light burning" {
-  var daemon = Daemon()
+  var daemon = home.new_daemon()
   (has_echoed, event) = (each(false, true), each(switch(study, 0), daylight(study, 900)))
   daemon.report(0s, :motion(study))
   if has_echoed { daemon.report(0s, switch(study, 80)) }
@@ -73,7 +74,7 @@ test "a press to on that's taken for an echo doesn't leave the light burning" {
 
 // The lounge is sent 80 at 0s, 20 at 9m 30s and 0 at 10m, and 20 can echo until 10m 30s.
 fn emptied_with_echoes_due() -> Daemon {
-  var daemon = Daemon(RoomPlan { ..usual_room, echo_window_ms: 60_000 })
+  var daemon = home.new_daemon(RoomPlan { ..usual_room, echo_window_ms: 60_000 })
   daemon.report(0s, :motion(lounge))
   daemon.report(10m, :tick)
   daemon
@@ -83,7 +84,7 @@ test "a light that's reported on in a room that's already empty is turned off ag
   var daemon = emptied_with_echoes_due()
   daemon.report(10m + 2s, switch(lounge, 20))
   expect daemon.status(lounge).presence == :empty and not daemon.status(lounge).is_manual
-  expect daemon.next_check_ms is none
+  expect daemon.next_check is none
   expect daemon.commands(lounge) == [(0s, 80), (9m + 30s, 20), (10m, 0), (10m + 2s, 0)]
 }
 
@@ -107,7 +108,7 @@ test "someone who insists on that level is obeyed once its window ends" {
 
 // The light is sent 0 at 10m, and 80 again a second later.
 fn put_out_and_waved() -> Daemon {
-  var daemon = Daemon()
+  var daemon = home.new_daemon()
   daemon.report(0s, :motion(study))
   daemon.report(10m + 1s, :motion(study))
   daemon
@@ -154,7 +155,7 @@ test "someone whose press to off was taken for an echo can turn the light on aga
 }
 
 test "someone whose press to on was taken for an echo can turn it off, and dusk leaves it off" {
-  var daemon = Daemon()
+  var daemon = home.new_daemon()
   daemon.report(0s, :motion(study))
   daemon.report(0s, switch(study, 80))
   daemon.report(1s, daylight(study, 900))
@@ -166,7 +167,7 @@ test "someone whose press to on was taken for an echo can turn it off, and dusk 
 }
 
 test "someone who flicked the light off and on as they came in can turn it off for the night" {
-  var daemon = Daemon()
+  var daemon = home.new_daemon()
   daemon.report(0s, :motion(study))
   daemon.report(1s, switch(study, 80))
   daemon.report(2s, switch(study, 0))

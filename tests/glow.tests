@@ -3,8 +3,9 @@
 import random
 import ../plan { RoomPlan }
 import ../presence { Director, Event }
-import ./home { daylight, switch }
-import ./sample { Sample, lounge, sample_room }
+import ./support/daemon { daylight, switch }
+import ./support/home
+import ./support/sample { Sample, lounge, sample_room }
 
 // The lounge is sent 80 at 1m, 20 at 10m 30s and off at 11m. Each off is answered with 1.
 fn glowing(room: RoomPlan = sample_room) -> Sample {

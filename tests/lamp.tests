@@ -3,7 +3,8 @@
 
 import random
 import ../presence { Director, Event }
-import ./home { daylight, study, switch, usual_room }
+import ./support/daemon { daylight, switch }
+import ./support/home { study, usual_room }
 
 type Evening {
   director: Director,

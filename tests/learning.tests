@@ -1,9 +1,10 @@
 import ../plan { RoomPlan }
-import ./home { Daemon, daylight, garden_door, hall, lounge, study, study_door, switch, usual_room }
+import ./support/daemon { Daemon, daylight, switch }
+import ./support/home { garden_door, hall, lounge, study, study_door, usual_room }
 
 // The room is seen at 0s, dims at 9m 30s, and would go out at 10m.
 fn waved_at(time: Duration, room: Int = study) -> Daemon {
-  var daemon = Daemon()
+  var daemon = home.new_daemon()
   daemon.report(0s, :motion(room))
   daemon.report(time, :motion(room))
   daemon
@@ -42,7 +43,7 @@ test "a shut room's door that opens leaves it the timeout that it learned" {
 }
 
 test "someone who answers the warning at the switch isn't waving when they next move" {
-  var daemon = Daemon()
+  var daemon = home.new_daemon()
   daemon.report(0s, :motion(study))
   daemon.report(each(9m + 40s, 10m + 5s), switch(study, 45))
   daemon.report(10m + 10s, :motion(study))
@@ -50,7 +51,7 @@ test "someone who answers the warning at the switch isn't waving when they next 
 }
 
 test "someone who comes in by a door during the warning isn't waving" {
-  var daemon = Daemon()
+  var daemon = home.new_daemon()
   daemon.report(0s, :motion(study))
   daemon.report(5s, :door_closed(study_door))
   daemon.report(9m + 40s, :door_opened(study_door))
@@ -59,7 +60,7 @@ test "someone who comes in by a door during the warning isn't waving" {
 }
 
 test "learning stops at the safety timeout" {
-  var daemon = Daemon(RoomPlan { ..usual_room, safety_timeout_ms: 720_000 })
+  var daemon = home.new_daemon(RoomPlan { ..usual_room, safety_timeout_ms: 720_000 })
   daemon.report(0s, :motion(study))
   daemon.report(9m + 40s, :motion(study))
   expect daemon.commands(study).last() == (9m + 40s + 12m, 0)
@@ -83,7 +84,7 @@ test "nothing is forgotten when a room empties with its light already off" {
 }
 
 test "turning off an empty room's light again forgets nothing more" {
-  var daemon = Daemon(RoomPlan { ..usual_room, echo_window_ms: 60_000 })
+  var daemon = home.new_daemon(RoomPlan { ..usual_room, echo_window_ms: 60_000 })
   daemon.report(0s, :motion(study))
   daemon.report(9m + 40s, :motion(study))
   daemon.report(24m + 42s, switch(study, 20))
@@ -92,10 +93,10 @@ test "turning off an empty room's light again forgets nothing more" {
 }
 
 test "a reader who stirs every 25 minutes is soon left in peace" {
-  var daemon = Daemon(), now = 0s, waves = 0
+  var daemon = home.new_daemon(), now = 0s, waves = 0
   daemon.report(now, :motion(lounge))
   for _ in 0..20 {
-    warning = Duration.from_ms(daemon.next_check_ms else panic("the lounge is occupied"))
+    warning = daemon.next_check else panic("the lounge is occupied")
     if warning < now + 25m { waves += 1 }
     now = min(warning + 5s, now + 25m)
     daemon.report(now, :motion(lounge))

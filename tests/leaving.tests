@@ -1,24 +1,25 @@
 import ../occupancy { Presence }
 import ../presence { Event }
-import ./home { Daemon, front_door, garden_door, hall, lounge, study, study_door, switch }
-import ./sample { Sample }
+import ./support/daemon { switch }
+import ./support/home { front_door, garden_door, hall, lounge, study, study_door }
+import ./support/sample { Sample }
 
 test "someone who appears next door has probably left" {
-  var daemon = Daemon()
+  var daemon = home.new_daemon()
   daemon.report(0s, :motion(lounge))
   daemon.report(each(0s, 5s, 1m), :motion(hall))
   expect daemon.status(lounge).presence == :leaving
 }
 
 test "a room that was left empties after its exit timeout" {
-  var daemon = Daemon()
+  var daemon = home.new_daemon()
   daemon.report(0s, :motion(lounge))
   daemon.report(5s, :motion(hall))
   expect daemon.commands(lounge).last() == (2m + 5s, 0)
 }
 
 test "motion shows that someone stayed behind" {
-  var daemon = Daemon()
+  var daemon = home.new_daemon()
   daemon.report(0s, :motion(lounge))
   daemon.report(5s, :motion(hall))
   daemon.report(1m, :motion(lounge))
@@ -26,14 +27,14 @@ test "motion shows that someone stayed behind" {
 }
 
 test "a reader who has been still isn't the one who appears next door" {
-  var daemon = Daemon()
+  var daemon = home.new_daemon()
   daemon.report(0s, :motion(lounge))
   daemon.report(1m + 1ms, :motion(hall))
   expect daemon.commands(lounge).last() == (10m, 0)
 }
 
 test "but one who has just pressed the switch may be, and an echo is no such sign" {
-  var daemon = Daemon()
+  var daemon = home.new_daemon()
   (level, presence) = each((u8(45), Presence.leaving), (u8(80), Presence.likely))
   daemon.report(0s, :motion(lounge))
   daemon.report(5m, switch(lounge, level))
@@ -53,7 +54,7 @@ test "on a late call, a neighbor whose time is up explains no motion" {
 }
 
 test "motion next door is explained by whoever was already there" {
-  var daemon = Daemon()
+  var daemon = home.new_daemon()
   daemon.report(0s, :motion(hall))
   daemon.report(5s, :motion(lounge))
   daemon.report(10s, :motion(hall))
@@ -61,14 +62,14 @@ test "motion next door is explained by whoever was already there" {
 }
 
 test "nobody walks through a wall" {
-  var daemon = Daemon()
+  var daemon = home.new_daemon()
   daemon.report(0s, :motion(lounge))
   daemon.report(5s, :motion(study))
   expect daemon.commands(lounge).last() == (10m, 0)
 }
 
 test "nobody walks through a door that stayed closed" {
-  var daemon = Daemon()
+  var daemon = home.new_daemon()
   daemon.report(0s, :door_closed(study_door))
   daemon.report(1s, :motion(study))
   daemon.report(2s, :door_closed(study_door))
@@ -86,7 +87,7 @@ test "someone can close the door behind them before they're seen" {
 }
 
 test "they can close it in the very millisecond that they stir" {
-  var daemon = Daemon()
+  var daemon = home.new_daemon()
   daemon.report(0s, :door_closed(study_door))
   daemon.report(1s, :motion(study))
   daemon.report(5m, :door_opened(study_door))
@@ -97,7 +98,7 @@ test "they can close it in the very millisecond that they stir" {
 }
 
 test "but a door that closed before they stirred keeps them in, even in the same millisecond" {
-  var daemon = Daemon()
+  var daemon = home.new_daemon()
   daemon.report(1s, :door_closed(study_door))
   daemon.report(1s, each(Event.motion(study), switch(study, 45)))
   daemon.report(5s, :motion(hall))
@@ -105,7 +106,7 @@ test "but a door that closed before they stirred keeps them in, even in the same
 }
 
 test "a door that closed behind someone only leads to the room on its other side" {
-  var daemon = Daemon()
+  var daemon = home.new_daemon()
   daemon.report(0s, :motion(study))
   daemon.report(1s, :door_closed(study_door))
   daemon.report(5s, :motion(lounge))
@@ -113,7 +114,7 @@ test "a door that closed behind someone only leads to the room on its other side
 }
 
 test "a door that closes lets someone through from either side" {
-  var daemon = Daemon()
+  var daemon = home.new_daemon()
   (from, to) = each((study, hall), (hall, study))
   daemon.report(0s, :motion(from))
   daemon.report(1s, :door_closed(study_door))
@@ -136,7 +137,7 @@ test "someone may have left by an outside door that opens" {
 }
 
 test "or by one that closes" {
-  var daemon = Daemon()
+  var daemon = home.new_daemon()
   daemon.report(0s, :motion(hall))
   daemon.report(5s, :door_closed(front_door))
   expect daemon.commands(hall).last() == (2m + 5s, 0)

@@ -1,8 +1,8 @@
 // Levels that are within the tolerance of off.
 
 import ../plan { RoomPlan }
-import ./home { switch }
-import ./sample { Sample, bedroom, lounge, sample_room }
+import ./support/daemon { switch }
+import ./support/sample { Sample, bedroom, lounge, sample_room }
 
 test "dialing from off to a low level is my choice" {
   var house = Sample(lounge)

@@ -1,15 +1,15 @@
 import ../presence { Change, Decision }
-import ./home { Daemon, hall, lounge, new_director, study }
+import ./support/home { hall, lounge, new_director, study }
 
 test "motion lights a room until its quiet timeout ends" {
-  var daemon = Daemon()
+  var daemon = home.new_daemon()
   daemon.report(1m, :motion(study))
   expect daemon.commands(study) == [(1m, 80), (10m + 30s, 20), (11m, 0)]
   expect daemon.commands(hall) == []
 }
 
 test "more motion restarts the timeout, and sends nothing" {
-  var daemon = Daemon()
+  var daemon = home.new_daemon()
   daemon.report(1m, :motion(study))
   daemon.report(5m, :motion(study))
   expect daemon.commands(study) == [(1m, 80), (14m + 30s, 20), (15m, 0)]

@@ -1,6 +1,7 @@
 import ../plan { RoomPlan }
 import ../presence { Director, Event, RoomStatus }
-import ./home { Daemon, daylight, hall, study, switch, usual_room }
+import ./support/daemon { daylight, switch }
+import ./support/home { hall, study, usual_room }
 
 const bedroom = RoomPlan { ..usual_room, resends: 2, night_level: 0 }
 const hallway = RoomPlan { ..bedroom, night_level: 10, night_warning_level: 3 }
@@ -54,7 +55,7 @@ fn Flat.commands(edit self) -> List<(Duration, u8)> {
 }
 
 test "night begins and ends in one room, and a repeat means nothing" {
-  var daemon = Daemon()
+  var daemon = home.new_daemon()
   expect not daemon.status(study).is_night
   for _ in 0..2 {
     daemon.report(1m, :night_began(study))
@@ -70,7 +71,7 @@ test "night begins and ends in one room, and a repeat means nothing" {
 }
 
 test "neither is a sign of anyone" {
-  var daemon = Daemon()
+  var daemon = home.new_daemon()
   daemon.report(0s, :motion(study))
   for room in [hall, study] { daemon.report(5m, :night_began(room)) }
   for room in [hall, study] { daemon.report(6m, :night_ended(room)) }

@@ -4,7 +4,8 @@
 import random
 import ../plan { RoomPlan }
 import ../presence { Event }
-import ./home { Daemon, daylight, study, study_door, switch, usual_room }
+import ./support/daemon { daylight, switch }
+import ./support/home { study, study_door, usual_room }
 
 // A room that nobody is shut in or seen to leave, and whose switch reports only presses.
 type Model {
@@ -112,7 +113,7 @@ test "a room follows the model through random nights and days" (seed: u64) {
     night_warning_level: 3,
   }
 
-  var model = Model { plan }, daemon = Daemon(plan), rng = random.new(seed)
+  var model = Model { plan }, daemon = home.new_daemon(plan), rng = random.new(seed)
   for _ in 0..150 {
     // Most events come near the end of a timeout, and many at its very edges.
     offset = [-30_001, -30_000, -10_000, 0, 10_000, 30_000, 30_001, 90_000][rng.below(8)]

@@ -4,7 +4,8 @@
 import random
 import ../plan { RoomPlan }
 import ../presence { Director, Event }
-import ./home { daylight, study, study_door, switch, usual_room }
+import ./support/daemon { daylight, switch }
+import ./support/home { study, study_door, usual_room }
 
 type Study {
   director: Director,

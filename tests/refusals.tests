@@ -1,7 +1,8 @@
 import ../plan { DoorPlan, Place, RoomPlan, place_outside, place_room }
 import ../presence { Change, Director }
 import ../raw_event { RawEvent }
-import ./home { daylight, new_director, study, switch, usual_room }
+import ./support/daemon { daylight, switch }
+import ./support/home { new_director, study, usual_room }
 
 test "a bad plan is refused, with the number of the part at fault" {
   dark = RoomPlan { ..usual_room, on_level: 0 }

@@ -1,12 +1,13 @@
 import ../plan { RoomPlan }
 import ../presence { Change, Decision }
-import ./home { Daemon, daylight, hall, lounge, study, switch, usual_room }
+import ./support/daemon { Daemon, daylight, switch }
+import ./support/home { hall, lounge, study, usual_room }
 
 const resending = RoomPlan { ..usual_room, resends: 2 }
 
 // The study is sent 80 at 0s.
 fn walked_in(room: RoomPlan = resending) -> Daemon {
-  var daemon = Daemon(room)
+  var daemon = home.new_daemon(room)
   daemon.report(0s, :motion(study))
   daemon
 }
@@ -19,13 +20,13 @@ fn sent_before(edit daemon: Daemon, end: Duration) -> List<(Duration, u8)> {
 test "a command that's never answered is resent just after each echo window" {
   var daemon = walked_in()
   daemon.report(20s + 2ms, :tick)
-  expect daemon.next_check_ms == (9m + 30s).ms()
+  expect daemon.next_check == 9m + 30s
   expect sent_before(edit daemon, 9m) == [(0s, 80), (10s + 1ms, 80), (20s + 2ms, 80)]
 }
 
 test "with no resends it's sent once" {
   var daemon = walked_in(usual_room)
-  expect daemon.next_check_ms == (9m + 30s).ms()
+  expect daemon.next_check == 9m + 30s
   expect sent_before(edit daemon, 9m) == [(0s, 80)]
 }
 
@@ -53,10 +54,10 @@ test "off is resent, though every room is empty" {
   daemon.report(9m + 31s, switch(study, 20))
   daemon.report(10m, :tick)
   expect daemon.status(study).presence == :empty
-  expect daemon.next_check_ms == (10m + 10s + 1ms).ms()
+  expect daemon.next_check == 10m + 10s + 1ms
 
   daemon.report(10m + 11s, switch(study, 0))
-  expect daemon.next_check_ms is none
+  expect daemon.next_check is none
   expect daemon.commands(study) == [(0s, 80), (9m + 30s, 20), (10m, 0), (10m + 10s + 1ms, 0)]
 }
 

@@ -1,5 +1,6 @@
 import ../plan { RoomPlan }
-import ./home { Daemon, daylight, hall, switch, usual_room }
+import ./support/daemon { Daemon, daylight, switch }
+import ./support/home { hall, usual_room }
 
 const rounding = RoomPlan { ..usual_room, resends: 2, tolerance: 2 }
 

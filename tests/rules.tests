@@ -5,7 +5,8 @@
 import random
 import ../plan { RoomPlan }
 import ../presence { Director, Event }
-import ./home { daylight, switch }
+import ./support/daemon { daylight, switch }
+import ./support/home
 
 const warning = 30_000
 const exit = 120_000

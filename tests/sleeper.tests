@@ -1,8 +1,8 @@
 // Someone who has switched off for the night.
 
 import random
-import ./home { switch }
-import ./sample { Sample, bedroom }
+import ./support/daemon { switch }
+import ./support/sample { Sample, bedroom }
 
 // The lamp is set to 60 by hand at night, goes out at 11m, and is waved back 3s later.
 fn waved_back(room: Int = bedroom) -> Sample {

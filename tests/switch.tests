@@ -1,7 +1,8 @@
-import ./home { Daemon, daylight, hall, study, study_door, switch }
+import ./support/daemon { daylight, switch }
+import ./support/home { hall, study, study_door }
 
 test "a light that's switched off stays off, however much someone moves" {
-  var daemon = Daemon()
+  var daemon = home.new_daemon()
   daemon.report(0s, :motion(study))
   daemon.report(1m, switch(study, 0))
   for minute in 2..60 { daemon.report(1m * minute, :motion(study)) }
@@ -10,7 +11,7 @@ test "a light that's switched off stays off, however much someone moves" {
 }
 
 test "a manual level outlasts daylight, doors and the warning, and ends with the room" {
-  var daemon = Daemon()
+  var daemon = home.new_daemon()
   daemon.report(0s, :motion(study))
   daemon.report(1m, switch(study, 45))
   daemon.report(2m, daylight(study, 900))
@@ -20,7 +21,7 @@ test "a manual level outlasts daylight, doors and the warning, and ends with the
 }
 
 test "the next visit is automatic again" {
-  var daemon = Daemon()
+  var daemon = home.new_daemon()
   daemon.report(0s, :motion(study))
   daemon.report(1m, switch(study, each(0, 45)))
   daemon.report(1h, :motion(study))
@@ -49,7 +50,7 @@ test "a press by someone who is shut in restarts the safety timeout" {
 }
 
 test "a switch that repeats its level doesn't keep the room occupied" {
-  var daemon = Daemon()
+  var daemon = home.new_daemon()
   for minute in 0..10 { daemon.report(1m * minute, switch(study, 45)) }
   daemon.report(20m, switch(study, 0))
   expect daemon.status(study).presence == :empty
@@ -57,7 +58,7 @@ test "a switch that repeats its level doesn't keep the room occupied" {
 }
 
 test "waving after a manual light goes out teaches the room, unless it was already off" {
-  var daemon = Daemon()
+  var daemon = home.new_daemon()
   (level, learned_ms) = each((u8(45), 300_000), (u8(0), 0))
   daemon.report(0s, :motion(study))
   daemon.report(1m, switch(study, level))

@@ -1,9 +1,10 @@
 // The sample home of hosts/c/home.h, and a daemon that watches one of its rooms. Ticks come on
 // time, and each command is echoed a second later.
 
-import ../plan { DoorPlan, Place, RoomPlan, place_outside, place_room }
-import ../presence { Director, Event, RoomStatus }
-import ./home { switch, usual_room }
+import ../../plan { DoorPlan, Place, RoomPlan, place_outside, place_room }
+import ../../presence { Director, Event, RoomStatus }
+import ./daemon { switch }
+import ./home { usual_room }
 
 pub const hall = 0
 pub const study = 1
