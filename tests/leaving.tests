@@ -2,7 +2,7 @@ import ../occupancy { Presence }
 import ../presence { Event }
 import ./support/daemon { switch }
 import ./support/home { front_door, garden_door, hall, lounge, study, study_door }
-import ./support/sample { Sample }
+import ./support/sample
 
 test "someone who appears next door has probably left" {
   var daemon = home.new_daemon()
@@ -155,16 +155,16 @@ test "an outside door that only repeats its state lets nobody out" {
 }
 
 test "someone else's arrival doesn't end my setting" {
-  var house = Sample(lounge)
-  house.report(1m, :motion(lounge))
-  house.report(1m + 20s, switch(lounge, 0))
-  house.report(5m, :motion(lounge))
-  house.report(5m + 30s, :door_opened(front_door))
-  house.report(5m + 32s, :motion(hall))
-  expect house.status_at(5m + 32s).presence == :likely
-  house.report(8m, :motion(lounge))
-  expect house.manual_at(8m) == 0
-  expect house.commands() == [(1m, 80)]
+  var daemon = sample.new_daemon()
+  daemon.report(1m, :motion(sample.lounge))
+  daemon.report(1m + 20s, switch(sample.lounge, 0))
+  daemon.report(5m, :motion(sample.lounge))
+  daemon.report(5m + 30s, :door_opened(sample.front_door))
+  daemon.report(5m + 32s, :motion(sample.hall))
+  expect daemon.status_at(5m + 32s, sample.lounge).presence == :likely
+  daemon.report(8m, :motion(sample.lounge))
+  expect daemon.manual_at(8m, sample.lounge) == 0
+  expect daemon.commands(sample.lounge) == [(1m, 80)]
 }
 
 test "but I may be leaving, if I pressed within the last minute" {
@@ -174,13 +174,13 @@ test "but I may be leaving, if I pressed within the last minute" {
     (4m + 31s, Presence.likely, 15m),
   )
 
-  var house = Sample(lounge)
-  house.report(1m, :motion(lounge))
-  house.report(pressed_at, switch(lounge, 60))
-  house.report(5m, :motion(lounge))
-  house.report(5m + 32s, :motion(hall))
-  expect house.status_at(5m + 32s).presence == presence
-  expect house.commands() == [(1m, 80), (off_at, 0)]
+  var daemon = sample.new_daemon()
+  daemon.report(1m, :motion(sample.lounge))
+  daemon.report(pressed_at, switch(sample.lounge, 60))
+  daemon.report(5m, :motion(sample.lounge))
+  daemon.report(5m + 32s, :motion(sample.hall))
+  expect daemon.status_at(5m + 32s, sample.lounge).presence == presence
+  expect daemon.commands(sample.lounge) == [(1m, 80), (off_at, 0)]
 }
 
 test "an outside door doesn't end my setting either, though it ends being shut in" {
@@ -194,10 +194,10 @@ test "an outside door doesn't end my setting either, though it ends being shut i
 }
 
 test "a wave that brings back my lamp isn't a new press" {
-  var house = Sample(lounge)
-  house.report(0s, :night_began(lounge))
-  house.report(1m, switch(lounge, 60))
-  house.report(11m + 5s, :motion(lounge))
-  house.report(11m + 10s, :motion(hall))
-  expect house.commands() == [(11m, 0), (11m + 5s, 60), (21m + 5s, 0)]
+  var daemon = sample.new_daemon()
+  daemon.report(0s, :night_began(sample.lounge))
+  daemon.report(1m, switch(sample.lounge, 60))
+  daemon.report(11m + 5s, :motion(sample.lounge))
+  daemon.report(11m + 10s, :motion(sample.hall))
+  expect daemon.commands(sample.lounge) == [(11m, 0), (11m + 5s, 60), (21m + 5s, 0)]
 }

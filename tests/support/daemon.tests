@@ -1,7 +1,8 @@
-// The tests' stand-in for a daemon. It keeps the clock, makes each check that the director asks
-// for, and keeps the commands. Its switches stay silent unless a test reports for them.
+// The tests' one stand-in for a daemon. It keeps the clock, makes each check that the director asks
+// for, and sends the commands over its radio.
 
-import ../../presence { Daylight, Decision, Director, Event, RoomStatus, SwitchLevel }
+import ../../presence { Change, Daylight, Decision, Director, Event, RoomStatus, SwitchLevel }
+import ./radio { Radio }
 
 pub fn daylight(room: Int, lux: u32) -> Event { :daylight(Daylight { room, lux }) }
 
@@ -9,33 +10,62 @@ pub fn switch(room: Int, level: u8) -> Event { :switch_level(SwitchLevel { room,
 
 pub data Command { at: Duration, room: Int, level: u8 }
 
+pub data Echo { due: Duration, room: Int, level: u8 }
+
 pub type Daemon {
   pub readonly director: Director,
+  radio: Radio,
   pub readonly now: Duration = 0s,
   pub readonly next_check: Duration? = none,
   pub readonly log: List<Command> = [],
+  // The echoes that are still to come, earliest first.
+  pub readonly echoes: List<Echo> = [],
+  last_reports: Map<Int, u8> = Map(),
+  // The radio loses this room's next command.
+  unlucky_room: Int? = none,
 }
 
-pub fn Daemon.new(take director: Director) -> Daemon { Daemon { director } }
+pub fn Daemon.new(take director: Director, radio: Radio) -> Daemon { Daemon { director, radio } }
 
-// Passes the director an event now.
+// Passes the director an event now, and sends its commands.
 pub fn Daemon.handle(edit self, event: Event) -> Decision {
   decision = @director.handle(@now.ms(), event)
   @next_check = decision.next_check_ms.map(check => Duration.from_ms(check))
-  for change in decision.changes {
-    @log.push(Command { at: @now, room: change.room, level: change.level })
-  }
-
+  if event is :switch_level(report) { @last_reports[report.room] = report.level }
+  for change in decision.changes { @send(change) }
   decision
 }
 
-pub fn Daemon.wait_until(edit self, time: Duration) {
-  while @next_check is some(check) and check <= time {
-    @now = check
-    _ = @handle(:tick)
+fn Daemon.send(edit self, change: Change) {
+  @log.push(Command { at: @now, room: change.room, level: change.level })
+  if @unlucky_room == change.room {
+    @unlucky_room = none
+    return
   }
 
-  @now = time
+  for _ in 0..@radio.echoes {
+    @echoes.push(Echo { due: @now + 1s, room: change.room, level: @radio.echo_of(change.level) })
+  }
+}
+
+pub fn Daemon.lose_next_command(edit self, room: Int) { @unlucky_room = room }
+
+// Moves the clock to the next tick or echo that's due by `time`, and returns it to be handled. A
+// tick wins a tie. If nothing is due, it moves the clock to `time`.
+pub fn Daemon.next_due(edit self, time: Duration) -> Event? {
+  check = @next_check else time + 1ms
+  if @echoes.first() is some(first) and first.due < check and first.due <= time {
+    echo = @echoes.remove(0)
+    @now = echo.due
+    return switch(echo.room, echo.level)
+  }
+
+  @now = min(check, time)
+  if check <= time { :tick } else { none }
+}
+
+pub fn Daemon.wait_until(edit self, time: Duration) {
+  while @next_due(time) is some(event) { _ = @handle(event) }
 }
 
 pub fn Daemon.report(edit self, at: Duration, event: Event) {
@@ -43,8 +73,23 @@ pub fn Daemon.report(edit self, at: Duration, event: Event) {
   _ = @handle(event)
 }
 
+pub fn Daemon.is_quiet(self) -> Bool { @next_check is none and @echoes.is_empty() }
+
+pub fn Daemon.last_report(self, room: Int) -> u8 { @last_reports.get(room) else 0 }
+
 pub fn Daemon.status(self, room: Int) -> RoomStatus {
   @director.status(room) else panic("the home has this room")
+}
+
+pub fn Daemon.status_at(edit self, time: Duration, room: Int) -> RoomStatus {
+  @wait_until(time)
+  @status(room)
+}
+
+// The light's level at that time, if it's manual.
+pub fn Daemon.manual_at(edit self, time: Duration, room: Int) -> u8? {
+  status = @status_at(time, room)
+  if status.is_manual { status.level } else { none }
 }
 
 // The commands that the room's light has been sent so far.
@@ -55,6 +100,6 @@ pub fn Daemon.sent(self, room: Int) -> List<(Duration, u8)> {
 // Lets the home go quiet, and returns every command that the room's light was sent.
 pub fn Daemon.commands(edit self, room: Int) -> List<(Duration, u8)> {
   @wait_until(@now + 24h)
-  expect @next_check is none
+  expect @is_quiet()
   @sent(room)
 }

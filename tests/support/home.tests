@@ -1,4 +1,4 @@
-// The home that most tests use.
+// The home that most tests use. Its switches are silent, unless a test gives it another radio.
 //
 //   outside --front door-- hall --study door-- study --garden door-- outside
 //                           |
@@ -9,6 +9,7 @@
 import ../../plan { DoorPlan, Place, RoomPlan, place_outside, place_room }
 import ../../presence { Director }
 import ./daemon { Daemon }
+import ./radio { Radio, silent }
 
 pub const hall = 0
 pub const study = 1
@@ -40,10 +41,14 @@ pub const doors: List<DoorPlan> = [
 
 pub fn new_director(room: RoomPlan = usual_room) -> Director { Director([room, room, room], doors) }
 
-pub fn new_daemon(room: RoomPlan = usual_room) -> Daemon { Daemon(new_director(room)) }
+pub fn new_daemon(room: RoomPlan = usual_room, radio: Radio = silent) -> Daemon {
+  Daemon(new_director(room), radio)
+}
 
 // A home that's just the hall and its front door.
-pub fn with_one_room(room: RoomPlan) -> Daemon { Daemon(Director([room], [doors[0]])) }
+pub fn with_one_room(room: RoomPlan, radio: Radio = silent) -> Daemon {
+  Daemon(Director([room], [doors[0]]), radio)
+}
 
 pub fn with_doors_closed(room: RoomPlan = usual_room) -> Daemon {
   var daemon = new_daemon(room)
