@@ -73,6 +73,12 @@ pub fn Daemon.report(edit self, at: Duration, event: Event) {
   _ = @handle(event)
 }
 
+// The same, for a daemon that has slept through what was due.
+pub fn Daemon.report_late(edit self, at: Duration, event: Event) {
+  @now = at
+  _ = @handle(event)
+}
+
 pub fn Daemon.is_quiet(self) -> Bool { @next_check is none and @echoes.is_empty() }
 
 pub fn Daemon.last_report(self, room: Int) -> u8 { @last_reports.get(room) else 0 }
