@@ -1,6 +1,7 @@
 // The tests' one stand-in for a daemon. It keeps the clock, makes each check that the director asks
 // for, and sends the commands over its radio.
 
+import random
 import ../../presence { Change, Daylight, Decision, Director, Event, RoomStatus, SwitchLevel }
 import ./radio { Radio }
 
@@ -8,24 +9,28 @@ pub fn daylight(room: Int, lux: u32) -> Event { :daylight(Daylight { room, lux }
 
 pub fn switch(room: Int, level: u8) -> Event { :switch_level(SwitchLevel { room, level }) }
 
-pub data Command { at: Duration, room: Int, level: u8 }
+pub data Command { at: Duration, room: Int, level: u8, is_lost: Bool }
 
 pub data Echo { due: Duration, room: Int, level: u8 }
 
 pub type Daemon {
   pub readonly director: Director,
   radio: Radio,
+  rng: random.Rng,
   pub readonly now: Duration = 0s,
   pub readonly next_check: Duration? = none,
   pub readonly log: List<Command> = [],
   // The echoes that are still to come, earliest first.
   pub readonly echoes: List<Echo> = [],
   last_reports: Map<Int, u8> = Map(),
+  losses_in_a_row: Int = 0,
   // The radio loses this room's next command.
   unlucky_room: Int? = none,
 }
 
-pub fn Daemon.new(take director: Director, radio: Radio) -> Daemon { Daemon { director, radio } }
+pub fn Daemon.new(take director: Director, radio: Radio) -> Daemon {
+  Daemon { director, radio, rng: random.new(radio.seed) }
+}
 
 // Passes the director an event now, and sends its commands.
 pub fn Daemon.handle(edit self, event: Event) -> Decision {
@@ -37,15 +42,24 @@ pub fn Daemon.handle(edit self, event: Event) -> Decision {
 }
 
 fn Daemon.send(edit self, change: Change) {
-  @log.push(Command { at: @now, room: change.room, level: change.level })
-  if @unlucky_room == change.room {
+  is_lost = @loses_command_for(change.room)
+  @losses_in_a_row = if is_lost { @losses_in_a_row + 1 } else { 0 }
+  @log.push(Command { at: @now, room: change.room, level: change.level, is_lost })
+  if is_lost { return }
+
+  for _ in 0..@radio.draw_echo_count(edit @rng) {
+    level = @radio.echo_of(change.level)
+    @echoes.push(Echo { due: @now + @radio.delay, room: change.room, level })
+  }
+}
+
+fn Daemon.loses_command_for(edit self, room: Int) -> Bool {
+  if @unlucky_room == room {
     @unlucky_room = none
-    return
+    return true
   }
 
-  for _ in 0..@radio.echoes {
-    @echoes.push(Echo { due: @now + 1s, room: change.room, level: @radio.echo_of(change.level) })
-  }
+  @losses_in_a_row < @radio.most_losses and @rng.below(2) == 0
 }
 
 pub fn Daemon.lose_next_command(edit self, room: Int) { @unlucky_room = room }
@@ -79,6 +93,13 @@ pub fn Daemon.report_late(edit self, at: Duration, event: Event) {
   _ = @handle(event)
 }
 
+// A time for a random test's next event, after a pause that's shorter than one of `spans`. A third
+// of the pauses begin at the next check, which brings events close to a command.
+pub fn Daemon.draw_time(self, edit rng: random.Rng, spans: [Duration]) -> Duration {
+  start = if rng.below(3) == 0 { @next_check else @now } else { @now }
+  start + Duration.from_ms(rng.below(spans[rng.below(spans.size)].ms()))
+}
+
 pub fn Daemon.is_quiet(self) -> Bool { @next_check is none and @echoes.is_empty() }
 
 pub fn Daemon.last_report(self, room: Int) -> u8 { @last_reports.get(room) else 0 }
@@ -101,6 +122,11 @@ pub fn Daemon.manual_at(edit self, time: Duration, room: Int) -> u8? {
 // The commands that the room's light has been sent so far.
 pub fn Daemon.sent(self, room: Int) -> List<(Duration, u8)> {
   @log.filter(command => command.room == room).map(command => (command.at, command.level))
+}
+
+pub fn Daemon.has_sent_within(self, window_ms: Int, room: Int, level: u8) -> Bool {
+  latest = @log.last_where(command => command.room == room and command.level == level)
+  latest is some(command) and (@now - command.at).ms() <= window_ms
 }
 
 // Lets the home go quiet, and returns every command that the room's light was sent.
