@@ -48,8 +48,9 @@ fn Daemon.send(edit self, change: Change) {
   if is_lost { return }
 
   for _ in 0..@radio.draw_echo_count(edit @rng) {
-    level = @radio.echo_of(change.level)
-    @echoes.push(Echo { due: @now + @radio.delay, room: change.room, level })
+    due = @radio.draw_due(edit @rng, @now, last_due: @echoes.last()?.due else @now)
+    @echoes.push(Echo { due, room: change.room, level: @radio.draw_echo(edit @rng, change.level) })
+    @echoes.sort_by(echo => echo.due)
   }
 }
 
