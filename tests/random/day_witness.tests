@@ -1,12 +1,16 @@
 // Lives random days in the home, over a radio that delays, repeats, reorders and loses echoes, and
 // with dimmers that may round them. A witness checks the rules in NOTES.md from what it saw go in
-// and come out, and shares no code with the library.
+// and come out.
+//
+// The witness repeats parts of light.stet and rules.stet on purpose. Don't have it call either, or
+// one slip would change both the answer and its check.
 
 import random
-import ../plan { RoomPlan }
-import ../presence { Director, Event }
-import ./support/daemon { daylight, switch }
-import ./support/home
+import ../../plan { RoomPlan }
+import ../../presence { Event, RoomStatus }
+import ../support/daemon { Daemon, daylight, switch }
+import ../support/home
+import ../support/radio { Radio }
 
 const warning = 30_000
 const exit = 120_000
@@ -56,123 +60,57 @@ fn Seen.hear(edit self, now: Int, reported: u8, level: u8, is_like_echo: Bool) {
   @is_glowing = is_glow
 }
 
-type Echo { due: Int, room: Int, level: u8 }
-
-type World {
-  director: Director,
+type Witness {
   echo_window: u32,
   tolerance: u8,
-  rounds_off: Bool,
-  rng: random.Rng,
-  now: Int = 0,
-  next_check: Int? = none,
   is_open: [Bool; 4] = [true; 4],
-  seen: List<Seen>,
-  echoes: List<Echo> = [],
-}
-
-fn World.new(seed: u64, echo_window: u32, resends: u8, tolerance: u8, rounds_off: Bool) -> World {
-  room = RoomPlan {
-    ..home.usual_room,
-    safety_timeout_ms: safety,
-    echo_window_ms: echo_window,
-    resends,
-    tolerance,
-  }
-
-  World {
-    director: home.new_director(room),
-    echo_window,
-    tolerance,
-    rounds_off,
-    rng: random.new(seed),
-    seen: List.filled(3, Seen {}),
-  }
+  seen: List<Seen> = List.filled(3, Seen {}),
 }
 
 fn gap(a: u8, b: u8) -> Int { (Int(a) - b).abs() }
 
-fn World.sent_in_window(self, room: Int) -> List<u8> {
-  @seen[room].commands.filter(((at, _)) => @now - at <= @echo_window).map(((_, level)) => level)
+fn Witness.sent_in_window(self, now: Int, room: Int) -> List<u8> {
+  @seen[room].commands.filter(((at, _)) => now - at <= @echo_window).map(((_, level)) => level)
 }
 
-// The level that a report counts as, in the ticket's words.
-fn World.counted(self, room: Int, reported: u8) -> u8 {
+// The level that a report counts as, which is the nearest known level within the tolerance.
+fn Witness.counted(self, now: Int, room: Int, reported: u8) -> u8 {
   set = @seen[room].level
-  var near = @sent_in_window(room)
+  var near = @sent_in_window(now, room)
   if (set == 0) == (reported == 0) { near.push(set) }
   near.retain(known => gap(known, reported) <= @tolerance)
   near.min_by(known => (gap(known, reported), known != set, known)) else reported
 }
 
-// A level that's at most this far from the given one.
-fn World.near(edit self, level: u8, most: Int) -> u8 {
-  u8((level - most + @rng.below(2 * most + 1)).clamp(0, 100))
+// Notes a report that really is an echo, and so mustn't count as a press.
+fn Witness.see_echo(edit self, now: Int, room: Int, reported: u8) {
+  level = @counted(now, room, reported)
+  @seen[room].hear(now, reported, level, is_like_echo: true)
 }
 
-// Delivers each check and echo as it falls due.
-fn World.wait_until(edit self, time: Int) {
-  loop {
-    @echoes.sort_by(echo => echo.due)
-    check = @next_check else time + 1
-    if @echoes.first() is some(echo) and echo.due < check and echo.due <= time {
-      @now = echo.due
-      counted = @counted(echo.room, echo.level)
-      @seen[echo.room].hear(echo.due, echo.level, counted, is_like_echo: true)
-      @handle(switch(echo.room, echo.level))
-      _ = @echoes.remove(0)
-    } else if check <= time {
-      @now = check
-      @handle(:tick)
-    } else {
-      break
+// Notes what a person or the daylight did.
+fn Witness.see(edit self, now: Int, event: Event) {
+  match event {
+    :motion(room) => {
+      @seen[room].sign_at = now
+      if doors_of[room].all(own => not @is_open[own]) { @seen[room].shut_in_at = now }
     }
-  }
-
-  // Rule 6: a call that wasn't asked for finds nothing to do.
-  @now = time
-  var probe = copy @director
-  expect probe.handle(time, :tick).changes == []
-  for room in rooms { expect probe.status(room) == @director.status(room) }
-}
-
-fn World.act(edit self) {
-  room = @rng.below(3)
-  door = @rng.below(3)
-  match @rng.below(10) {
-    0..=3 => {
-      @seen[room].sign_at = @now
-      if doors_of[room].all(own => not @is_open[own]) { @seen[room].shut_in_at = @now }
-      @handle(:motion(room))
-      expect @director.status(room)?.presence is some(:likely | :shut_in)
-    }
-    4 => {
+    :door_opened(door) => {
       @is_open[door] = true
       for beside in rooms {
         if doors_of[beside].has(door) { @seen[beside].shut_in_at = none }
       }
-
-      @handle(:door_opened(door))
     }
-    5..=7 => {
-      @is_open[door] = false
-      @handle(:door_closed(door))
-    }
-    8 => {
-      lux = [u32(0), 100, 200, 301][@rng.below(4)]
-      if lux != 200 { @seen[room].is_dark = lux <= 100 }
-      @handle(daylight(room, lux))
-    }
-    else => {
-      level = [u8(0), 20, 45, 80][@rng.below(4)]
-      @press(room, @near(level, 2 * @tolerance))
-    }
+    :door_closed(door) => @is_open[door] = false
+    :daylight(reading) => if reading.lux != 200 { @seen[reading.room].is_dark = reading.lux <= 100 }
+    :switch_level(report) => @see_press(now, report.room, report.level)
+    :tick | :night_began(_) | :night_ended(_) => {}
   }
 }
 
-fn World.press(edit self, room: Int, reported: u8) {
-  (now, level) = (@now, @counted(room, reported))
-  is_like_echo = @sent_in_window(room).any(sent => gap(sent, reported) <= @tolerance)
+fn Witness.see_press(edit self, now: Int, room: Int, reported: u8) {
+  level = @counted(now, room, reported)
+  is_like_echo = @sent_in_window(now, room).any(sent => gap(sent, reported) <= @tolerance)
   edit seen = @seen[room]
   is_change = level != seen.level or (seen.has_strayed and not seen.unechoed.has(level))
   seen.hear(now, reported, level, is_like_echo)
@@ -181,30 +119,11 @@ fn World.press(edit self, room: Int, reported: u8) {
     seen.is_as_pressed = true
     if seen.shut_in_at is not none { seen.shut_in_at = now }
   }
-
-  @handle(switch(room, reported))
 }
 
-fn World.handle(edit self, event: Event) {
-  decision = @director.handle(@now, event)
-  @next_check = decision.next_check_ms
-  if @next_check is some(check) { expect check > @now }
-
-  for room in rooms {
-    command = decision.changes.first_where(change => change.room == room)?.level
-    @check(room, command)
-    if command is some(level) {
-      for _ in 0..@rng.below(3) {
-        echoed = if level == 0 and not @rounds_off { level } else { @near(level, @tolerance) }
-        @echoes.push(Echo { due: @now + @rng.below(@echo_window + 1), room, level: echoed })
-      }
-    }
-  }
-}
-
-fn World.check(edit self, room: Int, command: u8?) {
-  (now, window) = (@now, @echo_window)
-  status = @director.status(room) else panic("the home has this room")
+// Checks what came out of a call, for one room.
+fn Witness.check(edit self, now: Int, room: Int, status: RoomStatus, command: u8?) {
+  window = @echo_window
   is_empty = status.presence == :empty
   edit seen = @seen[room]
 
@@ -253,27 +172,89 @@ fn World.check(edit self, room: Int, command: u8?) {
   }
 }
 
+fn handle_and_check(edit daemon: Daemon, edit witness: Witness, event: Event) {
+  changes = daemon.handle(event).changes
+  if daemon.next_check is some(check) { expect check > daemon.now }
+  if event is :motion(room) { expect daemon.status(room).presence is :likely | :shut_in }
+  for room in rooms {
+    command = changes.first_where(change => change.room == room)?.level
+    witness.check(daemon.now.ms(), room, daemon.status(room), command)
+  }
+}
+
+fn wait_and_check(edit daemon: Daemon, edit witness: Witness, time: Duration) {
+  while daemon.next_due(time) is some(event) {
+    if event is :switch_level(echo) { witness.see_echo(daemon.now.ms(), echo.room, echo.level) }
+    handle_and_check(edit daemon, edit witness, event)
+  }
+
+  // Rule 6: a call that wasn't asked for finds nothing to do.
+  var probe = copy daemon.director
+  expect probe.handle(time.ms(), :tick).changes == []
+  for room in rooms { expect probe.status(room) == daemon.status(room) }
+}
+
+fn draw_event(edit rng: random.Rng, tolerance: Int) -> Event {
+  (room, door) = (rng.below(3), rng.below(3))
+  match rng.below(10) {
+    0..=3 => :motion(room)
+    4 => :door_opened(door)
+    5..=7 => :door_closed(door)
+    8 => daylight(room, [u32(0), 100, 200, 301][rng.below(4)])
+    else => {
+      // A press is up to twice the tolerance away from one of these levels.
+      level = [0, 20, 45, 80][rng.below(4)] - 2 * tolerance + rng.below(4 * tolerance + 1)
+      switch(room, u8(level.clamp(0, 100)))
+    }
+  }
+}
+
 test "the rules hold through a random day" (seed: u64) {
   // The longer window outlasts the warning, so a dimming can echo after the room has emptied.
   echo_window: u32 = each(10_000, 60_000)
   resends: u8 = each(0, 2)
   (tolerance, rounds_off) = each((u8(0), false), (u8(2), false), (u8(2), true))
-  var world = World(seed, echo_window, resends, tolerance, rounds_off)
+  plan = RoomPlan {
+    ..home.usual_room,
+    safety_timeout_ms: safety,
+    echo_window_ms: echo_window,
+    resends,
+    tolerance,
+  }
+
+  unruly = Radio {
+    delay: :up_to(Duration.from_ms(echo_window)),
+    fewest_echoes: 0,
+    most_echoes: 2,
+    lit_rounding: :up_to(tolerance),
+    off_rounding: if rounds_off { :up_to(tolerance) } else { :exact },
+    seed: seed +% 1,
+  }
+
+  var daemon = home.new_daemon(plan, unruly), witness = Witness { echo_window, tolerance }
+  var rng = random.new(seed)
   for _ in 0..300 {
-    longest = [1, 3000, 15_000, 60_000, 700_000, 2_000_000][world.rng.below(6)]
-    pause = world.rng.below(longest)
+    longest = [1, 3000, 15_000, 60_000, 700_000, 2_000_000][rng.below(6)]
+    pause = rng.below(longest)
 
     // Half of the long pauses end just after a check, where a light has just changed.
-    is_near_check = longest > 60_000 and world.rng.below(2) == 0
-    start = if is_near_check { world.next_check else world.now } else { world.now }
-    world.wait_until(start + if is_near_check { pause % 3000 } else { pause })
-    world.act()
+    time = if longest > 60_000 and rng.below(2) == 0 {
+      (daemon.next_check else daemon.now) + Duration.from_ms(pause % 3000)
+    } else {
+      daemon.now + Duration.from_ms(pause)
+    }
+
+    wait_and_check(edit daemon, edit witness, time)
+    event = draw_event(edit rng, tolerance)
+    witness.see(time.ms(), event)
+    handle_and_check(edit daemon, edit witness, event)
   }
 
   // The last off may answer an echo that comes up to a window after the safety timeout.
   resending = if resends == 0 { 0 } else { echo_window + resends * (echo_window + 1) }
 
   // Repeated echoes of off that come as 0 and then 1 call for further offs.
-  world.wait_until(world.now + safety + resending + if rounds_off { 3_600_000 } else { 0 })
-  expect world.next_check is none
+  rest = safety + resending + if rounds_off { 3_600_000 } else { 0 }
+  wait_and_check(edit daemon, edit witness, daemon.now + Duration.from_ms(rest))
+  expect daemon.next_check is none
 }
