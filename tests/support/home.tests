@@ -32,6 +32,10 @@ pub const usual_room = RoomPlan {
   echo_window_ms: 10_000,
 }
 
+// The plans of a room that motion doesn't light at night, and of one that it lights dimly.
+pub const dark_at_night = RoomPlan { ..usual_room, resends: 2, night_level: 0 }
+pub const dim_at_night = RoomPlan { ..dark_at_night, night_level: 10, night_warning_level: 3 }
+
 pub const doors: List<DoorPlan> = [
   DoorPlan { room: hall, leads_to: Place { kind: place_outside } },
   DoorPlan { room: hall, leads_to: Place { kind: place_room, room: study } },

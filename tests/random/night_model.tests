@@ -1,11 +1,14 @@
-// Lives random nights. The model follows the rules for night word for word, and shares no code with
-// the library. It stops at every moment that matters, where the library waits to be called.
+// Lives random nights beside a plain model, which follows the rules for night word for word. It
+// stops at every moment that matters, where the library waits to be called.
+//
+// The model repeats parts of room.stet and occupancy.stet on purpose. Don't have it call them, or
+// one slip would change both the answer and its check.
 
 import random
-import ../plan { RoomPlan }
-import ../presence { Event }
-import ./support/daemon { daylight, switch }
-import ./support/home { study, study_door, usual_room }
+import ../../plan { RoomPlan }
+import ../../presence { Event }
+import ../support/daemon { daylight, switch }
+import ../support/home { study, study_door, usual_room }
 
 // A room that nobody is shut in or seen to leave, and whose switch reports only presses.
 type Model {
@@ -133,20 +136,4 @@ test "a room follows the model through random nights and days" (seed: u64) {
 
   model.wait_until(model.now + plan.safety_timeout_ms)
   expect daemon.commands(study) == model.sent
-}
-
-test "a sleeper who turns over about every half hour is never lit" (seed: u64) {
-  var daemon = home.with_doors_closed(RoomPlan { ..usual_room, night_level: 0 })
-  var rng = random.new(seed), now = 2m
-  if each(true, false) { daemon.report(0s, :door_opened(study_door)) }
-  daemon.report(0s, :motion(study))
-  daemon.report(each(30s, 1m), switch(study, 0))
-  daemon.report(1m, :night_began(study))
-  while now < 8h {
-    daemon.report(now, :motion(study))
-    now += Duration.from_ms(rng.below([1_800_000, 1_800_000, 1_800_000, 9_000_000][rng.below(4)]))
-  }
-
-  daemon.report(8h, :night_ended(study))
-  expect daemon.commands(study) == [(0s, 80)]
 }

@@ -1,12 +1,10 @@
+// When a room goes over to its night levels and back, and what they change.
+
 import ../plan { RoomPlan }
 import ../presence { Event }
 import ./support/daemon { Daemon, daylight, switch }
-import ./support/home { front_door, hall, study, usual_room }
+import ./support/home { dark_at_night, dim_at_night, front_door, hall, study }
 import ./support/radio { steady }
-
-// The plans of a room that motion doesn't light at night, and of one that it lights dimly.
-const dark_at_night = RoomPlan { ..usual_room, resends: 2, night_level: 0 }
-const dim_at_night = RoomPlan { ..dark_at_night, night_level: 10, night_warning_level: 3 }
 
 test "night begins and ends in one room, and a repeat means nothing" {
   var daemon = home.new_daemon()
@@ -186,91 +184,4 @@ test "a night warning level that's ignored is never sent" {
 
   expect dark.commands(hall) == []
   expect undimmed.commands(hall) == [(0s, 1), (10m, 0)]
-}
-
-// The lamp is set to 60 by hand at night, and goes out with the room at 11m.
-fn reading_in_bed(room: RoomPlan = dark_at_night) -> Daemon {
-  var daemon = home.with_one_room(room, steady)
-  daemon.report(0s, :night_began(hall))
-  daemon.report(1m, switch(hall, 60))
-  daemon.wait_until(11m)
-  daemon
-}
-
-test "a wave brings back a reader's lamp as a manual setting, and that command is resent" {
-  var daemon = reading_in_bed()
-  daemon.lose_next_command(hall)
-  daemon.report(11m + 5s, :motion(hall))
-  expect daemon.status(hall).is_manual and daemon.status(hall).level == 60
-  expect daemon.commands(hall) == [(11m, 0), (11m + 5s, 60), (11m + 15s + 1ms, 60), (21m + 5s, 0)]
-  expect daemon.status(hall).learned_ms == 0
-}
-
-test "it does whatever the night level or the daylight, as often as the lamp goes out" {
-  var daemon = reading_in_bed(each(dark_at_night, dim_at_night))
-  daemon.report(11m + 2s, daylight(hall, each(0, 900)))
-  daemon.report(11m + 30s, :motion(hall))
-  daemon.report(21m + 30s, :motion(hall))
-  expect daemon.commands(hall)
-    == [(11m, 0), (11m + 30s, 60), (21m + 30s, 0), (21m + 30s, 60), (31m + 30s, 0)]
-}
-
-test "a press stops that resend" {
-  var daemon = reading_in_bed()
-  daemon.lose_next_command(hall)
-  daemon.report(11m + 5s, :motion(hall))
-  daemon.report(11m + 8s, switch(hall, 45))
-  expect daemon.commands(hall) == [(11m, 0), (11m + 5s, 60), (21m + 8s, 0)]
-}
-
-test "motion that's too late for a wave gets only the automatic light" {
-  var dark = reading_in_bed(), dim = reading_in_bed(dim_at_night)
-  dark.report(11m + 31s, :motion(hall))
-  expect dark.commands(hall) == [(11m, 0)]
-
-  // Nor does a later wave bring the lamp back.
-  dim.report(11m + 31s, :motion(hall))
-  dim.report(21m + 35s, :motion(hall))
-  expect dim.sent(hall)
-    == [(11m, 0), (11m + 31s, 10), (21m + 1s, 3), (21m + 31s, 0), (21m + 35s, 10)]
-}
-
-test "so does someone who comes in by the door" {
-  var daemon = reading_in_bed(dim_at_night)
-  daemon.report(11m + 2s, :door_closed(front_door))
-  daemon.report(11m + 3s, :door_opened(front_door))
-  daemon.report(11m + 5s, :motion(hall))
-  expect daemon.sent(hall) == [(11m, 0), (11m + 5s, 10)]
-}
-
-test "a lamp that was then pressed off isn't brought back" {
-  var daemon = reading_in_bed()
-  daemon.report(11m + 2s, switch(hall, 45))
-  daemon.report(12m, switch(hall, 0))
-  daemon.report(22m + 5s, :motion(hall))
-  expect daemon.commands(hall) == [(11m, 0)]
-}
-
-test "a wave by day brings the light back at the on level" {
-  var daemon = reading_in_bed()
-  daemon.report(11m + 2s, :night_ended(hall))
-  daemon.report(11m + 5s, :motion(hall))
-  expect daemon.sent(hall) == [(11m, 0), (11m + 5s, 80)]
-  expect not daemon.status(hall).is_manual and daemon.status(hall).learned_ms == 300_000
-}
-
-test "so does one for a lamp that went out just before night began" {
-  var daemon = home.with_one_room(dark_at_night, steady)
-  daemon.report(1m, switch(hall, 5))
-  daemon.report(11m + 2s, :night_began(hall))
-  daemon.report(11m + 5s, :motion(hall))
-  expect daemon.sent(hall) == [(11m, 0), (11m + 5s, 80)]
-}
-
-test "motion that beats a late tick isn't a wave, since the lamp hasn't gone out" {
-  var daemon = home.with_one_room(dim_at_night, steady)
-  daemon.report(0s, :night_began(hall))
-  daemon.report(1m, switch(hall, 60))
-  daemon.report_late(11m + 5s, :motion(hall))
-  expect daemon.sent(hall) == [(11m + 5s, 10)]
 }
