@@ -1,3 +1,5 @@
+// When daylight turns an automatic light on or off.
+
 import ./support/daemon { daylight }
 import ./support/home { hall, study, study_door }
 

@@ -1,3 +1,5 @@
+// When closed doors shut someone in, and what lets them out.
+
 import ../presence { Director }
 import ./support/home { front_door, garden_door, hall, study, study_door, usual_room }
 

@@ -1,3 +1,5 @@
+// Which reports are echoes, and what follows when a press is taken for one.
+
 import ../plan { RoomPlan }
 import ./support/daemon { Daemon, daylight, switch }
 import ./support/home { hall, lounge, study, usual_room }

@@ -1,3 +1,5 @@
+// What counts as a wave, and what a room learns and forgets.
+
 import ../plan { RoomPlan }
 import ./support/daemon { Daemon, daylight, switch }
 import ./support/home { garden_door, hall, lounge, study, study_door, usual_room }

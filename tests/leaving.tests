@@ -1,3 +1,5 @@
+// The signs that someone has left a room.
+
 import ../occupancy { Presence }
 import ../presence { Event }
 import ./support/daemon { switch }

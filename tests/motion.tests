@@ -1,3 +1,5 @@
+// Motion, the quiet timeout and the next check.
+
 import ../presence { Change, Decision }
 import ./support/home { hall, lounge, new_director, study }
 

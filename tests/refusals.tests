@@ -1,3 +1,5 @@
+// Bad plans and events, and the edges of what's accepted.
+
 import ../plan { DoorPlan, Place, RoomPlan, place_outside, place_room }
 import ../presence { Change, Director }
 import ../raw_event { RawEvent }

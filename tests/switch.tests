@@ -1,3 +1,5 @@
+// Manual settings, from the press until the room empties.
+
 import ./support/daemon { daylight, switch }
 import ./support/home { hall, study, study_door }
 

@@ -1,3 +1,5 @@
+// The dimming before a timeout puts a light out.
+
 import ../plan { RoomPlan }
 import ./support/home { hall, lounge, study, study_door, usual_room }
 

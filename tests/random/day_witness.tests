@@ -172,7 +172,7 @@ fn Witness.check(edit self, now: Int, room: Int, status: RoomStatus, command: u8
   }
 }
 
-fn handle_and_check(edit daemon: Daemon, edit witness: Witness, event: Event) {
+fn handle_witnessed(edit daemon: Daemon, edit witness: Witness, event: Event) {
   changes = daemon.handle(event).changes
   if daemon.next_check is some(check) { expect check > daemon.now }
   if event is :motion(room) { expect daemon.status(room).presence is :likely | :shut_in }
@@ -182,10 +182,10 @@ fn handle_and_check(edit daemon: Daemon, edit witness: Witness, event: Event) {
   }
 }
 
-fn wait_and_check(edit daemon: Daemon, edit witness: Witness, time: Duration) {
+fn wait_witnessed(edit daemon: Daemon, edit witness: Witness, time: Duration) {
   while daemon.next_due(time) is some(event) {
     if event is :switch_level(echo) { witness.see_echo(daemon.now.ms(), echo.room, echo.level) }
-    handle_and_check(edit daemon, edit witness, event)
+    handle_witnessed(edit daemon, edit witness, event)
   }
 
   // Rule 6: a call that wasn't asked for finds nothing to do.
@@ -244,10 +244,10 @@ test "the rules hold through a random day" (seed: u64) {
       daemon.now + Duration.from_ms(pause)
     }
 
-    wait_and_check(edit daemon, edit witness, time)
+    wait_witnessed(edit daemon, edit witness, time)
     event = draw_event(edit rng, tolerance)
     witness.see(time.ms(), event)
-    handle_and_check(edit daemon, edit witness, event)
+    handle_witnessed(edit daemon, edit witness, event)
   }
 
   // The last off may answer an echo that comes up to a window after the safety timeout.
@@ -255,6 +255,6 @@ test "the rules hold through a random day" (seed: u64) {
 
   // Repeated echoes of off that come as 0 and then 1 call for further offs.
   rest = safety + resending + if rounds_off { 3_600_000 } else { 0 }
-  wait_and_check(edit daemon, edit witness, daemon.now + Duration.from_ms(rest))
+  wait_witnessed(edit daemon, edit witness, daemon.now + Duration.from_ms(rest))
   expect daemon.next_check is none
 }

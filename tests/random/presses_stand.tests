@@ -8,7 +8,7 @@ import ../support/home { study, usual_room }
 import ../support/radio { instant }
 
 // A chosen level is sent nothing until `left_alone_until`, and no echo ever calls for a command.
-fn wait_and_check(edit daemon: Daemon, time: Duration, left_alone_until: Duration) {
+fn wait_undisturbed(edit daemon: Daemon, time: Duration, left_alone_until: Duration) {
   while daemon.next_due(time) is some(event) {
     changes = daemon.handle(event).changes
     expect changes == [] or (event is :tick and daemon.now >= left_alone_until)
@@ -18,7 +18,7 @@ fn wait_and_check(edit daemon: Daemon, time: Duration, left_alone_until: Duratio
 test "a press that changes the lamp stands, unless its level was just sent" (seed: u64) {
   var daemon = home.new_daemon(radio: instant), rng = random.new(seed), left_alone_until = 0s
   for _ in 0..300 {
-    wait_and_check(edit daemon, daemon.draw_time(edit rng, [3s, 3s, 30s, 700s]), left_alone_until)
+    wait_undisturbed(edit daemon, daemon.draw_time(edit rng, [3s, 3s, 30s, 700s]), left_alone_until)
 
     var choice: u8? = none
     event: Event = match rng.below(4) {
@@ -40,5 +40,5 @@ test "a press that changes the lamp stands, unless its level was just sent" (see
     if choice is some(level) { expect daemon.manual_at(daemon.now, study) == level }
   }
 
-  wait_and_check(edit daemon, daemon.now, left_alone_until)
+  wait_undisturbed(edit daemon, daemon.now, left_alone_until)
 }

@@ -10,7 +10,7 @@ import ../support/sample { sample_room }
 
 // `is_doubled` says that a level was on its way twice at once, so its second echo can't be told
 // from a press.
-fn handle_and_check(edit daemon: Daemon, event: Event, edit is_doubled: Bool) {
+fn handle_and_compare(edit daemon: Daemon, event: Event, edit is_doubled: Bool) {
   on_their_way = daemon.echoes.map(echo => echo.level)
   for change in daemon.handle(event).changes {
     if on_their_way.is_empty() { is_doubled = false }
@@ -26,12 +26,14 @@ test "once the commands have landed, the lamp is at the level that the status sh
   var daemon = home.with_one_room(sample_room, Radio { delay: :in_order_up_to(3s), seed })
   var rng = random.new(seed +% 1), is_doubled = false
   if each(false, true) {
-    handle_and_check(edit daemon, :night_began(hall), edit is_doubled)
+    handle_and_compare(edit daemon, :night_began(hall), edit is_doubled)
   }
 
   for _ in 0..200 {
     time = daemon.draw_time(edit rng, [1s, 3s, 30s, 700s])
-    while daemon.next_due(time) is some(due) { handle_and_check(edit daemon, due, edit is_doubled) }
+    while daemon.next_due(time) is some(due) {
+      handle_and_compare(edit daemon, due, edit is_doubled)
+    }
 
     event: Event = match rng.below(4) {
       0 => :motion(hall)
@@ -44,6 +46,6 @@ test "once the commands have landed, the lamp is at the level that the status sh
       }
     }
 
-    handle_and_check(edit daemon, event, edit is_doubled)
+    handle_and_compare(edit daemon, event, edit is_doubled)
   }
 }

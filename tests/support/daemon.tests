@@ -120,6 +120,12 @@ pub fn Daemon.manual_at(edit self, time: Duration, room: Int) -> u8? {
   if status.is_manual { status.level } else { none }
 }
 
+// Reports a level from the room's switch, and returns the light's level if it's then manual.
+pub fn Daemon.manual_after(edit self, at: Duration, room: Int, level: u8) -> u8? {
+  @report(at, switch(room, level))
+  @manual_at(at, room)
+}
+
 // The commands that the room's light has been sent so far.
 pub fn Daemon.sent(self, room: Int) -> List<(Duration, u8)> {
   @log.filter(command => command.room == room).map(command => (command.at, command.level))
