@@ -29,6 +29,14 @@ test "$status" = 1
 printf 'line 1 was refused\nline 2 was refused\n' | diff - dist/bad.err
 test "$(head -n 1 dist/bad.out)" = '00:00:01 hall 80%'
 
+# The hours run on past 24, so a time after midnight that starts again from 0 has gone back.
+status=0
+printf '%s\n' '23:59:00 motion hall' '23:59:01 switch hall 80' '0:01:00 motion hall' '24:01:00 motion hall' \
+  '24:03:31 switch hall 20' '24:04:01 switch hall 0' | dist/daemon >dist/midnight.out 2>dist/midnight.err || status=$?
+test "$status" = 1
+printf '%s\n' '23:59:00 hall 80%' '24:03:30 hall 20%' '24:04:00 hall 0%' | diff - dist/midnight.out
+echo 'line 3 was refused' | diff - dist/midnight.err
+
 # A line is refused whole, and never read as some other event.
 expect_refused() {
   status=0

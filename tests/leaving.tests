@@ -2,7 +2,7 @@
 
 import ../occupancy { Presence }
 import ../presence { Event }
-import ./support/daemon { switch }
+import ./support/daemon { Daemon, switch }
 import ./support/home { front_door, garden_door, hall, lounge, study, study_door }
 import ./support/sample
 
@@ -202,4 +202,39 @@ test "a wave that brings back my lamp isn't a new press" {
   daemon.report(11m + 5s, :motion(sample.lounge))
   daemon.report(11m + 10s, :motion(sample.hall))
   expect daemon.commands(sample.lounge) == [(11m, 0), (11m + 5s, 60), (21m + 5s, 0)]
+}
+
+test "one arrival next door may have come from either of two rooms" {
+  var daemon = sample.new_daemon()
+  daemon.report(30s, :door_opened(sample.study_door))
+  daemon.report(1m, :motion(sample.study))
+  daemon.report(1m + 20s, :motion(sample.lounge))
+  daemon.report(1m + 40s, :motion(sample.hall))
+  expect daemon.status(sample.study).presence == :leaving
+  expect daemon.status(sample.lounge).presence == :leaving
+  expect daemon.commands(sample.study) == [(1m, 80), (3m + 10s, 20), (3m + 40s, 0)]
+  expect daemon.commands(sample.lounge) == [(1m + 20s, 80), (3m + 10s, 20), (3m + 40s, 0)]
+}
+
+// I'm seen in the study at 1m, close its door behind me at 1m 10s, and am seen in the hall.
+fn left_study_and_shut_door() -> Daemon {
+  var daemon = sample.new_daemon()
+  daemon.report(1m, :motion(sample.study))
+  daemon.report(1m + 8s, :door_opened(sample.study_door))
+  daemon.report(1m + 10s, :door_closed(sample.study_door))
+  daemon.report(1m + 11s, :motion(sample.hall))
+  daemon
+}
+
+test "a room that I shut behind me empties after its exit timeout" {
+  var daemon = left_study_and_shut_door()
+  expect daemon.status(sample.study).presence == :leaving
+  expect daemon.commands(sample.study) == [(1m, 80), (2m + 41s, 20), (3m + 11s, 0)]
+}
+
+test "but a sensor that then repeats its motion holds it for its safety timeout" {
+  var daemon = left_study_and_shut_door()
+  daemon.report(1m + 12s, :motion(sample.study))
+  expect daemon.status(sample.study).presence == :shut_in
+  expect daemon.commands(sample.study) == [(1m, 80), (120m + 42s, 20), (121m + 12s, 0)]
 }

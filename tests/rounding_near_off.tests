@@ -34,6 +34,16 @@ test "a wave doesn't bring that level back" {
   expect daemon.commands(bedroom) == [(12m, 0)]
 }
 
+test "a lamp that's pressed off from a low level needs no further off, once it's sent one" {
+  var daemon = sample.new_daemon()
+  daemon.report(1m, :motion(lounge))
+  daemon.report(1m + 200ms, switch(lounge, 2))
+  daemon.report(1m + 400ms, switch(lounge, 0))
+  for at in [1m + 400ms, 1m + 2s, 11m + 399ms] { expect daemon.manual_at(at, lounge) == 0 }
+  expect daemon.status_at(11m + 400ms, lounge).presence == :empty
+  expect daemon.commands(lounge) == [(1m, 80), (1m + 1s, 0)]
+}
+
 test "a lamp that's pressed off from beyond the tolerance can't be glowing" {
   var daemon = sample.new_daemon()
   daemon.report(1m, switch(lounge, 3))
@@ -175,4 +185,31 @@ test "such an answer still shows that off has undone my press" {
   daemon.report(11m + 200ms, switch(lounge, 60))
   daemon.wait_until(12m)
   expect daemon.sent(lounge)[2..] == [(11m, 0), (11m + 1s, 60)]
+}
+
+test "an answer to off that counts as a low warning level gets a new off, until its window ends" {
+  plan = RoomPlan { ..sample_room, echo_window_ms: 40_000 }
+  var daemon = sample.new_daemon(plan, Radio { off_rounding: :by(2) })
+  daemon.report(0s, :night_began(lounge))
+  daemon.report(1m, :motion(lounge))
+
+  commands = daemon.commands(lounge)
+  expect commands[..2] == [(1m, 10), (10m + 30s, 3)]
+  expect commands[2..14] == List.filled_by(12, second => (11m + 1s * second, u8(0)))
+  expect commands[14..] == [(11m + 51s + 1ms, 0), (12m + 31s + 2ms, 0)]
+}
+
+test "a glow after off's own echo may be a press, so a lost command isn't resent" {
+  has_glowed = each(true, false)
+  var daemon = sample.new_daemon()
+  daemon.report(1m, :motion(lounge))
+  daemon.wait_until(11m + 3s)
+  daemon.lose_next_command(lounge)
+  daemon.report(11m + 3s, :motion(lounge))
+  if has_glowed { daemon.report(11m + 5s, switch(lounge, 1)) }
+  expect daemon.manual_at(11m + 20s, lounge) is none
+
+  var expected: List<(Duration, u8)> = [(1m, 80), (10m + 30s, 20), (11m, 0), (11m + 3s, 80)]
+  if not has_glowed { expected.push((11m + 13s + 1ms, 80)) }
+  expect daemon.commands(lounge) == expected + [(25m + 33s, 20), (26m + 3s, 0)]
 }

@@ -1,6 +1,7 @@
 // A press that crosses a command on its way to the lamp.
 
 import ./support/daemon { Daemon, switch }
+import ./support/radio { Radio }
 import ./support/sample { lounge }
 
 // The lounge is sent off at 11m, and a press of 60 is reported ahead of the echo.
@@ -66,4 +67,12 @@ test "a lamp that's waved back ahead of off's echo has already been sent its lev
   daemon.report(1m, switch(lounge, 60))
   daemon.report(11m + 500ms, :motion(lounge))
   expect daemon.commands(lounge) == [(11m, 0), (11m + 500ms, 60), (21m + 500ms, 0)]
+}
+
+test "a rounded echo also shows that my press was undone" {
+  var daemon = sample.new_daemon(radio: Radio { lit_rounding: :by(-1) })
+  daemon.report(1m, :motion(lounge))
+  daemon.report(10m + 30.2s, switch(lounge, 60))
+  expect daemon.manual_at(10m + 33s, lounge) == 60
+  expect daemon.commands(lounge) == [(1m, 80), (10m + 30s, 20), (10m + 31s, 60), (20m + 30.2s, 0)]
 }

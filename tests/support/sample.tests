@@ -30,11 +30,14 @@ const doors: List<DoorPlan> = [
   DoorPlan { room: hall, leads_to: Place { kind: place_room, room: bedroom } },
 ]
 
+pub fn new_director(room: RoomPlan = sample_room) -> Director {
+  hallway = RoomPlan { ..room, quiet_timeout_ms: 180_000, safety_timeout_ms: 1_800_000 }
+  Director([hallway, room, room, RoomPlan { ..room, night_level: 0 }], doors)
+}
+
 // The front and study doors are closed at 0s, and the radio is steady unless a test gives another.
 pub fn new_daemon(room: RoomPlan = sample_room, radio: Radio = steady) -> Daemon {
-  hallway = RoomPlan { ..room, quiet_timeout_ms: 180_000, safety_timeout_ms: 1_800_000 }
-  director = Director([hallway, room, room, RoomPlan { ..room, night_level: 0 }], doors)
-  var daemon = Daemon(director, radio)
+  var daemon = Daemon(new_director(room), radio)
   for door in [front_door, study_door] { daemon.report(0s, :door_closed(door)) }
   daemon
 }
