@@ -20,6 +20,27 @@ import ./rules
 // A time plus an echo window, or -1 for a level that has never been commanded.
 type EchoDeadline = Int where -1 <= it <= max_time + (1 << 32)
 
+// What a report from the switch means.
+pub type Meaning =
+  // The level that the light is set to, as the latest command's echo or a mere repeat.
+  | own_level
+  // The first echo of an earlier command, for another level.
+  | earlier_echo
+  // The same, where that command has landed on top of a manual setting, and no later one is on its
+  // way to put that right.
+  | undone_press
+  // Another level that could still echo, but already has. It's taken for an echo.
+  | possible_press
+  // A change that no command explains.
+  | press
+
+// `level` is what the reported level counts as.
+data Report { meaning: Meaning, reported: Level, level: Level }
+
+// A glow is a report of on that counts as off. The lamp hasn't gone out, so a glow doesn't answer
+// an off, use up its echo, or suggest that someone pressed off.
+fn Report.is_glow(self) -> Bool { @level == 0 and @reported > 0 }
+
 pub type Light {
   // What it was last set to, by a command or by hand.
   pub readonly level: Level = 0,
@@ -70,61 +91,87 @@ fn Light.nearest_sent(self, now: Time, reported: Level, tolerance: u8) -> Level?
   none
 }
 
-// The nearest known level within the tolerance, or else the report's own. The light's wins a tie.
-fn Light.counted_level(self, now: Time, reported: Level, tolerance: u8) -> Level {
+// The nearest known level within the tolerance, or else the report's own. The known levels are
+// those that could still echo, of which `sent` is the nearest, and the light's own.
+fn Light.counted_level(self, now: Time, reported: Level, tolerance: u8, sent: Level?) -> Level {
+  proved require sent == @nearest_sent(now, reported, tolerance)
   claim result == rules.counted_level(self, now, reported, tolerance)
 
-  sent = @nearest_sent(now, reported, tolerance)
-  if (reported == 0) != (@level == 0) and not @could_echo(@level, now) { return sent else reported }
+  // Switching off or on is a choice however small the step, so only an echo is rounded across it.
+  is_own_known = (reported == 0) == (@level == 0) or @could_echo(@level, now)
 
-  reach = sent.map(level => distance(level, reported)) else tolerance
-  if distance(@level, reported) <= reach { @level } else { sent else reported }
+  // The light's own level has to be as near as the sent one, and wins a tie. If none was sent, it
+  // only has to be within the tolerance.
+  farthest = sent.map(level => distance(level, reported)) else tolerance
+  if is_own_known and distance(@level, reported) <= farthest { @level } else { sent else reported }
 }
 
 fn distance(a: Level, b: Level) -> u8 { max(a, b) - min(a, b) }
 
-// Whether a report that counts as this level is the first echo of a command for another level.
-fn Light.is_earlier_echo(self, now: Time, level: Level) -> Bool {
-  level != @level and @is_echo_due[level] and @could_echo(level, now)
-}
+// Works out what a report is. This is the only place that does, and it changes nothing.
+fn Light.judge(self, now: Time, reported: Level, tolerance: u8) -> Report {
+  sent = @nearest_sent(now, reported, tolerance)
+  level = @counted_level(now, reported, tolerance, sent)
+  (is_echo, is_due) = (sent is not none, @is_echo_due[level])
 
-// Whether the report shows that a command has landed on top of a manual setting, with no later one
-// on its way to put that right.
-pub fn Light.is_undone_by(self, now: Time, reported: Level, tolerance: u8) -> Bool {
-  @is_manual and @is_as_pressed and @is_earlier_echo(now, @counted_level(now, reported, tolerance))
-}
-
-// Takes a level that the switch reported, and returns whether a person chose it.
-pub fn Light.hear(edit self, now: Time, reported: Level, tolerance: u8) -> Bool {
-  level = @counted_level(now, reported, tolerance)
-  is_echo = @nearest_sent(now, reported, tolerance) is not none
-  was_due = @is_echo_due[level]
-
-  // A report of on may count as off, but only a report of 0 shows that the lamp has gone out. Some
-  // dimmers never get there, so only the first glow in a row calls for another off.
-  is_glow = level == 0 and reported > 0
-  if reported > 0 and not (is_glow and @is_glowing) { @may_be_on = true }
-  @is_glowing = is_glow
-
-  keeps_waiting = @is_earlier_echo(now, level) or (is_glow and @level == 0)
-  if not keeps_waiting { @resends_left = 0 }
-  if not is_glow { @is_echo_due[level] = false }
-
-  // A switch may repeat its level at any time, but coming back to it from another is a change.
-  is_change = level != @level or (@possible_press is not none and not was_due)
-  if is_echo or not is_change {
-    shown = if is_glow { reported } else { level }
-    @possible_press = if level != @level and not was_due { shown } else { none }
-    return false
+  meaning: Meaning = if level == @level {
+    // A switch may repeat its level at any time, but coming back to it from another is a change.
+    is_coming_back = @possible_press is not none and not is_due
+    if is_coming_back and not is_echo { :press } else { :own_level }
+  } else if not is_echo {
+    :press
+  } else if not is_due {
+    :possible_press
+  } else if @is_manual and @is_as_pressed {
+    :undone_press
+  } else {
+    :earlier_echo
   }
 
-  was_low = 0 < @level <= tolerance
-  @set(level)
-  if was_low { @may_be_on = true }  // A report of 0 may be that level, rounded.
+  Report { meaning, reported, level }
+}
+
+// Takes a level that the switch reported, and returns what it meant.
+pub fn Light.hear(edit self, now: Time, reported: Level, tolerance: u8) -> Meaning {
+  report = @judge(now, reported, tolerance)
+  match report.meaning {
+    :own_level => @take_answer(report)
+    :earlier_echo | :undone_press => @possible_press = none
+    :possible_press => @remember_possible_press(report)
+    :press => @set_by_hand(now, report.level, tolerance)
+  }
+
+  if not report.is_glow() { @is_echo_due[report.level] = false }
+  @track_glow(report)
+  report.meaning
+}
+
+fn Light.take_answer(edit self, report: Report) {
+  @possible_press = none
+  if not report.is_glow() { @resends_left = 0 }
+}
+
+fn Light.remember_possible_press(edit self, report: Report) {
+  @possible_press = if report.is_glow() { report.reported } else { report.level }
+  @resends_left = 0
+}
+
+fn Light.set_by_hand(edit self, now: Time, level: Level, tolerance: u8) {
+  // If the lamp was very low, a report of 0 may only be that level, rounded.
+  @may_be_on = level > 0 or 0 < @level <= tolerance
+  @level = level
+  @possible_press = none
+  @resends_left = 0
   @is_manual = true
   @pressed_at = now
   @is_as_pressed = true
-  true
+}
+
+// Some dimmers never report 0, so only the first glow in a row calls for another off.
+fn Light.track_glow(edit self, report: Report) {
+  repeats_glow = report.is_glow() and @is_glowing
+  if report.reported > 0 and not repeats_glow { @may_be_on = true }
+  @is_glowing = report.is_glow()
 }
 
 // The room has emptied, which ends a manual setting.
@@ -140,7 +187,9 @@ pub fn Light.record_command(edit self, now: Time, level: Level, echo_window_ms: 
   // A manual light is only ever sent its own level.
   proved require not @is_manual or level == @level
 
-  @set(level)
+  @level = level
+  @possible_press = none
+  @may_be_on = level > 0
   @is_as_pressed = false
   @resends_left = resends
   @echoes_until[level] = now + echo_window_ms
@@ -165,10 +214,4 @@ pub fn Light.resend(edit self, now: Time, echo_window_ms: u32) -> Level? {
   if now < try @resend_at() { return none }
   @record_command(now, @level, echo_window_ms, resends: @resends_left - 1)
   @level
-}
-
-fn Light.set(edit self, level: Level) {
-  @level = level
-  @possible_press = none
-  @may_be_on = level > 0
 }

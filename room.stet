@@ -61,8 +61,7 @@ pub fn Room.step(edit self, now: Time, signal: Signal) -> Level? {
     @light.release()
   }
 
-  is_undone = signal is :switch(level) and @light.is_undone_by(now, level, @settings.tolerance)
-  @apply(now, signal)
+  is_undone = @apply(now, signal)
 
   command: Level? = if is_undone {
     @redo_press(now)
@@ -114,7 +113,8 @@ fn Room.direct_light(edit self, now: Time) -> Level? {
   wanted
 }
 
-fn Room.apply(edit self, now: Time, signal: Signal) {
+// Returns whether the signal shows that a command has undone a press.
+fn Room.apply(edit self, now: Time, signal: Signal) -> Bool {
   match signal {
     :nothing => {}
     :motion => @see_motion(now, is_shut: false)
@@ -128,10 +128,12 @@ fn Room.apply(edit self, now: Time, signal: Signal) {
     :inside_door_closed(neighbor) => @occupancy.see_door_close(neighbor)
     :possible_exit => @see_possible_exit(now)
     :daylight(lux) => @is_dark = lux <= @darkness_threshold()
-    :switch(level) => if @light.hear(now, level, @settings.tolerance) { @see_press(now) }
+    :switch(level) => return @see_report(now, level)
     :night_began => @is_night = true
     :night_ended => @is_night = false
   }
+
+  false
 }
 
 fn Room.see_motion(edit self, now: Time, is_shut: Bool) {
@@ -144,6 +146,12 @@ fn Room.see_motion(edit self, now: Time, is_shut: Bool) {
 
   @awaits_wave = false
   @occupancy.see_motion(@settings, now, is_shut)
+}
+
+fn Room.see_report(edit self, now: Time, reported: Level) -> Bool {
+  meaning = @light.hear(now, reported, @settings.tolerance)
+  if meaning is :press { @see_press(now) }
+  meaning is :undone_press
 }
 
 fn Room.see_press(edit self, now: Time) {
