@@ -14,7 +14,7 @@
 // until it's answered, or someone may have pressed the switch, or its resends run out.
 
 import ./occupancy { Time, max_time }
-import ./plan { Level }
+import ./plan { Level, Settings }
 import ./rules
 
 // A time plus an echo window, or -1 for a level that has never been commanded.
@@ -40,6 +40,15 @@ data Report { meaning: Meaning, reported: Level, level: Level }
 // A glow is a report of on that counts as off. The lamp hasn't gone out, so a glow doesn't answer
 // an off, use up its echo, or suggest that someone pressed off.
 fn Report.is_glow(self) -> Bool { @level == 0 and @reported > 0 }
+
+// What a light can be sent.
+pub type Command =
+  // The level that the room's occupancy and daylight call for.
+  | automatic(Level)
+  // A level that someone set by hand, to put it back as a manual setting.
+  | manual(Level)
+  // The latest command again.
+  | resend
 
 pub type Light {
   // What it was last set to, by a command or by hand.
@@ -183,35 +192,34 @@ pub fn Light.needs_command(self, wanted: Level, must_be_sure: Bool) -> Bool {
   not @is_manual and (wanted != @level or (must_be_sure and wanted == 0 and @may_be_on))
 }
 
-pub fn Light.record_command(edit self, now: Time, level: Level, echo_window_ms: u32, resends: u8) {
-  // A manual light is only ever sent its own level.
-  proved require not @is_manual or level == @level
-
-  @level = level
-  @possible_press = none
-  @may_be_on = level > 0
-  @is_as_pressed = false
-  @resends_left = resends
-  @echoes_until[level] = now + echo_window_ms
-  @is_echo_due[level] = true
-}
-
-// Records a command that brings back a manual setting.
-pub fn Light.restore(edit self, now: Time, level: Level, echo_window_ms: u32, resends: u8) {
-  proved require not @is_manual
-
-  @record_command(now, level, echo_window_ms, resends)
-  @is_manual = true
-}
-
 // When the latest command is to be resent, unless its wait ends first.
 pub fn Light.resend_at(self) -> Int? {
   if @resends_left > 0 { @echoes_until[@level] + 1 } else { none }
 }
 
-// Returns the latest command again, if it's time to resend it.
-pub fn Light.resend(edit self, now: Time, echo_window_ms: u32) -> Level? {
-  if now < try @resend_at() { return none }
-  @record_command(now, @level, echo_window_ms, resends: @resends_left - 1)
+pub fn Light.due_resend(self, now: Time) -> Command? {
+  if now < try @resend_at() { none } else { :resend }
+}
+
+// Records a command, which then waits for its echo, and returns the level to send.
+pub fn Light.send(edit self, now: Time, command: Command, settings: Settings) -> Level {
+  // A manual light is only ever sent its own level.
+  proved require match command {
+    :automatic(_) => not @is_manual
+    :manual(level) => not @is_manual or level == @level
+    :resend => @resends_left > 0
+  }
+
+  match command {
+    :automatic(level) => (@level, @resends_left) = (level, settings.resends)
+    :manual(level) => (@level, @resends_left, @is_manual) = (level, settings.resends, true)
+    :resend => @resends_left -= 1
+  }
+
+  @possible_press = none
+  @is_as_pressed = false
+  @may_be_on = @level > 0
+  @echoes_until[@level] = now + settings.echo_window_ms
+  @is_echo_due[@level] = true
   @level
 }

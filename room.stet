@@ -1,6 +1,6 @@
 // One room, whose light follows its occupancy.
 
-import ./light { Light }
+import ./light { Command, Light }
 import ./occupancy { Occupancy, Time }
 import ./plan { Level, Settings }
 import ./rules
@@ -39,8 +39,7 @@ pub type Room {
   // This follows `is_night` only once that can't leave anyone in the dark, or wake them.
   pub readonly is_on_night_levels: Bool = false,
   // The manual level that ended when the room emptied, or 0 if there was none or it may have been
-  // pressed off. It outlasts the next motion or press only if that's a wave on night levels, and
-  // then the same call brings it back.
+  // pressed off. It's kept until the next motion or press.
   pub readonly lost_level: Level = 0,
 }
   claim @settings.quiet_timeout_ms + @occupancy.learned_ms <= @settings.safety_timeout_ms
@@ -49,30 +48,34 @@ pub fn Room.new(settings: Settings) -> Room {
   Room { settings, occupancy: Occupancy(), light: Light() }
 }
 
-// Brings the room up to `now`, applies the signal, and returns the command for its light, if any.
-// The light is directed only at the end, so a late call can't flick it off and on again.
+// Brings the room up to `now`, applies the signal, and returns the level to send its light, if any.
 pub fn Room.step(edit self, now: Time, signal: Signal) -> Level? {
   proved require rules.is_consistent(self)
 
+  // Time passes first, so that a signal that comes too late finds the room already empty.
   was_occupied = @occupancy.presence is not :empty
+  @pass_time(now)
+
+  // But the light is directed only after the signal, so a late call can't flick it off and on
+  // again. It gets at most one command, and any new one replaces a resend.
+  command = @apply(now, signal) else @direct_light(now) else @light.due_resend(now)
+  level: Level? = if command is some(chosen) { @light.send(now, chosen, @settings) } else { none }
+
+  // Forgetting comes after the command, since putting the light out begins the wait for a wave. It
+  // comes before going over, since a room whose time ran out on day levels forgets as by day.
+  has_emptied = was_occupied and @occupancy.presence is :empty
+  if has_emptied and @awaits_wave and not @is_on_night_levels { @occupancy.learn_from_silence() }
+  @go_over_if_ready(now)
+  level
+}
+
+// Empties the room if its time is up, which ends a manual setting.
+fn Room.pass_time(edit self, now: Time) {
   @occupancy.pass_time(now)
   if @occupancy.presence is :empty and @light.is_manual {
     @lost_level = if @light.may_be_pressed_off() { 0 } else { @light.level }
     @light.release()
   }
-
-  is_undone = @apply(now, signal)
-
-  command: Level? = if is_undone {
-    @redo_press(now)
-  } else {
-    @bring_back_light(now) else @direct_light(now) else @light.resend(now, @settings.echo_window_ms)
-  }
-
-  has_emptied = was_occupied and @occupancy.presence is :empty
-  if has_emptied and @awaits_wave and not @is_on_night_levels { @occupancy.learn_from_silence() }
-  @go_over_if_ready(now)
-  command
 }
 
 fn Room.go_over_if_ready(edit self, now: Time) {
@@ -89,36 +92,23 @@ fn Room.could_be_waved_at(self, now: Time) -> Bool {
   @awaits_wave and now - @occupancy.empties_at <= late_wave_ms
 }
 
-fn Room.redo_press(edit self, now: Time) -> Level {
-  @light.record_command(now, @light.level, @settings.echo_window_ms, @settings.resends)
-  @light.level
-}
-
-fn Room.bring_back_light(edit self, now: Time) -> Level? {
-  proved require @lost_level == 0 or not @light.is_manual
-
-  if @lost_level == 0 or @occupancy.presence is :empty { return none }
-  @light.restore(now, @lost_level, @settings.echo_window_ms, @settings.resends)
-  @lost_level = 0
-  @light.level
-}
-
-fn Room.direct_light(edit self, now: Time) -> Level? {
+// Returns the command that an automatic light needs, if any. If a timeout is lowering the light,
+// the room begins to wait for a wave.
+fn Room.direct_light(edit self, now: Time) -> Command? {
   wanted = @wanted_level(now)
   if not @light.needs_command(wanted, must_be_sure: @occupancy.presence is :empty) { return none }
 
   is_for_daylight = @occupancy.presence is not :empty and not @is_dark
   if wanted < @light.level and now >= @warns_at() and not is_for_daylight { @awaits_wave = true }
-  @light.record_command(now, wanted, @settings.echo_window_ms, @settings.resends)
-  wanted
+  :automatic(wanted)
 }
 
-// Returns whether the signal shows that a command has undone a press.
-fn Room.apply(edit self, now: Time, signal: Signal) -> Bool {
+// Returns a command only if the signal calls for a manual level to be put back.
+fn Room.apply(edit self, now: Time, signal: Signal) -> Command? {
   match signal {
     :nothing => {}
-    :motion => @see_motion(now, is_shut: false)
-    :motion_while_shut => @see_motion(now, is_shut: true)
+    :motion => return @see_motion(now, is_shut: false)
+    :motion_while_shut => return @see_motion(now, is_shut: true)
     :inside_door_opened => @see_door_open(now)
     :outside_door_opened => {
       // No sensor will see them arrive outside, so the door is the only sign that there will be.
@@ -133,25 +123,32 @@ fn Room.apply(edit self, now: Time, signal: Signal) -> Bool {
     :night_ended => @is_night = false
   }
 
-  false
+  none
 }
 
-fn Room.see_motion(edit self, now: Time, is_shut: Bool) {
+// A wave by day teaches the room. On night levels it brings back a manual light instead, since the
+// automatic one may be too dim to read by, or off.
+fn Room.see_motion(edit self, now: Time, is_shut: Bool) -> Command? {
   @go_over_if_ready(now)  // The time for a wave may have run out since the last call.
   @go_back_if_day()
 
   is_wave = @could_be_waved_at(now)
   if is_wave and not @is_on_night_levels { @occupancy.learn_from_wave(@settings) }
-  if not (is_wave and @is_on_night_levels) { @lost_level = 0 }
-
   @awaits_wave = false
   @occupancy.see_motion(@settings, now, is_shut)
+
+  lost_level = replace(edit @lost_level, 0)
+  if is_wave and @is_on_night_levels and lost_level > 0 { :manual(lost_level) } else { none }
 }
 
-fn Room.see_report(edit self, now: Time, reported: Level) -> Bool {
-  meaning = @light.hear(now, reported, @settings.tolerance)
-  if meaning is :press { @see_press(now) }
-  meaning is :undone_press
+fn Room.see_report(edit self, now: Time, reported: Level) -> Command? {
+  match @light.hear(now, reported, @settings.tolerance) {
+    :press => @see_press(now)
+    :undone_press => return :manual(@light.level)
+    :own_level | :earlier_echo | :possible_press => {}
+  }
+
+  none
 }
 
 fn Room.see_press(edit self, now: Time) {
