@@ -1,7 +1,8 @@
 // The rules of NOTES.md over a whole series of calls, as someone outside the library would judge
 // them. Each function makes the real calls, watches one room, and is proved to return true. Its
 // verdict rests only on what went in and came out, and on none of the library's own records, which
-// rules.stet shares with the code. Only the invariants look inside.
+// rules.stet shares with the code. Only the invariants look inside, at the room that's called
+// `inside`.
 
 import ./light { Light }
 import ./plan { DoorPlan, RoomPlan, place_room }
@@ -61,8 +62,10 @@ pub fn holds_closed_room(rooms: [RoomPlan], doors: [DoorPlan], room: Int, calls:
 
   var director = Director(rooms, doors), is_open = List.filled(doors.size, true), held_until = 0
   for call in calls {
+    spec inside = director.all_rooms()[room]
+
     invariant director.all_rooms().size == rooms.size
-    invariant director.all_rooms()[room].settings == rooms[room]
+    invariant inside.settings == rooms[room]
     invariant director.all_doors().size == doors.size == is_open.size
     invariant every number, door in director.all_doors() {
       door.plan == doors[number] and door.is_open == is_open[number]
@@ -70,8 +73,7 @@ pub fn holds_closed_room(rooms: [RoomPlan], doors: [DoorPlan], room: Int, calls:
 
     invariant held_until <= director.time() + rooms[room].safety_timeout_ms
     invariant held_until == 0
-      or (director.all_rooms()[room].occupancy.presence is :shut_in
-        and held_until <= director.all_rooms()[room].occupancy.empties_at)
+      or (inside.occupancy.presence is :shut_in and held_until <= inside.occupancy.empties_at)
 
     _ = director.handle(call.now, call.event) catch _ { continue }
     if call.now >= held_until { held_until = 0 }
@@ -111,24 +113,22 @@ pub fn never_fights_the_switch(
   var echoes_until = -1, any_echoes_until = -1
   var was_chosen = false, may_be_undone = false
   for call in calls {
-    invariant director.all_rooms()[room].settings == rooms[room]
+    spec inside = director.all_rooms()[room]
+
+    invariant inside.settings == rooms[room]
     invariant every sent in 0..=100 {
-      if rules.is_within(tolerance, sent, level) {
-        director.all_rooms()[room].light.echoes_until[sent] <= echoes_until
-      }
+      if rules.is_within(tolerance, sent, level) { inside.light.echoes_until[sent] <= echoes_until }
     }
 
     invariant any_echoes_until <= director.time() + rooms[room].echo_window_ms
-    invariant every sent in 0..=100 {
-      director.all_rooms()[room].light.echoes_until[sent] <= any_echoes_until
-    }
+    invariant every sent in 0..=100 { inside.light.echoes_until[sent] <= any_echoes_until }
 
     invariant if was_chosen {
-      director.all_rooms()[room].light.is_manual
-        and (may_be_undone or director.all_rooms()[room].light.resends_left == 0)
-        and director.all_rooms()[room].occupancy.presence is not :empty
+      inside.light.is_manual
+        and (may_be_undone or inside.light.resends_left == 0)
+        and inside.occupancy.presence is not :empty
         and next_check is some(check)
-        and check <= director.all_rooms()[room].occupancy.empties_at
+        and check <= inside.occupancy.empties_at
     }
 
     // After a missed check, the room may have emptied and filled again unseen.
@@ -168,12 +168,14 @@ pub fn keeps_setting_while_others_move(
   plan = rooms[room]
   var director = Director(rooms, doors), reported_at = 0, held_until = 0
   for call in calls {
-    invariant director.all_rooms()[room].light.pressed_at <= reported_at <= director.time()
+    spec inside = director.all_rooms()[room]
+
+    invariant inside.light.pressed_at <= reported_at <= director.time()
     invariant held_until <= director.time() + plan.quiet_timeout_ms
     invariant held_until == 0
-      or (director.all_rooms()[room].light.is_manual
+      or (inside.light.is_manual
         and director.time() - reported_at > 60_000
-        and held_until <= director.all_rooms()[room].occupancy.empties_at)
+        and held_until <= inside.occupancy.empties_at)
 
     before = director.status(room) else return false
     _ = director.handle(call.now, call.event) catch _ { continue }
@@ -203,9 +205,10 @@ pub fn never_takes_echo_for_choice(
 
   var director = Director(rooms, doors), echoes_until = -1
   for call in calls {
-    invariant director.all_rooms()[room].settings == rooms[room]
-    invariant echoes_until < 0
-      or echoes_until == director.all_rooms()[room].light.echoes_until[level]
+    spec inside = director.all_rooms()[room]
+
+    invariant inside.settings == rooms[room]
+    invariant echoes_until < 0 or echoes_until == inside.light.echoes_until[level]
 
     before = director.status(room) else return false
     decision = director.handle(call.now, call.event) catch _ { continue }
@@ -223,45 +226,6 @@ pub fn never_takes_echo_for_choice(
   true
 }
 
-// Rule 13. A report of off from a light that's set to on, or the reverse, sets it by hand to just
-// that level, unless a level within the tolerance of it was sent within the window.
-pub fn tells_off_from_on(
-  rooms: [RoomPlan],
-  doors: [DoorPlan],
-  room: Int,
-  level: u8,
-  calls: [Call],
-) -> Bool {
-  require 0 <= room < rooms.size and level <= 100
-  claim if succeeds { result }
-
-  plan = rooms[room]
-  var director = Director(rooms, doors), echoes_until = -1
-  for call in calls {
-    invariant director.all_rooms()[room].settings == plan
-    invariant echoes_until <= director.time() + plan.echo_window_ms
-    invariant every sent in 0..=100 {
-      if rules.is_within(plan.tolerance, sent, level) {
-        director.all_rooms()[room].light.echoes_until[sent] <= echoes_until
-      }
-    }
-
-    before = director.status(room) else return false
-    decision = director.handle(call.now, call.event) catch _ { continue }
-    after = director.status(room) else return false
-    is_switched = report_from(room, call.event) == level and (level == 0) != (before.level == 0)
-    if is_switched and call.now > echoes_until {
-      if not (after.is_manual and after.level == level) { return false }
-    }
-
-    if command_for(room, decision) is some(sent) and gap(sent, level) <= plan.tolerance {
-      echoes_until = call.now + plan.echo_window_ms
-    }
-  }
-
-  true
-}
-
 // Rule 4. If the daemon is punctual, a light that the director turned on is turned off only after a
 // whole warning, by day or night, unless daylight or a person may have had a say. An off command's
 // first echo is no excuse, whenever it comes.
@@ -273,10 +237,12 @@ pub fn warns_before_dark(rooms: [RoomPlan], doors: [DoorPlan], room: Int, calls:
   var director = Director(rooms, doors), next_check: Int? = none
   var is_owed_warning = false, dimmed_at: Int? = none, is_off_echo_due = false
   for call in calls {
-    invariant director.all_rooms()[room].settings == plan
-    invariant if is_off_echo_due { director.all_rooms()[room].light.is_echo_due[0] }
+    spec inside = director.all_rooms()[room]
+
+    invariant inside.settings == plan
+    invariant if is_off_echo_due { inside.light.is_echo_due[0] }
     invariant if is_owed_warning {
-      awaits_warning_or_has_it(director.all_rooms()[room], director.time(), dimmed_at, next_check)
+      awaits_warning_or_has_it(inside, director.time(), dimmed_at, next_check)
     }
 
     if not call.is_punctual(next_check) { is_owed_warning = false }
@@ -342,10 +308,12 @@ pub fn leaves_no_lamp_burning(
   plan = rooms[room]
   var director = Director(rooms, doors), lamp: u8 = 0, off_echoes_until = -1, was_glow = false
   for call in calls {
-    invariant director.all_rooms()[room].settings == plan
-    invariant director.all_rooms()[room].light.echoes_until[0] <= off_echoes_until
-    invariant was_glow or not director.all_rooms()[room].light.is_glowing
-    invariant lamp == 0 or director.all_rooms()[room].light.may_be_on
+    spec inside = director.all_rooms()[room]
+
+    invariant inside.settings == plan
+    invariant inside.light.echoes_until[0] <= off_echoes_until
+    invariant was_glow or not inside.light.is_glowing
+    invariant lamp == 0 or inside.light.may_be_on
 
     decision = director.handle(call.now, call.event) catch _ { continue }
     if report_from(room, call.event) is some(reported) {
@@ -397,14 +365,15 @@ pub fn repeats_unanswered_command(
   var director = Director(rooms, doors), echoes_until = [-1; 101], first_echo_until = [-1; 101]
   var latest: u8 = 0, resends_left: u8 = 0, resend_at = 0, has_said_on = false, was_glow = false
   for call in calls {
-    invariant director.all_rooms()[room].settings == plan
-    invariant has_windows(director.all_rooms()[room].light, echoes_until)
-    invariant has_first_echoes_due(director.all_rooms()[room].light, first_echo_until)
-    invariant director.all_rooms()[room].light.resends_left == resends_left
-    invariant director.all_rooms()[room].light.is_glowing == was_glow
-    invariant is_waiting(director.all_rooms()[room].light, latest, resend_at, has_said_on)
+    spec inside = director.all_rooms()[room]
 
-    spec light = director.all_rooms()[room].light
+    invariant inside.settings == plan
+    invariant has_windows(inside.light, echoes_until)
+    invariant has_first_echoes_due(inside.light, first_echo_until)
+    invariant inside.light.resends_left == resends_left
+    invariant inside.light.is_glowing == was_glow
+    invariant is_waiting(inside.light, latest, resend_at, has_said_on)
+
     before = director.status(room) else return false
     decision = director.handle(call.now, call.event) catch _ { continue }
     after = director.status(room) else return false
@@ -412,10 +381,10 @@ pub fn repeats_unanswered_command(
     if report_from(room, call.event) is some(reported) {
       nearest = nearest_known(before.level, echoes_until, call.now, reported) else reported
       level = if gap(nearest, reported) <= plan.tolerance { nearest } else { reported }
-      prove level == rules.counted_level(light, call.now, reported, plan.tolerance) by {
+      prove level == rules.counted_level(inside.light, call.now, reported, plan.tolerance) by {
         prove every other in 0..=100 {
           is_known(before.level, echoes_until, call.now, reported, u8(other))
-            == rules.is_known(light, call.now, reported, other)
+            == rules.is_known(inside.light, call.now, reported, other)
         }
       }
 
@@ -506,63 +475,6 @@ spec fn is_waiting(light: Light, latest: u8, resend_at: Int, has_said_on: Bool) 
     }
 }
 
-// Rule 14. While a room stays empty, and no lit level can still echo, a switch that doesn't report
-// 0 is sent no more than two commands and their resends, whatever else it reports.
-pub fn gives_up_on_glowing_lamp(
-  rooms: [RoomPlan],
-  doors: [DoorPlan],
-  room: Int,
-  calls: [Call],
-) -> Bool {
-  require 0 <= room < rooms.size
-  claim if succeeds { result }
-
-  plan = rooms[room]
-  most = 2 * (1 + Int(plan.resends))
-  var director = Director(rooms, doors), lit_until = -1, allowed = most
-  for call in calls {
-    invariant director.all_rooms()[room].settings == plan
-    invariant lit_until <= director.time() + plan.echo_window_ms
-    invariant every sent in 1..=100 {
-      director.all_rooms()[room].light.echoes_until[sent] <= lit_until
-    }
-
-    invariant 0 <= allowed <= most
-    invariant director.all_rooms()[room].light.resends_left <= plan.resends
-    invariant is_within_allowance(director.all_rooms()[room], allowed)
-
-    before = director.status(room) else return false
-    decision = director.handle(call.now, call.event) catch _ { continue }
-    stays_empty = before.presence is :empty and director.status(room)?.presence == :empty
-    report = report_from(room, call.event)
-
-    // Any other report of on would be a press, which fills the room.
-    prove if stays_empty and report is some(on) and on > 0 and call.now > lit_until {
-      director.all_rooms()[room].light.is_glowing
-    }
-
-    if not stays_empty or report == 0 or (report is not none and call.now <= lit_until) {
-      allowed = most
-    }
-
-    level = command_for(room, decision) else continue
-    if allowed == 0 { return false }
-    allowed -= 1
-    if level > 0 { lit_until = call.now + plan.echo_window_ms }
-  }
-
-  true
-}
-
-// An empty room may yet be sent its resends, and unless it's glowing, one more off with its own.
-spec fn is_within_allowance(room: Room, allowed: Int) -> Bool {
-  light = room.light
-  further = if light.is_glowing { 0 } else { 1 + room.settings.resends }
-  if room.occupancy.presence is :empty {
-    light.level == 0 and not light.may_be_on and allowed >= light.resends_left + further
-  }
-}
-
 // Rule 9. At night, a light that's set to off is sent more than its night level only for motion,
 // within 30 seconds of the room being seen to empty, and only at the level that it had before it
 // was lowered. The on level stands in for a manual level that ended by day, as it always has.
@@ -574,10 +486,12 @@ pub fn lets_sleepers_sleep(rooms: [RoomPlan], doors: [DoorPlan], room: Int, call
   var director = Director(rooms, doors), is_night = false
   var had: u8 = 0, has_ended_by_day = false, emptied_at = 0
   for call in calls {
-    invariant director.all_rooms()[room].settings == plan
-    invariant director.all_rooms()[room].is_night == is_night
-    invariant is_lit_only_by_wave(director.all_rooms()[room], director.time(), emptied_at)
-    invariant had_light(director.all_rooms()[room], had, has_ended_by_day)
+    spec inside = director.all_rooms()[room]
+
+    invariant inside.settings == plan
+    invariant inside.is_night == is_night
+    invariant is_lit_only_by_wave(inside, director.time(), emptied_at)
+    invariant had_light(inside, had, has_ended_by_day)
 
     before = director.status(room) else return false
     decision = director.handle(call.now, call.event) catch _ { continue }
@@ -659,8 +573,10 @@ pub fn keeps_to_day_levels(rooms: [RoomPlan], doors: [DoorPlan], room: Int, call
   plan = rooms[room]
   var director = Director(rooms, doors)
   for call in calls {
-    invariant director.all_rooms()[room].settings == plan
-    invariant has_had_no_night(director.all_rooms()[room])
+    spec inside = director.all_rooms()[room]
+
+    invariant inside.settings == plan
+    invariant has_had_no_night(inside)
 
     if call.event == :night_began(room) { return true }
     before = director.status(room) else return false
@@ -684,4 +600,102 @@ spec fn has_had_no_night(room: Room) -> Bool {
   not room.is_night
     and not room.is_on_night_levels
     and (room.light.is_manual or is_day_level(room.settings, room.light.level))
+}
+
+// Rule 13. A report of off from a light that's set to on, or the reverse, sets it by hand to just
+// that level, unless a level within the tolerance of it was sent within the window.
+pub fn tells_off_from_on(
+  rooms: [RoomPlan],
+  doors: [DoorPlan],
+  room: Int,
+  level: u8,
+  calls: [Call],
+) -> Bool {
+  require 0 <= room < rooms.size and level <= 100
+  claim if succeeds { result }
+
+  plan = rooms[room]
+  var director = Director(rooms, doors), echoes_until = -1
+  for call in calls {
+    spec inside = director.all_rooms()[room]
+
+    invariant inside.settings == plan
+    invariant echoes_until <= director.time() + plan.echo_window_ms
+    invariant every sent in 0..=100 {
+      if rules.is_within(plan.tolerance, sent, level) {
+        inside.light.echoes_until[sent] <= echoes_until
+      }
+    }
+
+    before = director.status(room) else return false
+    decision = director.handle(call.now, call.event) catch _ { continue }
+    after = director.status(room) else return false
+    is_switched = report_from(room, call.event) == level and (level == 0) != (before.level == 0)
+    if is_switched and call.now > echoes_until {
+      if not (after.is_manual and after.level == level) { return false }
+    }
+
+    if command_for(room, decision) is some(sent) and gap(sent, level) <= plan.tolerance {
+      echoes_until = call.now + plan.echo_window_ms
+    }
+  }
+
+  true
+}
+
+// Rule 14. While a room stays empty, and no lit level can still echo, a switch that doesn't report
+// 0 is sent no more than two commands and their resends, whatever else it reports.
+pub fn gives_up_on_glowing_lamp(
+  rooms: [RoomPlan],
+  doors: [DoorPlan],
+  room: Int,
+  calls: [Call],
+) -> Bool {
+  require 0 <= room < rooms.size
+  claim if succeeds { result }
+
+  plan = rooms[room]
+  most = 2 * (1 + Int(plan.resends))
+  var director = Director(rooms, doors), lit_until = -1, allowed = most
+  for call in calls {
+    spec inside = director.all_rooms()[room]
+
+    invariant inside.settings == plan
+    invariant lit_until <= director.time() + plan.echo_window_ms
+    invariant every sent in 1..=100 { inside.light.echoes_until[sent] <= lit_until }
+
+    invariant 0 <= allowed <= most
+    invariant inside.light.resends_left <= plan.resends
+    invariant is_within_allowance(inside, allowed)
+
+    before = director.status(room) else return false
+    decision = director.handle(call.now, call.event) catch _ { continue }
+    stays_empty = before.presence is :empty and director.status(room)?.presence == :empty
+    report = report_from(room, call.event)
+
+    // Any other report of on would be a press, which fills the room.
+    prove if stays_empty and report is some(on) and on > 0 and call.now > lit_until {
+      director.all_rooms()[room].light.is_glowing
+    }
+
+    if not stays_empty or report == 0 or (report is not none and call.now <= lit_until) {
+      allowed = most
+    }
+
+    level = command_for(room, decision) else continue
+    if allowed == 0 { return false }
+    allowed -= 1
+    if level > 0 { lit_until = call.now + plan.echo_window_ms }
+  }
+
+  true
+}
+
+// An empty room may yet be sent its resends, and unless it's glowing, one more off with its own.
+spec fn is_within_allowance(room: Room, allowed: Int) -> Bool {
+  light = room.light
+  further = if light.is_glowing { 0 } else { 1 + room.settings.resends }
+  if room.occupancy.presence is :empty {
+    light.level == 0 and not light.may_be_on and allowed >= light.resends_left + further
+  }
 }
