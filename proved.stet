@@ -362,65 +362,94 @@ pub fn repeats_unanswered_command(
   claim if succeeds { result }
 
   plan = rooms[room]
-  var director = Director(rooms, doors), echoes_until = [-1; 101], first_echo_until = [-1; 101]
-  var latest: u8 = 0, resends_left: u8 = 0, resend_at = 0, has_said_on = false, was_glow = false
+  var director = Director(rooms, doors), ledger = Ledger {}
   for call in calls {
     spec inside = director.all_rooms()[room]
 
     invariant inside.settings == plan
-    invariant has_windows(inside.light, echoes_until)
-    invariant has_first_echoes_due(inside.light, first_echo_until)
-    invariant inside.light.resends_left == resends_left
-    invariant inside.light.is_glowing == was_glow
-    invariant is_waiting(inside.light, latest, resend_at, has_said_on)
+    invariant ledger.has_windows_of(inside.light)
+    invariant ledger.has_first_echoes_of(inside.light)
+    invariant ledger.has_wait_of(inside.light)
 
     before = director.status(room) else return false
     decision = director.handle(call.now, call.event) catch _ { continue }
     after = director.status(room) else return false
-    var is_earlier_echo = false
+    var is_undone = false
     if report_from(room, call.event) is some(reported) {
-      nearest = nearest_known(before.level, echoes_until, call.now, reported) else reported
-      level = if gap(nearest, reported) <= plan.tolerance { nearest } else { reported }
-      prove level == rules.counted_level(inside.light, call.now, reported, plan.tolerance) by {
-        prove every other in 0..=100 {
-          is_known(before.level, echoes_until, call.now, reported, u8(other))
-            == rules.is_known(inside.light, call.now, reported, other)
-        }
-      }
-
-      is_earlier_echo = level != before.level and call.now <= first_echo_until[level]
-      is_glow = level == 0 and reported > 0
-      if not (is_earlier_echo or (is_glow and latest == 0)) { resends_left = 0 }
-      if not is_glow { first_echo_until[level] = -1 }
-      may_glow = 0 < before.level <= plan.tolerance and after.is_manual and after.level == 0
-      if (reported > 0 and not (is_glow and was_glow)) or may_glow { has_said_on = true }
-      was_glow = is_glow
+      level = ledger.counted_level(before.level, call.now, reported, plan.tolerance)
+      proof counts_as_the_rules_do(ledger, inside.light, call.now, reported, plan.tolerance)
+      is_earlier_echo = level != before.level and call.now <= ledger.first_echo_until[level]
+      ledger.note_report(reported, level, is_earlier_echo)
+      if was_pressed_off_from_low(before, after, plan) { ledger.has_said_on = true }
+      is_undone = is_earlier_echo and after.is_manual and ledger.resends_left == 0
     }
 
-    is_due = resends_left > 0 and call.now >= resend_at
     if command_for(room, decision) is some(level) {
-      is_off_again = has_said_on and after.presence is :empty
-      is_mine_again = is_earlier_echo and after.is_manual and resends_left == 0
-      if level != before.level or is_off_again or is_mine_again {
-        resends_left = plan.resends
-      } else if is_due and level == latest {
-        resends_left -= 1
-      } else {
+      is_new =
+        level != before.level or is_undone or (ledger.has_said_on and after.presence is :empty)
+      if not (is_new or (ledger.is_resend_due(call.now) and level == ledger.latest)) {
         return false
       }
 
-      echoes_until[level] = call.now + plan.echo_window_ms
-      first_echo_until[level] = call.now + plan.echo_window_ms
-      (latest, resend_at, has_said_on) = (level, call.now + plan.echo_window_ms + 1, false)
-    } else if is_due {
+      ledger.note_command(call.now, level, is_new, plan)
+    } else if ledger.is_resend_due(call.now) {
       return false
     }
 
-    is_checked_in_time = decision.next_check_ms is some(check) and check <= resend_at
-    if resends_left > 0 and not is_checked_in_time { return false }
+    if not ledger.is_checked_in_time(decision.next_check_ms) { return false }
   }
 
   true
+}
+
+// What a daemon can work out about one light, from the commands that it sent and the reports that
+// it passed on. This repeats `Light` on purpose, and mustn't use it.
+type Ledger {
+  // For each level, the last time at which a report of it is an echo.
+  echoes_until: [Int; 101] = [-1; 101],
+  // The same, until the level is first reported.
+  first_echo_until: [Int; 101] = [-1; 101],
+  // The latest command's level, and how many more times it's to be resent.
+  latest: u8 = 0,
+  resends_left: u8 = 0,
+  // Since that command, the switch has shown that the lamp may be on.
+  has_said_on: Bool = false,
+  // The switch's last report was a glow.
+  was_glow: Bool = false,
+}
+
+// `level` is what the report counts as.
+fn Ledger.note_report(edit self, reported: u8, level: u8, is_earlier_echo: Bool) {
+  is_glow = level == 0 and reported > 0
+  if not (is_earlier_echo or (is_glow and @latest == 0)) { @resends_left = 0 }
+  if not is_glow { @first_echo_until[level] = -1 }
+  if reported > 0 and not (is_glow and @was_glow) { @has_said_on = true }
+  @was_glow = is_glow
+}
+
+fn Ledger.note_command(edit self, now: Int, level: u8, is_new: Bool, plan: RoomPlan) {
+  @resends_left = if is_new { plan.resends } else { @resends_left - 1 }
+  @echoes_until[level] = now + plan.echo_window_ms
+  @first_echo_until[level] = now + plan.echo_window_ms
+  (@latest, @has_said_on) = (level, false)
+}
+
+fn Ledger.is_resend_due(self, now: Int) -> Bool {
+  @resends_left > 0 and now > @echoes_until[@latest]
+}
+
+fn Ledger.is_checked_in_time(self, next_check: Int?) -> Bool {
+  @resends_left == 0 or (next_check is some(check) and check <= @echoes_until[@latest] + 1)
+}
+
+fn was_pressed_off_from_low(before: RoomStatus, after: RoomStatus, plan: RoomPlan) -> Bool {
+  0 < before.level <= plan.tolerance and after.is_manual and after.level == 0
+}
+
+// What a report counts as, if the light is set to `set`.
+fn Ledger.counted_level(self, set: u8, now: Int, reported: u8, tolerance: u8) -> u8 {
+  nearest = nearest_known(set, @echoes_until, now, reported) else reported
+  if gap(nearest, reported) <= tolerance { nearest } else { reported }
 }
 
 // Out of the levels that can still echo, and the one that the light is set to, unless just one of
@@ -455,23 +484,40 @@ fn is_known(set: u8, echoes_until: [Int; 101], now: Int, reported: u8, level: u8
   level <= 100 and (now <= echoes_until[level] or (level == set and (set == 0) == (reported == 0)))
 }
 
-spec fn has_windows(light: Light, until: [Int; 101]) -> Bool {
-  every level in 0..=100 { until[level] == light.echoes_until[level] }
-}
+proof fn counts_as_the_rules_do(
+  ledger: Ledger,
+  light: Light,
+  now: Int,
+  reported: u8,
+  tolerance: u8,
+) {
+  require ledger.has_windows_of(light), 0 <= now <= 1 << 62
+  claim ledger.counted_level(light.level, now, reported, tolerance)
+    == rules.counted_level(light, now, reported, tolerance)
 
-spec fn has_first_echoes_due(light: Light, until: [Int; 101]) -> Bool {
-  every level in 0..=100 {
-    until[level] == if light.is_echo_due[level] { light.echoes_until[level] } else { -1 }
+  prove every other in 0..=100 {
+    is_known(light.level, ledger.echoes_until, now, reported, u8(other))
+      == rules.is_known(light, now, reported, other)
   }
 }
 
-spec fn is_waiting(light: Light, latest: u8, resend_at: Int, has_said_on: Bool) -> Bool {
-  (if light.level == 0 and light.may_be_on { has_said_on })
+spec fn Ledger.has_windows_of(self, light: Light) -> Bool {
+  every level in 0..=100 { @echoes_until[level] == light.echoes_until[level] }
+}
+
+spec fn Ledger.has_first_echoes_of(self, light: Light) -> Bool {
+  every level in 0..=100 {
+    @first_echo_until[level]
+      == if light.is_echo_due[level] { light.echoes_until[level] } else { -1 }
+  }
+}
+
+spec fn Ledger.has_wait_of(self, light: Light) -> Bool {
+  @resends_left == light.resends_left
+    and @was_glow == light.is_glowing
+    and (if light.level == 0 and light.may_be_on { @has_said_on })
     and if light.resends_left > 0 {
-      light.level == latest
-        and not light.is_as_pressed
-        and resend_at == light.echoes_until[light.level] + 1
-        and if has_said_on { light.may_be_on }
+      light.level == @latest and not light.is_as_pressed and if @has_said_on { light.may_be_on }
     }
 }
 
