@@ -1,8 +1,10 @@
 // The rules of NOTES.md over a whole series of calls, as someone outside the library would judge
-// them. Each function makes the real calls, watches one room, and is proved to return true. Its
-// verdict rests only on what went in and came out, and on none of the library's own records, which
-// rules.stet shares with the code. Only the invariants look inside, at the room that's called
-// `inside`.
+// them. Each rule's function makes the real calls, watches one room, and is proved to return true.
+// Its verdict rests only on what went in and came out, and on none of the library's own records,
+// which rules.stet shares with the code. Only its invariants and proof steps look inside.
+//
+// The rules are in NOTES.md's order. Rules 7 and 12 are about one call, so they're only in
+// rules.stet.
 
 import ./light { Light }
 import ./plan { DoorPlan, RoomPlan, place_room }
@@ -35,7 +37,8 @@ fn borders(door: DoorPlan, room: Int) -> Bool {
   door.room == room or (door.leads_to.kind == place_room and door.leads_to.room == room)
 }
 
-// The rules below are about `handle`. The daemon's call is just that, with the decoded event.
+// The rules below are about `handle`. This shows that the daemon's call is just that, with the
+// decoded event. It isn't one of the rules, and it compares the two directors whole.
 pub fn handles_raw_event_as_decoded(
   take director: Director,
   now: Int,
@@ -587,12 +590,14 @@ spec fn had_light(room: Room, had: u8, has_ended_by_day: Bool) -> Bool {
 }
 
 // Rule 10. Night beginning or ending does to every room just what a tick would, apart from what its
-// status says of night. Rule 6 says that nothing follows later, before a check that's due anyway.
+// status says of night, and a tick at any later time finds the same presence. That the room's own
+// record of when it empties is untouched is `Turn.keeps_time_of_emptying`, in rules.stet.
 pub fn changes_nothing_by_itself(
   take director: Director,
   room: Int,
   now: Int,
   event: Event,
+  later: Int,
 ) -> ProofOnly<Bool> {
   require event is :night_began(_) | :night_ended(_)
   claim if succeeds { result }
@@ -602,12 +607,12 @@ pub fn changes_nothing_by_itself(
   by_night = told.handle(now, event)
   expected = ticked.status(room) else return proof_only(true)
   status = told.status(room) else return proof_only(false)
-  proof_only(
-    command_for(room, by_night) == command_for(room, by_tick)
-      and RoomStatus { ..status, is_night: expected.is_night } == expected
-      and told.all_rooms()[room].occupancy.empties_at
-        == ticked.all_rooms()[room].occupancy.empties_at
-  )
+  if command_for(room, by_night) != command_for(room, by_tick) { return proof_only(false) }
+  if (RoomStatus { ..status, is_night: expected.is_night }) != expected { return proof_only(false) }
+
+  _ = ticked.handle(later, :tick)
+  _ = told.handle(later, :tick)
+  proof_only(told.status(room)?.presence == ticked.status(room)?.presence)
 }
 
 // Rule 11. Until night first begins in a room, its light is only ever sent the day's levels, or

@@ -450,6 +450,14 @@ pub spec fn Turn.learns(self) -> Bool {
   after.learned_ms == if is_unanswered { before.learned_ms * 7 / 8 } else { before.learned_ms }
 }
 
+// Rule 10. Night beginning or ending leaves a room's time of emptying as it was, just as a tick
+// does.
+pub spec fn Turn.keeps_time_of_emptying(self) -> Bool {
+  if @event is :tick | :night_began(_) | :night_ended(_) {
+    @after.occupancy.empties_at == @before.occupancy.empties_at
+  }
+}
+
 pub spec fn Turn.keeps_the_rules(self) -> Bool {
   @after.settings == @before.settings
     and @holds_closed_room()
@@ -467,6 +475,7 @@ pub spec fn Turn.keeps_the_rules(self) -> Bool {
     and @times_out()
     and @waits_for_wave()
     and @learns()
+    and @keeps_time_of_emptying()
 }
 
 // The daemon is given each command and resend that's called for, and no other. A level can echo for
