@@ -1,4 +1,5 @@
 # Notes
+README.md explains the words that are used here, and gives the main rules and the limits.
 
 ## Rules that must always hold
 1. If I was seen moving after all the room's doors closed, the room stays occupied until a door
@@ -25,79 +26,59 @@
     come to an end.
 
 ## Other rules
+
+### Presence
 - Events in the same millisecond count in the order that they're handled.
-- A door never lights an empty room, and never puts off the time at which a room empties.
-- A room with no doors in the plan counts as one whose doors are all closed.
-- A doorway with no sensor is a door that's always open, so a room that has one is never held for its
-  safety timeout.
-- A door report that repeats the door's state means nothing.
-- The warning is the last part of a timeout, and isn't added to it. A check that comes late shortens it.
-- A wave is the first motion after a timeout dims the light or puts it out, up to 30 seconds after the
-  room's time is up, unless one of the room's doors opened or its switch was pressed in between.
-- A room forgets some of its learning when it empties while it's waiting for a wave. That includes a
-  manual light that goes out with no warning, but not a light that was off all along. Nothing is
-  forgotten if the call that finds its time up also brings motion or a press there.
-- A manual setting gets no warning. Its light goes out with the room, and a wave brings it back at the
-  automatic level, except on night levels. A light that was pressed off has nothing to wave back.
-- Daylight turns an automatic light on or off at once, with no warning, but never on during one.
-- The radios can't tell a press from a report, so there's no separate press event, and the echo wins inside
-  its window. A press of exactly a level that was sent within the window isn't manual, and in an empty room
-  it's undone, until motion is seen there or the window ends. After the window, an overtaken command's echo
-  is a press, and can hold the light at its warning level for the whole visit.
-- The first report of off since off was last sent, inside the window, is the echo. If a second is the switch's
-  last word, the light isn't dimmed, since that could turn it on. So a repeated echo can cost a warning, or
-  make the switch's next report of on a press. If the echo was lost, a light that was pressed off glows for
-  the warning.
-- A report of the level that the light is already set to is a press only if the switch is coming back to it:
-  its last report was of another level, neither report is a command's first echo, and the window has ended.
-  So pressing off before entering a dark room doesn't keep it dark.
-- A press shows that someone is in the room, as motion does, but it doesn't shut anyone in, since a
-  switch may be outside its room's door.
-- A sign of leaving that's ignored for a manual light isn't remembered, and a room that's already leaving stays
-  so when the press turns a minute old. A wave that brings back a manual light isn't a press.
-- A light's latest command waits for its echo. The wait ends when the switch reports that level, a press,
-  or something that may be one: another level that isn't a command's first echo. A first echo is a level's
-  first report since it was last sent, inside its window. An earlier command's doesn't end the wait.
-  Nor does a report of on end the wait for off, if it counts as off.
-- The command that puts back an undone press changes no presence, timeout or learning. There's at most one
-  for each press, and none for a light that a wave brought back, which has been sent its level already.
-- If a level is sent twice before either echo comes, only one echo is a first. So a press between the two
-  echoes isn't put back.
-- A command that's still waiting 1 ms after its echo window ends is resent. Each resend has a whole window
-  of its own, from when it's really sent.
-- Any other command for the light replaces the waiting one, and has its own full count. That includes the
-  off that answers a report of on in an empty room, and the command that puts back an undone press.
-- A call takes its event first, and then resends what's still due, once, however late it comes.
-- A resend changes no presence, timeout or learning, and doesn't start or end the wait for a wave.
-- A resend doesn't make a second echo due. So if a command's echo comes after its window, the resend's echo is
-  a second report of that level. If another command has replaced it, that report ends the new command's wait,
-  and if it's of off it can cost a warning. It isn't manual.
-- A resent off answers an earlier report of on, so that report costs no further off when the room empties.
-- A door that leads to an unknown kind of place is a bad door, like any other.
-- Night begins and ends for one room at a time, and every room starts in day. Neither event is a sign of
-  anyone, and a repeat means nothing. Like any call, each also does what a tick would.
-- A room goes over to night levels at the first moment of night when its light is manual, or is set to off
-  and no motion could count as a wave. Until then, everything is as by day. Going over needs no check.
+- A door never lights an empty room or puts off its emptying, and a report that repeats its state means nothing.
+  A room with no doors counts as shut, and one with a doorway that has no sensor never does.
+- A press shows that someone is in the room, as motion does. It doesn't shut anyone in, since a switch may be
+  outside its room's door. A wave that brings back a manual light isn't a press.
+- A sign of leaving that's ignored for a manual light isn't remembered, and a room that's already `leaving` stays
+  so when the press turns a minute old.
+
+### Warnings, waves and learning
+- Daylight turns an automatic light on or off at once, with no warning, but never on during one. The warning also
+  leaves a light alone if it's already dimmer, or may have been pressed off.
+- Motion isn't a wave if one of the room's doors has opened, or its switch has been pressed, since the light was
+  lowered. Nor is it if the light was off already. By day, a wave brings a manual light back as an automatic one.
+- A wave makes the room's quiet timeout half as long again, up to its safety timeout, and adds as much to its exit
+  timeout. A room that empties while it's waiting for a wave forgets an eighth of what it has learned, even if
+  its light was manual, unless the same call brings motion or a press there.
+
+### Reports
+- A report counts as the nearest known level within the tolerance, or else as its own, and the other rules mean
+  that level. The known levels are those sent within the echo window, and the light's own unless just one of it
+  and the report is off. A tie goes to the light's own level, and otherwise to the lower.
+- A report of the light's own level is a press only if the switch is coming back to it: its last report was a
+  possible press, this level hasn't been sent since it was last reported, and no level within the tolerance of
+  the report can still echo. So pressing off before entering a dark room doesn't keep it dark.
+- An echo of another level than the light's is a *possible press* if it isn't a first echo. It changes no setting,
+  and is remembered until the next report or command. If it's a report of 0 that counts as off, the light *may
+  have been pressed off*. So a repeated echo can cost a warning, or make the switch's next report a press.
+- A level has only one first echo since it was last sent, however often it was sent. So a press between the
+  echoes of two such commands isn't put back, and if a command's echo is late, its resend's may be a possible press.
+- A glow doesn't answer an off, use up its first echo or cost a warning, though it can show that off has undone a
+  press. Of several glows in a row, only the first shows that the lamp may be on. Only another report ends a row.
+
+### Commands
+- An empty room is sent off if its lamp may be on: if since it was last sent off or pressed off, it has been set or
+  reported on. A lamp that was pressed off from a lit level within the tolerance may be on too, until it's sent off.
+- An undone press is put back only if the light has been sent nothing since that press, so at most once.
+- A light's latest command waits until the switch reports that level, a press or a possible press. If it's still
+  waiting 1 ms after its echo window, it's resent, with a whole new window from when that's really done. Any
+  other command replaces the waiting one, and has its own full count.
+- Every call also does what a tick would. It takes its event before it resends what's still due, and resends
+  once, however late it comes.
+- Neither a resend nor putting back a press changes presence, a timeout, learning or the wait for a wave.
+
+### Night
+- Neither night's beginning nor its end is a sign of anyone, and a repeat means nothing.
+- A room goes over to night levels at the first moment of night when its light is manual, or is set to off and no
+  motion could count as a wave. That needs no check. Until then everything is as by day: a room whose time was
+  up forgets, however late the call, and a manual light that went out just before night is waved back at the
+  on level.
 - A room goes back at its first motion or press by day, which is handled wholly as by day, so it may be a wave
   that teaches the room. If night begins again before that, the room is still on night levels.
-- On night levels, the night level and the night warning level stand in for the day's two, and nothing is
-  learned or forgotten. What's already learned still lengthens the timeouts.
-- On night levels, a wave brings back a manual light that went out with the room, at its level and as a manual
-  setting, whatever the night level or the daylight. That command has its echo window and its resends.
-- A press of off that was taken for an echo doesn't end a manual level, but if it's the switch's last word when
-  the room empties, a wave gets only the automatic light. One that was taken for off's first echo doesn't count.
-- A room whose time was up before it went over forgets as by day, however late the call that finds it empty.
-- A manual light that went out just before night began is waved back at the on level, since the room can't go
-  over while motion could be a wave. Rule 9 allows that.
-- Motion that comes after a room's time is up, but before the tick, isn't a wave for a manual light, which hasn't
-  gone out. It gets only the automatic light, so with a night level of 0 it puts the lamp out.
-- The rules above mean the level that a report counts as, which README.md gives.
-- A press that counts as a known level is treated as a report of that level, so rule 2 doesn't cover a move of
-  the dial that's within the tolerance. That includes pressing off from a level that's so low, within the echo
-  window of that level's command, so a wave on night levels can still bring that lamp back.
-- The off for a lamp that was pressed off from so low a level isn't sent if it has been sent off since.
-- A rounded echo is never a press, even if it counts as a manual level that the switch is coming back to. So it
-  doesn't restart the timeout, as an exact report of that level would.
-- A row of reports of on that count as off ends only with another report from that switch, and not with a command.
-- Such a report doesn't use up the first echo of off, which only a report of 0 does. Until then, each can show
-  that off has undone a press.
+- On night levels, nothing is learned or forgotten, though what's already learned still lengthens the timeouts.
+- A wave on night levels brings back a manual light whatever the night level or the daylight, but not if it may
+  have been pressed off when the room emptied. That wave, like any other motion, gets only the automatic light.

@@ -9,13 +9,24 @@ stet build --lib c presence.stet -o dist/c
 grep ' may stop: ' dist/c/presence.h >dist/stops.out
 if grep -v ' may stop: uses the heap' dist/stops.out >&2; then exit 1; fi
 
+# Prints README.md's lines between one that matches $1 and the next that matches $2.
+from_readme() { sed -n "/$1/,/$2/p" README.md | sed '1d;$d'; }
+from_readme '^```c$' '^```$' >dist/example.c
+
 # The sanitizers catch a leak, or a value that's freed twice.
-for program in tests daemon; do
-  cc -g -Wall -Wextra -Werror -fsanitize=address,undefined -fno-sanitize-recover=all -iquote dist/c \
-    "hosts/c/$program.c" dist/c/presence_rt.c dist/c/libpresence.a -pthread -o "dist/$program"
+for source in hosts/c/tests.c hosts/c/daemon.c dist/example.c; do
+  cc -g -Wall -Wextra -Werror -fsanitize=address,undefined -fno-sanitize-recover=all -iquote . -iquote dist/c \
+    "$source" dist/c/presence_rt.c dist/c/libpresence.a -pthread -o "dist/$(basename "$source" .c)"
 done
 
 dist/tests
+
+# README.md's two examples print what it shows.
+dist/example >dist/example.out
+echo 'room 1 to 80%' | diff - dist/example.out
+from_readme '<<END$' '^END$' | dist/daemon >dist/readme.out
+test -s dist/readme.out
+from_readme '^```text$' '^```$' | diff - dist/readme.out
 
 for sample in evening night; do
   dist/daemon <"hosts/c/$sample.txt" >"dist/$sample.out"
