@@ -15,8 +15,9 @@ from_readme '^```c$' '^```$' >dist/example.c
 
 # The sanitizers catch a leak, or a value that's freed twice.
 for source in hosts/c/tests.c hosts/c/daemon.c dist/example.c; do
-  cc -g -Wall -Wextra -Werror -fsanitize=address,undefined -fno-sanitize-recover=all -iquote . -iquote dist/c \
-    "$source" dist/c/presence_rt.c dist/c/libpresence.a -pthread -o "dist/$(basename "$source" .c)"
+  cc -std=c11 -g -Wall -Wextra -Werror -fsanitize=address,undefined -fno-sanitize-recover=all \
+    -iquote . -iquote dist/c "$source" dist/c/presence_rt.c dist/c/libpresence.a -pthread \
+    -o "dist/$(basename "$source" .c)"
 done
 
 dist/tests

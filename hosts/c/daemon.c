@@ -1,5 +1,7 @@
 // A small daemon, with standard input in place of the radios and the clock. It reads lines such as
 // "18:00:05 motion hall", makes each check that the director asks for, and prints its commands.
+// Hours run on past 24, since the director's clock mustn't go back.
+#define _POSIX_C_SOURCE 200809L  // For getline, which standard C doesn't have.
 #include <inttypes.h>
 #include <stdio.h>
 #include <stdlib.h>
@@ -52,6 +54,9 @@ static int find_name(const char *const *names, int count, const char *name) {
 static bool parse_line(const char *line, int64_t *time, presence_RawEvent *event) {
   int hours, minutes, seconds, value, end = 0;
   char verb[16], name[16];
+
+  // Each %n stores in `end` how much of the line has been read. The first serves a line with no value, where
+  // the scan stops before the second. Either way, anything that's left after `end` makes the line bad.
   int fields = sscanf(line, "%4d:%2d:%2d %15s %15s %n%9d %n", &hours, &minutes, &seconds, verb, name, &end,
                       &value, &end);
   if (fields < 5 || line[end] != '\0') return false;
