@@ -3,6 +3,9 @@
 // Its verdict rests only on what went in and came out, and on none of the library's own records,
 // which rules.stet shares with the code. Only its invariants and proof steps look inside.
 //
+// The helpers and constants here repeat those of the library and of rules.stet on purpose. A
+// verdict that called either would share its mistakes, so keep them apart.
+//
 // The rules are in NOTES.md's order. Rules 7 and 12 are about one call, so they're only in
 // rules.stet.
 
@@ -12,6 +15,9 @@ import ./presence { Decision, Director, Event, RoomStatus }
 import ./raw_event { RawEvent }
 import ./room { Room }
 import ./rules
+
+const parting_press_ms = 60_000
+const late_wave_ms = 30_000
 
 pub data Call { now: Int, event: Event }
 
@@ -177,7 +183,7 @@ pub fn keeps_setting_while_others_move(
     invariant held_until <= director.time() + plan.quiet_timeout_ms
     invariant held_until == 0
       or (inside.light.is_manual
-        and director.time() - reported_at > 60_000
+        and director.time() - reported_at > parting_press_ms
         and held_until <= inside.occupancy.empties_at)
 
     before = director.status(room) else return false
@@ -186,7 +192,9 @@ pub fn keeps_setting_while_others_move(
     if report_from(room, call.event) is not none { (reported_at, held_until) = (call.now, 0) }
     if call.now >= held_until { held_until = 0 }
     if held_until > 0 and not (after.is_manual and after.level == before.level) { return false }
-    if call.event == :motion(room) and after.is_manual and call.now - reported_at > 60_000 {
+    if call.event == :motion(room)
+        and after.is_manual
+        and call.now - reported_at > parting_press_ms {
       held_until = call.now + plan.quiet_timeout_ms
     }
   }
@@ -455,8 +463,9 @@ fn Ledger.counted_level(self, set: u8, now: Int, reported: u8, tolerance: u8) ->
   if gap(nearest, reported) <= tolerance { nearest } else { reported }
 }
 
-// Out of the levels that can still echo, and the one that the light is set to, unless just one of
-// that and the report is off.
+// The nearest of the levels that can still echo, and the one that the light is set to, unless just
+// one of that and the report is off. It has a twin in rules.stet, which reads the light's own
+// records.
 fn nearest_known(set: u8, echoes_until: [Int; 101], now: Int, reported: u8) -> u8? {
   require set <= 100
   claim if result is some(best) {
@@ -526,7 +535,7 @@ spec fn Ledger.has_wait_of(self, light: Light) -> Bool {
 
 // Rule 9. At night, a light that's set to off is sent more than its night level only for motion,
 // within 30 seconds of the room being seen to empty, and only at the level that it had before it
-// was lowered. The on level stands in for a manual level that ended by day, as it always has.
+// was lowered. The on level stands in for a manual level that ended by day.
 pub fn lets_sleepers_sleep(rooms: [RoomPlan], doors: [DoorPlan], room: Int, calls: [Call]) -> Bool {
   require 0 <= room < rooms.size
   claim if succeeds { result }
@@ -552,7 +561,7 @@ pub fn lets_sleepers_sleep(rooms: [RoomPlan], doors: [DoorPlan], room: Int, call
     is_motion = call.event == :motion(room)
     level = command_for(room, decision) else 0
     if (was_night or is_night) and before.level == 0 and level > plan.night_level {
-      is_in_time = before.presence is not :empty or call.now - emptied_at <= 30_000
+      is_in_time = before.presence is not :empty or call.now - emptied_at <= late_wave_ms
       is_my_light = level == had or (has_ended_by_day and level == plan.on_level)
       if not (is_motion and is_in_time and is_my_light) { return false }
     }

@@ -1,11 +1,23 @@
 // The rules of NOTES.md, as what one event may do to one room. `Director.handle` claims each of
 // them for every room. They read only fields, and call none of the code that they judge.
+//
+// So these functions and constants repeat the library's on purpose. Don't merge one with its twin,
+// however alike they look, or one slip would change both the code and its check.
 
 import ./door { Door }
 import ./light { Light }
 import ./plan { DoorPlan, RoomPlan, place_outside, place_room }
 import ./presence { Change, Event }
 import ./room { Room }
+
+// How long after a stir someone who appears next door may have come from here.
+const crossing_ms = 60_000
+
+// How long after a press whoever made it may be on their way out.
+const parting_press_ms = 60_000
+
+// How long after a room's time is up motion may still be a wave.
+const late_wave_ms = 30_000
 
 // One room's part in one call.
 pub spec data Turn {
@@ -80,7 +92,7 @@ spec fn nearest_known(light: Light, now: Int, reported: Int, end: Int) -> u8? {
   }
 }
 
-// The level that a report counts as.
+// The level that a report counts as. Unlike `Light.counted_level`, it tries every level.
 pub spec fn counted_level(light: Light, now: Int, reported: u8, tolerance: Int) -> u8 {
   // Rule 12.
   claim if tolerance == 0 { result == reported }
@@ -97,7 +109,7 @@ pub spec fn is_like_echo(light: Light, now: Int, reported: Int, tolerance: Int) 
 }
 
 // The level that this room's switch reported, and the level that it counts as.
-spec fn Turn.report(self) -> (u8, u8)? {
+spec fn Turn.switch_report(self) -> (u8, u8)? {
   if @event is :switch_level(report) and report.room == @number and report.level <= 100 {
     (report.level, counted_level(@before.light, @now, report.level, @before.settings.tolerance))
   } else {
@@ -105,18 +117,14 @@ spec fn Turn.report(self) -> (u8, u8)? {
   }
 }
 
-spec fn Turn.counted_as(self, level: Int) -> Bool {
-  @report() is some((_, counted)) and counted == level
-}
-
 // The switch reported on, and that counts as off.
-spec fn Turn.saw_glow(self) -> Bool { @report() is some((reported, 0)) and reported > 0 }
+spec fn Turn.saw_glow(self) -> Bool { @switch_report() is some((reported, 0)) and reported > 0 }
 
 // The switch reported a change, which no command within the echo window explains. That's a new
 // level, or the light's own level again after a possible press, unless its echo was still due.
 spec fn Turn.saw_press(self) -> Bool {
   light = @before.light
-  @report() is some((reported, level))
+  @switch_report() is some((reported, level))
     and (level != light.level
       or (light.possible_press is not none and not light.is_echo_due[level]))
     and not is_like_echo(light, @now, reported, @before.settings.tolerance)
@@ -149,7 +157,7 @@ spec fn Turn.saw_exit(self) -> Bool {
     :motion(seen) => 0 <= seen < @rooms.size
       and seen != @number
       and not is_occupied(@rooms[seen], @now)
-      and @now <= before.stirred_at + 60_000
+      and @now <= before.stirred_at + crossing_ms
       and (before.closed_since_stir.has(seen) or any door in @doors {
         door.is_open and borders(door, @number) and borders(door, seen)
       })
@@ -161,7 +169,7 @@ spec fn Turn.saw_exit(self) -> Bool {
 // was due, counting this event. A report of on is never remembered as off.
 spec fn Turn.possible_press(self) -> u8? {
   light = @before.light
-  if @report() is some((reported, level)) {
+  if @switch_report() is some((reported, level)) {
     if @saw_press() or level == light.level or light.is_echo_due[level] { return none }
     return if level == 0 { reported } else { level }
   }
@@ -173,7 +181,7 @@ spec fn Turn.possible_press(self) -> u8? {
 // from a lit level within the tolerance, counting this event. Only the first glow in a row counts.
 spec fn Turn.may_be_on(self) -> Bool {
   if @saw_glow() and @before.light.is_glowing { return @before.light.may_be_on }
-  if @report() is some((reported, _)) {
+  if @switch_report() is some((reported, _)) {
     if reported > 0 { return true }
     if @saw_press() { return 0 < @before.light.level <= @before.settings.tolerance }
   }
@@ -182,7 +190,7 @@ spec fn Turn.may_be_on(self) -> Bool {
 }
 
 spec fn could_be_waved_at(room: Room, now: Int) -> Bool {
-  room.awaits_wave and now <= room.occupancy.empties_at + 30_000
+  room.awaits_wave and now <= room.occupancy.empties_at + late_wave_ms
 }
 
 spec fn Turn.saw_wave(self) -> Bool { @saw_motion() and could_be_waved_at(@before, @now) }
@@ -212,7 +220,7 @@ spec fn Turn.saw_press_undone(self) -> Bool {
   light.is_manual
     and @was_occupied()
     and light.is_as_pressed
-    and @report() is some((_, level))
+    and @switch_report() is some((_, level))
     and level != light.level
     and light.is_echo_due[level]
     and @now <= light.echoes_until[level]
@@ -230,7 +238,7 @@ spec fn Turn.calls_for_command(self) -> Bool {
 // The switch reported the light's level, a press, or another level that isn't a first echo. A glow
 // doesn't answer off.
 spec fn Turn.ends_wait_for_echo(self) -> Bool {
-  @reported(@before.light.level) or @saw_press() or @possible_press() is not none
+  @saw_answer_to(@before.light.level) or @saw_press() or @possible_press() is not none
 }
 
 // The latest command's window has ended, and this event has neither answered nor replaced it.
@@ -264,7 +272,10 @@ pub spec fn Turn.holds_closed_room(self) -> Bool {
 // wave on night levels may then bring it back.
 pub spec fn Turn.respects_switch(self) -> Bool {
   after = @after.light
-  if @saw_press() { return after.is_manual and @counted_as(after.level) }
+  if @saw_press() {
+    return after.is_manual and @switch_report() is some((_, counted)) and after.level == counted
+  }
+
   if @brings_back_light() { return after.is_manual and after.level == @before.lost_level }
   if @before.light.is_manual and @was_occupied() {
     return after.is_manual and after.level == @before.light.level
@@ -308,7 +319,8 @@ pub spec fn Turn.believes_reports(self) -> Bool {
 
   light = @after.light
   @after.is_dark == is_dark
-    and light.is_glowing == (if @report() is none { @before.light.is_glowing } else { @saw_glow() })
+    and light.is_glowing
+      == (if @switch_report() is none { @before.light.is_glowing } else { @saw_glow() })
     and if @sends() {
       light.possible_press is none and light.may_be_on == (light.level > 0)
     } else {
@@ -316,9 +328,11 @@ pub spec fn Turn.believes_reports(self) -> Bool {
     }
 }
 
-// A report of on doesn't use up the echo of off, though it may count as off.
-spec fn Turn.reported(self, level: Int) -> Bool {
-  @report() is some((reported, counted)) and counted == level and (level > 0 or reported == 0)
+// The switch's report would answer a command for this level. A glow doesn't answer off.
+spec fn Turn.saw_answer_to(self, level: Int) -> Bool {
+  @switch_report() is some((reported, counted))
+    and counted == level
+    and (level > 0 or reported == 0)
 }
 
 // A level's echo is due from when it's sent until it's next reported.
@@ -326,7 +340,7 @@ pub spec fn Turn.expects_echoes(self) -> Bool {
   every level in 0..=100 {
     @after.light.is_echo_due[level]
       == ((@sends() and level == @after.light.level)
-        or (@before.light.is_echo_due[level] and not @reported(level)))
+        or (@before.light.is_echo_due[level] and not @saw_answer_to(level)))
   }
 }
 
@@ -414,7 +428,7 @@ pub spec fn Turn.times_out(self) -> Bool {
     return after.presence is :empty and after.empties_at == before.empties_at
   }
 
-  was_set_earlier = @before.light.is_manual and @now > @before.light.pressed_at + 60_000
+  was_set_earlier = @before.light.is_manual and @now > @before.light.pressed_at + parting_press_ms
   if @saw_exit() and not was_set_earlier and before.presence is not :leaving {
     return after.presence is :leaving and after.empties_at == min(before.empties_at, exit_ends)
   }
