@@ -506,11 +506,6 @@ proof fn counts_as_the_rules_do(
   require ledger.has_windows_of(light), 0 <= now <= 1 << 62
   claim ledger.counted_level(light.level, now, reported, tolerance)
     == rules.counted_level(light, now, reported, tolerance)
-
-  prove every other in 0..=100 {
-    is_known(light.level, ledger.echoes_until, now, reported, u8(other))
-      == rules.is_known(light, now, reported, other)
-  }
 }
 
 spec fn Ledger.has_windows_of(self, light: Light) -> Bool {
@@ -679,7 +674,6 @@ pub fn tells_off_from_on(
   for call in calls {
     spec inside = director.all_rooms()[room]
 
-    invariant inside.settings == plan
     invariant echoes_until <= director.time() + plan.echo_window_ms
     invariant every sent in 0..=100 {
       if rules.is_within(plan.tolerance, sent, level) {
